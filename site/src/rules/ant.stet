@@ -2,7 +2,7 @@
 import ./trail { Heading, Square, Trail }
 
 pub type Ant {
-  pub readonly letter: Char,
+  pub readonly letter: u8,
   pub readonly trail: Frozen<Trail>,
   pub readonly place: Int,
   pub readonly heading: Heading,
@@ -11,7 +11,7 @@ pub type Ant {
   claim 0 <= @place < @trail.size()
 
 // Returns none if the trail doesn't pass through the square.
-pub fn Ant.on(trail: Frozen<Trail>, square: Square, letter: Char, heading: Heading) -> Ant? {
+pub fn Ant.on(trail: Frozen<Trail>, square: Square, letter: u8, heading: Heading) -> Ant? {
   Ant { letter, trail, place: try trail.squares.find(square), heading }
 }
 

@@ -61,7 +61,7 @@ pub fn Colony.after(self, move: Move) -> Colony {
     }
   }
 
-  var ants = @ants
+  var ants = copy @ants
   for turn in 0..ants.size {
     ant = ants[turn]
     ants[turn] = if move == :sugar(turn) {

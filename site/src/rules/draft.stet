@@ -1,0 +1,43 @@
+// A short way to write an exam down by hand.
+import ./ant { Ant }
+import ./colony { Colony, Move }
+import ./exam { Exam, Paper }
+import ./line { Line }
+import ./trail { Heading, Square, Trail }
+
+pub data Draft {
+  title: Text,
+  // Each line has the column and row of its first box, its answer and its question.
+  lines: List<((Int, Int), Text, Text)>,
+  // Each trail is a list of its corners.
+  trails: List<List<(Int, Int)>>,
+  // Each ant has a letter, the index of its trail, a square and a heading.
+  ants: List<(u8, Int, (Int, Int), Heading)>,
+  // The recorded solution has a word for each tick: a dot to wait, or the index of an ant to pin.
+  key: Text,
+  deadline: Int,
+}
+
+// Returns none if the draft breaks a rule, or its key doesn't solve it.
+pub fn Draft.exam(self) -> Exam? {
+  var ants = List<Ant>()
+  for (letter, index, at, heading) in @ants {
+    trail = try Trail.through(try @trails.get(index))
+    ants.push(try Ant.on(Frozen.of(trail), square(at), letter, heading))
+  }
+
+  lines = @lines.map(((at, answer, question)) => Line { start: square(at), answer, question })
+  paper = Paper { title: @title, lines, start: try Colony.of(ants), deadline: @deadline }
+  Exam.of(paper, try parse_moves(@key))
+}
+
+pub fn parse_moves(text: Str) -> List<Move>? {
+  var moves = List<Move>()
+  for word in text.words() {
+    moves.push(if word == "." { :wait } else { :sugar(try word.to_int()) })
+  }
+
+  moves
+}
+
+fn square(at: (Int, Int)) -> Square { Square { column: at.0, row: at.1 } }

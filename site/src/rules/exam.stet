@@ -1,0 +1,24 @@
+// An exam, which can't exist without a recorded solution that passes it.
+import ./colony { Colony, Move }
+import ./line { Line, all_hold_words }
+
+// The teacher collects the page once `deadline` ticks have gone by.
+pub data Paper { title: Text, lines: List<Line>, start: Colony, deadline: Int }
+
+// Whether every move is allowed, and they leave a word on every line in time.
+pub fn Paper.is_solved_by(self, moves: [Move]) -> Bool {
+  var colony = @start
+  for move in moves {
+    if not colony.allows(move) or all_hold_words(@lines, colony) { return false }
+    colony = colony.after(move)
+  }
+
+  moves.size <= @deadline and all_hold_words(@lines, colony)
+}
+
+pub type Exam { pub readonly paper: Paper, pub readonly key: List<Move> }
+  claim @paper.is_solved_by(@key)
+
+pub fn Exam.of(take paper: Paper, take key: List<Move>) -> Exam? {
+  if paper.is_solved_by(key) { Exam { paper, key } } else { none }
+}

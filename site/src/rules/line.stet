@@ -1,0 +1,63 @@
+// A line of answer boxes, and what the ants spell on it.
+import ./colony { Colony }
+import ./trail { Square }
+import ./words
+
+// What stands for a box that has no pinned ant in it.
+pub const blank: u8 = '_'
+
+// The boxes run to the right from `start`, one for each letter of the answer that the teacher has
+// in mind.
+pub data Line { start: Square, answer: Text, question: Text }
+
+pub type Mark = unfinished | word | not_a_word
+
+pub fn Line.size(self) -> Int { @answer.size }
+
+pub fn Line.box(self, index: Int) -> Square {
+  Square { column: @start.column + index, row: @start.row }
+}
+
+// Which of the line's boxes a square is, if it's one of them.
+pub fn Line.index_of(self, square: Square) -> Int? {
+  index = square.column - @start.column
+  if square.row == @start.row and 0 <= index < @size() { index } else { none }
+}
+
+// Only a pinned ant counts as written. One that's passing through a box leaves it blank.
+pub fn Line.letters(self, colony: Colony) -> List<u8> {
+  claim result.size == @size()
+  claim every index, letter in result {
+    if letter != blank {
+      any ant in colony.ants {
+        ant.is_pinned and ant.letter == letter and ant.square() == @box(index)
+      }
+    }
+  }
+
+  claim every index, letter in result {
+    every ant in colony.ants {
+      if ant.is_pinned and ant.square() == @box(index) { letter == ant.letter }
+    }
+  }
+
+  List.filled_by(@size(), index => {
+    colony.ants.first_where(ant => ant.is_pinned and ant.square() == @box(index))?.letter else blank
+  })
+}
+
+// Any listed word will do, whatever the teacher had in mind.
+pub fn Line.mark(self, colony: Colony) -> Mark {
+  letters = @letters(colony)
+  if letters.has(blank) { return :unfinished }
+  if words.listed.any(word => word.bytes == letters) { :word } else { :not_a_word }
+}
+
+pub fn all_hold_words(lines: [Line], colony: Colony) -> Bool {
+  claim result == every line in lines {
+    not line.letters(colony).has(blank)
+      and any word in words.listed { word.bytes == line.letters(colony) }
+  }
+
+  lines.all(line => line.mark(colony) == :word)
+}

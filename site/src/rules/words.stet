@@ -1,0 +1,14 @@
+// The built-in words, which are in capitals and have three to five letters.
+
+const word_file: Str = embed "words.txt"
+
+pub const listed: List<Text> = word_file.words().list().map(word => Text(word))
+
+// The listed words of one length that can be put together from some of these letters.
+pub fn made_from(letters: [u8], length: Int) -> List<Text> {
+  listed.filter(word => word.size == length and can_make(word, letters))
+}
+
+fn can_make(word: [u8], letters: [u8]) -> Bool {
+  word.all(letter => word.count(it => it == letter) <= letters.count(it => it == letter))
+}
