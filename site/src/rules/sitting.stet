@@ -1,0 +1,85 @@
+// One attempt at an exam, with its history.
+import ./colony { Colony, Move }
+import ./exam { Exam }
+import ./line { all_hold_words }
+
+pub type Outcome = writing | passed | collected
+
+// `colonies` has the ants as they were at each tick. After a rewind, it and `moves` still hold the
+// later ticks, until a different move is made.
+pub type Sitting {
+  pub readonly exam: Exam,
+  pub readonly moves: List<Move>,
+  pub readonly colonies: List<Colony>,
+  pub readonly tick: Int,
+}
+  claim 0 <= @tick <= @moves.size and @colonies.size == @moves.size + 1
+  // The history is just what the moves make of the starting position.
+  claim @colonies[0] == @exam.paper.start
+  claim every at, move in @moves { @colonies[at + 1] == @colonies[at].after(move) }
+  // Nothing happens once the teacher has collected the page.
+  claim every at in 0..@moves.size { at < @exam.paper.deadline }
+
+pub fn Sitting.new(take exam: Exam) -> Sitting {
+  claim result.tick == 0 and result.moves.is_empty() and result.exam == exam
+
+  start = exam.paper.start
+  Sitting { exam, moves: [], colonies: [start], tick: 0 }
+}
+
+pub fn Sitting.colony(self) -> read Colony { @colonies[@tick] }
+
+pub fn Sitting.ticks_left(self) -> Int { @exam.paper.deadline - @tick }
+
+pub fn Sitting.outcome(self) -> Outcome {
+  claim (result == :passed) == all_hold_words(@exam.paper.lines, @colony())
+  claim if result == :writing { @tick < @exam.paper.deadline }
+  claim if result == :collected { @tick >= @exam.paper.deadline }
+
+  if all_hold_words(@exam.paper.lines, @colony()) { return :passed }
+  if @ticks_left() > 0 { :writing } else { :collected }
+}
+
+// Spends a tick on a move. Returns false if the exam is over, or the move isn't allowed.
+pub fn Sitting.play(edit self, move: Move) -> ignorable Bool {
+  claim result == ((old self).outcome() == :writing and (old self).colony().allows(move))
+  claim if not result { self == old self }
+  claim if result {
+    @tick == old @tick + 1 and @colony() == (old self).colony().after(move)
+  }
+
+  // The past is never rewritten.
+  claim every at in 0..=old @tick { @colonies[at] == (old @colonies)[at] }
+  claim @exam == old @exam
+
+  if @outcome() != :writing or not @colony().allows(move) { return false }
+  if @moves.get(@tick) != move {
+    next = @colony().after(move)
+    @moves.truncate(@tick)
+    @moves.push(move)
+    @colonies.truncate(@tick + 1)
+    @colonies.push(next)
+  }
+
+  @tick += 1
+  true
+}
+
+pub fn Sitting.rewind_to(edit self, tick: Int) {
+  require 0 <= tick <= @tick
+
+  // Every ant has the position, the direction and the sugar that it had at that tick.
+  claim @tick == tick and @colony() == (old @colonies)[tick]
+  claim @moves == old @moves and @colonies == old @colonies and @exam == old @exam
+
+  @tick = tick
+}
+
+// Goes as near to a tick as it can. Going forward, it repeats the moves that were rewound, and then
+// it waits.
+pub fn Sitting.go_to(edit self, tick: Int) {
+  if tick < @tick { @rewind_to(max(tick, 0)) }
+  while @tick < tick {
+    if not @play(@moves.get(@tick) else :wait) { return }
+  }
+}

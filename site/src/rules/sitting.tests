@@ -1,0 +1,64 @@
+import ./samples
+
+fn sitting_after(moves: Str) -> Sitting {
+  var sitting = Sitting(samples.exam())
+  for move in samples.moves(moves) { expect sitting.play(move) }
+  sitting
+}
+
+test "the key passes on its last move, and then nothing more can be played" {
+  var sitting = sitting_after(". 0 . . . 2 . . .")
+  expect sitting.outcome() == :writing
+  expect sitting.play(:sugar(1)) and sitting.outcome() == :passed
+  expect not sitting.play(:wait) and sitting.tick == 10
+}
+
+test "the page is collected at the deadline, and a rewind gets it back" {
+  var sitting = sitting_after("")
+  sitting.go_to(99)
+  expect sitting.tick == 16 and sitting.outcome() == :collected
+  expect not sitting.play(:sugar(0))
+  sitting.go_to(15)
+  expect sitting.outcome() == :writing
+}
+
+test "an ant can't be given sugar twice" {
+  var sitting = sitting_after("0")
+  expect not sitting.play(:sugar(0)) and sitting.tick == 1
+}
+
+test "going forward repeats what was rewound, until another move is made" {
+  var sitting = sitting_after(samples.top.key)
+  sitting.go_to(-5)
+  expect sitting.colony() == samples.exam().paper.start
+  sitting.play(:wait)
+  sitting.go_to(16)
+  expect sitting.tick == 10 and sitting.outcome() == :passed
+
+  sitting.go_to(1)
+  sitting.play(:wait)
+  sitting.go_to(16)
+  expect sitting.colony().ants.all(ant => not ant.is_pinned)
+}
+
+type AntIndex = Int where 0 <= it < 4
+type Tick = Int where 0 <= it <= 16
+type Step = wait | sugar(AntIndex) | rewind(Tick)
+
+test "however it's rewound, the page is as if only the kept moves had been played" (
+  steps: List<Step>,
+) {
+  var sitting = sitting_after(""), kept = List<Text>()
+  for step in steps {
+    match step {
+      :wait => if sitting.play(:wait) { kept.push(".") }
+      :sugar(ant) => if sitting.play(:sugar(ant)) { kept.push("{ant}") }
+      :rewind(tick) => if tick <= kept.size {
+        sitting.go_to(tick)
+        kept.truncate(tick)
+      }
+    }
+
+    expect sitting.tick == kept.size and sitting.colony() == samples.colony_after(kept.join(" "))
+  }
+}
