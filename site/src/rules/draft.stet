@@ -7,6 +7,7 @@ import ./trail { Heading, Square, Trail }
 
 pub data Draft {
   title: Text,
+  advice: Text = "",
   // Each line has the column and row of its first box, its answer and its question.
   lines: List<((Int, Int), Text, Text)>,
   // Each trail is a list of its corners.
@@ -27,7 +28,14 @@ pub fn Draft.exam(self) -> Exam? {
   }
 
   lines = @lines.map(((at, answer, question)) => Line { start: square(at), answer, question })
-  paper = Paper { title: @title, lines, start: try Colony.of(ants), deadline: @deadline }
+  paper = Paper {
+    title: @title,
+    advice: @advice,
+    lines,
+    start: try Colony.of(ants),
+    deadline: @deadline,
+  }
+
   Exam.of(paper, try parse_moves(@key))
 }
 

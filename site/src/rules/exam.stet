@@ -3,7 +3,7 @@ import ./colony { Colony, Move }
 import ./line { Line, all_hold_words }
 
 // The teacher collects the page once `deadline` ticks have gone by.
-pub data Paper { title: Text, lines: List<Line>, start: Colony, deadline: Int }
+pub data Paper { title: Text, advice: Text, lines: List<Line>, start: Colony, deadline: Int }
 
 // Whether every move is allowed, and they leave a word on every line in time.
 pub fn Paper.is_solved_by(self, moves: [Move]) -> Bool {

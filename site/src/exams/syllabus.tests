@@ -1,0 +1,59 @@
+import ../rules/colony { Colony, Move }
+import ../rules/line { all_hold_words }
+import ../rules/sitting { Sitting }
+
+expect Set.of(exams.map(exam => exam.paper.title)).size == 12
+
+test "each key spells the teacher's answers, with time to spare" {
+  for exam in exams {
+    var sitting = Sitting(exam)
+    for move in exam.key { expect sitting.play(move) }
+    expect sitting.outcome() == :passed and sitting.ticks_left() >= 6
+    for line in exam.paper.lines { expect line.letters(sitting.colony()) == line.answer.bytes }
+  }
+}
+
+test "every ant's trail goes through an answer box" {
+  for exam in exams {
+    for ant in exam.paper.start.ants {
+      expect ant.trail.squares.any(square => {
+        exam.paper.lines.any(line => line.index_of(square) is not none)
+      })
+    }
+  }
+}
+
+test "trails cross, but never run along together, where one would hide the other" {
+  for exam in exams {
+    var steps = Set<(Int, Int)>()
+    for trail in Set.of(exam.paper.start.ants.map(ant => ant.trail.squares)) {
+      for place, from in trail {
+        to = trail[(place + 1) % trail.size]
+        step = (from.column + to.column, from.row + to.row)
+        expect not steps.has(step)
+        steps.add(step)
+      }
+    }
+  }
+}
+
+test "Athletics can't be passed by pinning ants only in the boxes, as its advice says" {
+  paper = exams[4].paper
+  var colonies = Set.of([paper.start])
+  for _ in 0..paper.deadline {
+    var later = Set<Colony>()
+    for colony in colonies {
+      later.add(colony.after(:wait))
+      for index, ant in colony.ants {
+        if paper.lines[0].index_of(ant.square()) is not none {
+          later.add(colony.after(:sugar(index)))
+        }
+      }
+    }
+
+    colonies = later
+  }
+
+  expect paper.title == "Athletics"
+  for colony in colonies { expect not all_hold_words(paper.lines, colony) }
+}
