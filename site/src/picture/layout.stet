@@ -1,0 +1,40 @@
+// Where the squares of an exam fall on the canvas.
+import ../rules/exam { Paper }
+import ../rules/trail { Square }
+
+// The picture is drawn in these units, whatever its size on the screen.
+pub const width = 720.0
+pub const height = 600.0
+
+const margin = 12.0
+const largest_cell = 96.0
+
+pub data Point { x: F64, y: F64 }
+
+pub fn Point.toward(self, other: Point, share: F64) -> Point {
+  Point { x: @x + (other.x - @x) * share, y: @y + (other.y - @y) * share }
+}
+
+pub fn Point.distance_to(self, other: Point) -> F64 { (other.x - @x).hypot(other.y - @y) }
+
+// `corner` is the top left of the square in column 0 and row 0.
+pub data Layout { cell: F64, corner: Point }
+
+// Centers the exam's trails, and makes them as large as will fit.
+pub fn Layout.of(paper: Paper) -> Layout {
+  squares = paper.start.ants.flat_map(ant => ant.trail.squares)
+  columns = F64(squares.map(square => square.column).max() else 0) + 1.0
+  rows = F64(squares.map(square => square.row).max() else 0) + 1.0
+  cell = min(largest_cell, min((width - 2.0 * margin) / columns, (height - 2.0 * margin) / rows))
+  Layout {
+    cell,
+    corner: Point { x: (width - cell * columns) / 2.0, y: (height - cell * rows) / 2.0 },
+  }
+}
+
+pub fn Layout.center(self, square: Square) -> Point {
+  Point {
+    x: @corner.x + (F64(square.column) + 0.5) * @cell,
+    y: @corner.y + (F64(square.row) + 0.5) * @cell,
+  }
+}

@@ -1,0 +1,61 @@
+// The canvas on which the ants march.
+import browser
+import ../picture/layout { Layout }
+import ../picture/scene { Scene }
+import ../state/desk
+
+const ticks_a_second = 4.0
+
+live page_layout = Layout.of(desk.paper)
+
+pub view Board() {
+  var shown_time = 0.0
+
+  fn animate(canvas: HTMLCanvasElement) {
+    pen = canvas.get_context("2d") else return
+    var last_frame = await Window.next_frame()
+    loop {
+      now = await Window.next_frame()
+      is_calm = Window.matches_media("(prefers-reduced-motion: reduce)")
+      tick = F64(desk.sitting.tick)
+      @shown_time = if is_calm {
+        tick
+      } else {
+        caught_up(@shown_time, tick, (now - last_frame) / 1000.0)
+      }
+
+      last_frame = now
+
+      fit_to_screen(canvas, pen)
+      seconds = if is_calm { 0.0 } else { now / 1000.0 }
+      scene.draw(pen, desk.sitting, Scene { layout: @page_layout, time: @shown_time, seconds })
+    }
+  }
+
+  <canvas
+    width="720"
+    height="600"
+    role="img"
+    aria-label="The answer page"
+    on.mount={await animate(element)}
+  ></canvas>
+}
+
+// The ants walk at a steady pace, and hurry if they have several ticks to make up.
+fn caught_up(shown: F64, tick: F64, seconds: F64) -> F64 {
+  gap = tick - shown
+  longest = seconds * ticks_a_second * max(1.0, gap.abs() * 1.5 - 0.5)
+  if gap.abs() <= longest { tick } else { shown + gap.clamp(-longest, longest) }
+}
+
+// Gives the canvas a pixel for each of the screen's, so that the letters are sharp.
+fn fit_to_screen(canvas: HTMLCanvasElement, pen: CanvasRenderingContext2D) {
+  pixels = (F64(canvas.client_width) * window.device_pixel_ratio).round().to_int_clamped(1, 4096)
+  scale = F64(pixels) / layout.width
+  if canvas.width != pixels {
+    canvas.width = pixels
+    canvas.height = (layout.height * scale).floor().to_int_clamped(1, 4096)
+  }
+
+  pen.set_transform(scale, 0, 0, scale, 0, 0)
+}
