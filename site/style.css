@@ -22,4 +22,59 @@
     var(--night);
 }
 
-canvas { display: block; width: 720px }
+.dream > header {
+  display: flex;
+  align-items: center;
+  gap: 0.25rem;
+  height: 3.5rem;
+}
+
+h1 { margin-inline-end: auto; color: var(--paper); font-size: 1.5rem; font-style: italic }
+
+/* The two pages of the booklet lie side by side, as large as the window allows. */
+.dream {
+  --left-page: 23rem;
+  --right-page: clamp(28rem, min((100dvh - 12.5rem) * 1.2, 100vw - 26.5rem), 64rem);
+  display: grid;
+  grid-template-columns: calc(var(--left-page) + var(--right-page));
+  place-content: start center;
+}
+
+main {
+  display: grid;
+  grid-template:
+    "questions board" 1fr
+    "roster board" auto
+    "clock clock" auto / var(--left-page) var(--right-page);
+}
+
+.questions { grid-area: questions; padding: 1.4rem 1.6rem 0; border-radius: 0.5rem 0 0 }
+.roster { grid-area: roster; padding: 0.6rem 1.6rem 1rem; border-radius: 0 0 0 0.5rem }
+.clock { grid-area: clock }
+
+.questions, .roster {
+  background: linear-gradient(to left, #2a244030, transparent 1.6rem), var(--paper);
+  color: var(--ink);
+  font-family: var(--font-heading);
+}
+
+.board {
+  grid-area: board;
+  display: grid;
+  align-items: center;
+  overflow: hidden;
+  border-radius: 0 0.5rem 0.5rem 0;
+  background: var(--paper);
+}
+
+canvas { display: block; width: 100%; aspect-ratio: 6 / 5; touch-action: manipulation; user-select: none }
+
+@media (max-width: 54rem) {
+  .dream { grid-template-columns: minmax(0, 40rem); padding-inline: 0.5rem }
+  h1 { font-size: 1.15rem }
+  main { grid-template: "questions" "board" "clock" "roster" / minmax(0, 1fr) }
+  .questions, .roster { padding: 0.7rem 0.9rem; background: var(--paper) }
+  .questions { border-radius: 0.5rem 0.5rem 0 0 }
+  .board { border-radius: 0 0 0.5rem 0.5rem }
+  .roster { margin-top: 0.5rem; border-radius: 0.5rem }
+}

@@ -1,13 +1,17 @@
 // The Crawling Exam: a puzzle in which ants carry off the letters of your answers.
 import ./views/board { Board }
 import ./views/clock { Clock }
+import ./views/questions { Questions }
+import ./views/roster { Roster }
 
 view Page() {
   <div class="dream dark">
     <header><h1>"The Crawling Exam"</h1></header>
     <main>
+      <Questions/>
       <Board/>
       <Clock/>
+      <Roster/>
     </main>
   </div>
 }

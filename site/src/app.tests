@@ -1,12 +1,63 @@
-import test_tabs { open_tab, role }
+import test_tabs { css, open_tab, wait }
+import ./player { answers, canvas, click_square, notice, play, point_at_square, time_left }
 
 with test_tabs
 
 test "the clock counts down as time goes by, and up again on a rewind" {
   tab = open_tab("/")
-  expect tab.texts(role(:timer)) == ["24 ticks left"] and tab.is_disabled("Rewind")
-  tab.click("Wait a tick")
-  tab.click("Wait a tick")
+  expect time_left(tab) == "24 ticks left" and tab.is_disabled("Rewind")
+  play(tab, ". .")
   tab.click("Rewind")
-  expect tab.texts(role(:timer)) == ["23 ticks left"]
+  expect time_left(tab) == "23 ticks left"
+}
+
+test "clicking ants as they stand in the boxes spells a word" {
+  tab = open_tab("/")
+  play(tab, ". . .")
+  expect answers(tab) == ["___"]
+  click_square(tab, 4, 3)
+  expect answers(tab) == ["__T"] and notice(tab) == "T is pinned in box 3 of line 1."
+  play(tab, ".")
+  click_square(tab, 3, 3)
+  play(tab, ".")
+  click_square(tab, 2, 3)
+  expect answers(tab) == ["ANT"] and tab.texts(css(".mark")) == ["Correct."]
+  expect time_left(tab) == "16 ticks left" and tab.is_disabled("Wait a tick")
+}
+
+test "a second click on an ant, or one on bare paper, costs no time" {
+  tab = open_tab("/")
+  click_square(tab, 5, 2)
+  expect time_left(tab) == "24 ticks left"
+  click_square(tab, 1, 3)
+  expect notice(tab) == "T is pinned outside the boxes."
+  click_square(tab, 1, 3)
+  expect notice(tab) == "T has its sugar already. Rewind to take it back."
+  expect time_left(tab) == "23 ticks left"
+}
+
+test "a press that slides off, is interrupted or uses the right button drops no sugar" {
+  tab = open_tab("/")
+  point_at_square(tab, 1, 3)
+  tab.right_click(canvas)
+  point_at_square(tab, 1, 3)
+  tab.pointer_down()
+  point_at_square(tab, 0, 1)
+  tab.pointer_up()
+  (x, y) = player.spelling_point(tab, 1, 3)
+  tab.finger_down(canvas, x, y)
+  tab.cancel_touch()
+  expect time_left(tab) == "24 ticks left"
+
+  tab.finger_down(canvas, x, y)
+  tab.finger_up()
+  expect time_left(tab) == "23 ticks left"
+}
+
+test "a rewind takes the sugar back" {
+  tab = open_tab("/")
+  play(tab, ". . . 0")
+  expect tab.texts(css(".roster .pinned")) == ["T"]
+  tab.click("Rewind")
+  expect answers(tab) == ["___"] and tab.count(css(".roster .pinned")) == 0
 }

@@ -81,7 +81,7 @@ fn draw_load(pen: Pen, ant: Portrait) {
   pen.fill_style = "white"
   write(pen, "{Char(ant.letter)}", 0.0, 0.0, 32.0)
   (x, y) = (-36.5 * ant.pose.angle.cos(), -36.5 * ant.pose.angle.sin())
-  write(pen, "{ant.number}", x, y, 16.0, family: "system-ui, sans-serif")
+  write(pen, "{ant.number}", x, y, 16.0, family: colors.sans)
 }
 
 // The lump falls from above, so it starts large and faint.

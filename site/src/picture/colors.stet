@@ -7,6 +7,7 @@ pub const ruling = "#dde0da"
 pub const ink = "#2a2440"
 pub const red_pen = "#c62832"
 pub const serif = "Georgia, 'Times New Roman', serif"
+pub const sans = "system-ui, sans-serif"
 
 // Each trail has a pencil, whose color its ants wear too.
 pub table Pencil | strong: Literal | line: Literal | dark: Literal {

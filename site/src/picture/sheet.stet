@@ -36,15 +36,13 @@ pub fn draw_boxes(pen: Pen, layout: Layout, line: Line, number: Int) {
     pen.stroke()
   }
 
-  first = layout.center(line.start)
+  corner = layout.center(line.start)
+  (x, y) = (corner.x - layout.cell / 2.0, corner.y - layout.cell / 2.0)
   pen.fill_style = colors.ink
-  write(
-    pen,
-    "{number}.",
-    first.x - layout.cell * 0.72,
-    first.y - layout.cell * 0.3,
-    layout.cell * 0.3,
-  )
+  rounded_square(pen, x, y, 20.0, 4.0)
+  pen.fill()
+  pen.fill_style = colors.paper
+  write(pen, "{number}", x, y, 14.0, family: colors.sans)
 }
 
 pub fn draw_trails(pen: Pen, layout: Layout, colony: Colony) {

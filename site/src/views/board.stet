@@ -1,15 +1,35 @@
 // The canvas on which the ants march.
 import browser
-import ../picture/layout { Layout }
+import ../picture/layout { Layout, Point }
+import ../picture/pose { poses }
 import ../picture/scene { Scene }
 import ../state/desk
 
 const ticks_a_second = 4.0
 
+data Press { ant: Int, at: Point }
+
 live page_layout = Layout.of(desk.paper)
 
 pub view Board() {
   var shown_time = 0.0
+  var press: Press? = none
+
+  fn begin_press(event: PointerEvent) {
+    @press = none
+    if event.button != 0 { return }
+    at = point_of(event)
+    @press = ant_near(at, @shown_time).map(ant => Press { ant, at })
+  }
+
+  // Sliding off before letting go calls the sugar off.
+  fn end_press(event: PointerEvent) {
+    began = @press else return
+    @press = none
+    if point_of(event).distance_to(began.at) < @page_layout.cell / 2.0 {
+      desk.drop_sugar(began.ant)
+    }
+  }
 
   fn animate(canvas: HTMLCanvasElement) {
     pen = canvas.get_context("2d") else return
@@ -32,13 +52,30 @@ pub view Board() {
     }
   }
 
-  <canvas
-    width="720"
-    height="600"
-    role="img"
-    aria-label="The answer page"
-    on.mount={await animate(element)}
-  ></canvas>
+  <div class="board">
+    <canvas
+      width="720"
+      height="600"
+      role="img"
+      aria-label="The answer page"
+      on.mount={await animate(element)}
+      on.pointerdown={begin_press(event)}
+      on.pointerup={end_press(event)}
+      on.pointercancel={@press = none}
+      on.pointerleave={@press = none}
+    ></canvas>
+  </div>
+}
+
+fn point_of(event: PointerEvent) -> Point {
+  Point { x: event.x * layout.width / event.width, y: event.y * layout.height / event.height }
+}
+
+// This goes by where the ants are drawn, since that's what the player aims at.
+fn ant_near(at: Point, time: F64) -> Int? {
+  distances = poses(desk.sitting, time, @page_layout).map(pose => pose.at.distance_to(at))
+  nearest = try distances.min()
+  if nearest < @page_layout.cell * 0.6 { distances.find(nearest) } else { none }
 }
 
 // The ants walk at a steady pace, and hurry if they have several ticks to make up.

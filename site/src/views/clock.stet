@@ -13,5 +13,6 @@ pub view Clock() {
       </button>
     </div>
     <p role="timer">"{desk.sitting.ticks_left().with_noun("tick", "ticks")} left"</p>
+    <p role="status">{desk.notice}</p>
   </section>
 }

@@ -1,0 +1,42 @@
+// What a player does, for the page tests.
+import test_tabs { BrowserTab, css, role, wait }
+
+pub const canvas = css("canvas")
+
+// Where a square's center is on the canvas in Spelling, whose seven columns and four rows of 96
+// units sit in the middle of 720 by 600.
+pub fn spelling_point(tab: BrowserTab, column: Int, row: Int) -> (F64, F64) {
+  scale = tab.bounding_box(canvas).width / 720.0
+  ((72.0 + 96.0 * F64(column)) * scale, (156.0 + 96.0 * F64(row)) * scale)
+}
+
+pub fn point_at_square(tab: BrowserTab, column: Int, row: Int) {
+  (x, y) = spelling_point(tab, column, row)
+  tab.point_at(canvas, x, y)
+}
+
+// Lets the ants finish their steps first, as a player would.
+pub fn click_square(tab: BrowserTab, column: Int, row: Int) {
+  wait(1s)
+  point_at_square(tab, column, row)
+  tab.pointer_down()
+  tab.pointer_up()
+}
+
+// Plays moves that are written as an exam's key is, with the page's buttons.
+pub fn play(tab: BrowserTab, moves: Str) {
+  for move in moves.words() {
+    match move.to_int() {
+      some(ant) => tab.click(css(".roster li:nth-child({ant + 1}) button"))
+      none => tab.click("Wait a tick")
+    }
+  }
+}
+
+pub fn answers(tab: BrowserTab) -> List<Text> {
+  tab.texts(css(".letters")).map(letters => letters.replace(" ", ""))
+}
+
+pub fn time_left(tab: BrowserTab) -> Text { tab.texts(role(:timer)).join("") }
+
+pub fn notice(tab: BrowserTab) -> Text { tab.texts(css(".clock [role=status]")).join("") }

@@ -1,0 +1,38 @@
+// The question page, which shows what each line says so far.
+import icons { Icon }
+import ../rules/line { Line, blank }
+import ../state/desk
+
+pub view Questions() {
+  <section class="questions light">
+    <h2>{desk.paper.title}</h2>
+    <p class="advice">{desk.paper.advice}</p>
+    <ol>
+      for i, line in desk.paper.lines key i { <Question line={line}/> }
+    </ol>
+  </section>
+}
+
+view Question(line: Line) {
+  live letters = line.letters(desk.colony)
+
+  <li>
+    <p>{line.question}</p>
+    <div class="answer">
+      <span class="letters">
+        for i, letter in @letters key i {
+          <span class.blank={letter == blank}>"{Char(letter)}"</span>
+        }
+      </span>
+      match line.mark(desk.colony) {
+        :word => <span class="mark"><Icon name={icons.check}/>{praise(line, @letters)}</span>
+        :not_a_word => <span class="mark"><Icon name={icons.x}/>"Not on my list."</span>
+        :unfinished => ""
+      }
+    </div>
+  </li>
+}
+
+fn praise(line: Line, letters: [u8]) -> Str {
+  if letters == line.answer.bytes { "Correct." } else { "Well, it's a word." }
+}

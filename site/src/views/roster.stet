@@ -1,0 +1,26 @@
+// The ants in their marching order, each as a button that drops sugar on it.
+import ../picture/colors
+import ../state/desk
+import ../state/wording
+
+pub view Roster() {
+  <section class="roster light">
+    <h3>"Marching order"</h3>
+    <ol>
+      for i, ant in desk.colony.ants key i {
+        <li>
+          <button
+            class="plain"
+            class.pinned={ant.is_pinned}
+            style.--pencil={colors.pencil_for(ant, desk.colony).strong}
+            aria-label="Sugar for ant {i + 1}: {wording.describe(ant, desk.paper.lines)}"
+            on.click={desk.drop_sugar(i)}
+          >
+            "{Char(ant.letter)}"
+          </button>
+          <small aria-hidden="true">"{i + 1}"</small>
+        </li>
+      }
+    </ol>
+  </section>
+}
