@@ -1,11 +1,13 @@
 // The Crawling Exam: a puzzle in which ants carry off the letters of your answers.
+import widgets/tooltips
+import ./state/keys
 import ./views/board { Board }
 import ./views/clock { Clock }
 import ./views/questions { Questions }
 import ./views/roster { Roster }
 
 view Page() {
-  <div class="dream dark">
+  <div class="dream dark" on.keydown={keys.press(event)}>
     <header><h1>"The Crawling Exam"</h1></header>
     <main>
       <Questions/>
@@ -13,5 +15,6 @@ view Page() {
       <Clock/>
       <Roster/>
     </main>
+    <tooltips.Tooltips/>
   </div>
 }

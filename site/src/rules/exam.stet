@@ -16,6 +16,18 @@ pub fn Paper.is_solved_by(self, moves: [Move]) -> Bool {
   moves.size <= @deadline and all_hold_words(@lines, colony)
 }
 
+// The ants that would fill a box if they were given sugar now.
+pub fn Paper.free_in_boxes(self, colony: Colony) -> List<Int> {
+  var found = List<Int>()
+  for index, ant in colony.ants {
+    if not ant.is_pinned and @lines.any(line => line.index_of(ant.square()) is not none) {
+      found.push(index)
+    }
+  }
+
+  found
+}
+
 pub type Exam { pub readonly paper: Paper, pub readonly key: List<Move> }
   claim @paper.is_solved_by(@key)
 

@@ -3,7 +3,10 @@ import ../exams/syllabus
 import ../rules/sitting { Sitting }
 import ./wording
 
+const running_tick = 600ms
+
 pub var sitting = Sitting(syllabus.exams[0])
+pub var is_running = false
 
 // What came of the last thing that the player tried, if that needs saying.
 pub var notice = ""
@@ -13,22 +16,63 @@ pub live colony = @sitting.colony()
 pub live outcome = @sitting.outcome()
 pub live is_writing = @outcome == :writing
 
-pub fn wait() {
+// Whatever the player does stops the clock, and makes the last notice stale.
+fn interrupt() {
+  @is_running = false
   @notice = ""
+}
+
+pub fn wait() {
+  interrupt()
   @sitting.play(:wait)
 }
 
-pub fn rewind() {
-  @notice = ""
-  @sitting.go_to(@sitting.tick - 1)
+pub fn go_to(tick: Int) {
+  interrupt()
+  @sitting.go_to(tick)
+}
+
+pub fn rewind() { go_to(@sitting.tick - 1) }
+
+pub fn stop() { @is_running = false }
+
+pub fn run_or_stop() {
+  was_running = @is_running
+  interrupt()
+  @is_running = @is_writing and not was_running
+}
+
+task run_clock {
+  run while @is_running
+
+  while @sitting.play(:wait) and @is_writing {
+    await sleep(running_tick)
+
+    // A hidden tab gets no frames, so the teacher doesn't come while the player is away.
+    _ = await Window.next_frame()
+  }
+
+  @is_running = false
 }
 
 pub fn drop_sugar(ant: Int) {
+  interrupt()
   @notice = if @sitting.play(:sugar(ant)) {
     "{wording.describe(@colony.ants[ant], @paper.lines)}."
   } else if @is_writing {
     "{Char(@colony.ants[ant].letter)} has its sugar already. Rewind to take it back."
   } else {
     "Pencils are down. Rewind to change anything."
+  }
+}
+
+// Typing a letter pins only an ant that's in a box, so that a stray key does no harm.
+pub fn write_letter(letter: u8) {
+  interrupt()
+  if not @is_writing { return }
+  match @paper.free_in_boxes(@colony).filter(ant => @colony.ants[ant].letter == letter) {
+    [ant] => drop_sugar(ant)
+    [] => @notice = "No free {Char(letter)} is standing in a box."
+    else => @notice = "More than one {Char(letter)} is in a box. Click the one that you mean."
   }
 }

@@ -18,6 +18,7 @@ pub view Board() {
   fn begin_press(event: PointerEvent) {
     @press = none
     if event.button != 0 { return }
+    desk.stop()
     at = point_of(event)
     @press = ant_near(at, @shown_time).map(ant => Press { ant, at })
   }

@@ -5,14 +5,77 @@ import ../state/desk
 pub view Clock() {
   <section class="clock" aria-label="The clock">
     <div class="buttons">
-      <button disabled={desk.sitting.tick == 0} on.click={desk.rewind()}>
+      <button
+        class="icon"
+        aria-label="Back to the start"
+        data-tip="Back to the start"
+        data-tip-keys="Home"
+        disabled={desk.sitting.tick == 0}
+        on.click={desk.go_to(0)}
+      >
+        <Icon name={icons.rotate_ccw}/>
+      </button>
+      <button
+        data-tip="Take back a tick"
+        data-tip-keys="←"
+        disabled={desk.sitting.tick == 0}
+        on.click={desk.rewind()}
+      >
         <Icon name={icons.step_back}/>"Rewind"
       </button>
-      <button class="primary" disabled={not desk.is_writing} on.click={desk.wait()}>
+      <button
+        class="primary"
+        data-tip="Let every free ant take a step"
+        data-tip-keys="→"
+        disabled={not desk.is_writing}
+        on.click={desk.wait()}
+      >
         "Wait a tick"<Icon name={icons.step_forward}/>
       </button>
+      <RunButton/>
     </div>
-    <p role="timer">"{desk.sitting.ticks_left().with_noun("tick", "ticks")} left"</p>
+    <Timeline/>
+    <p role="timer" class.urgent={desk.is_writing and desk.sitting.ticks_left() <= 5}>
+      "{desk.sitting.ticks_left().with_noun("tick", "ticks")} left"
+    </p>
     <p role="status">{desk.notice}</p>
   </section>
+}
+
+view RunButton() {
+  live label = if desk.is_running { "Stop the clock" } else { "Run the clock" }
+
+  <button
+    class="icon"
+    aria-label={@label}
+    data-tip={@label}
+    data-tip-keys="↑"
+    disabled={not desk.is_writing}
+    on.click={desk.run_or_stop()}
+  >
+    <Icon name={if desk.is_running { icons.pause } else { icons.play }}/>
+  </button>
+}
+
+// Each lump of sugar is marked at the tick that it took. One that's been rewound is faint.
+view Timeline() {
+  <div class="timeline" style.--deadline={desk.paper.deadline}>
+    <div class="marks" aria-hidden="true">
+      for tick, move in desk.sitting.moves key tick {
+        :sugar(ant) = move else continue
+        <span class="lump" class.rewound={tick >= desk.sitting.tick} style.--tick={tick + 1}>
+          "{Char(desk.colony.ants[ant].letter)}"
+        </span>
+      }
+      <span class="par" style.--tick={desk.sitting.exam.key.size}>"A+"</span>
+    </div>
+    <input
+      type="range"
+      aria-label="Tick"
+      min="0"
+      max={desk.paper.deadline}
+      value={desk.sitting.tick}
+      on.input={desk.go_to(value)}
+    />
+  </div>
 }

@@ -1,0 +1,30 @@
+// The keyboard's commands.
+import widgets/shortcuts { Command }
+import ./desk
+
+pub type Action = wait | rewind | start_over | run | sugar(letter: u8)
+
+pub const clock_commands: List<Command<Action>> = [
+  Command { id: :wait, label: "Wait a tick", keys: "right" },
+  Command { id: :rewind, label: "Rewind a tick", keys: "left" },
+  Command { id: :run, label: "Run or stop the clock", keys: "up" },
+  Command { id: :start_over, label: "Back to the start", keys: "home" },
+]
+
+const letter_commands: List<Command<Action>> = "ABCDEFGHIJKLMNOPQRSTUVWXYZ".bytes.map(letter => {
+  name = "{Char(letter)}"
+  Command { id: Action.sugar(letter), label: "Pin {name}", keys: name.lower_ascii() }
+})
+
+var listener = shortcuts.Listener()
+
+pub fn press(event: KeyEvent) {
+  chosen = @listener.press(event, clock_commands + letter_commands) else return
+  match chosen {
+    :wait => desk.wait()
+    :rewind => desk.rewind()
+    :start_over => desk.go_to(0)
+    :run => if not event.repeat { desk.run_or_stop() }
+    :sugar(letter) => if not event.repeat { desk.write_letter(letter) }
+  }
+}

@@ -1,0 +1,69 @@
+import test_tabs { css, open_tab, wait }
+import ../player { answers, notice, play, time_left }
+
+with test_tabs
+
+test "the timeline goes back and forth through the sugar, and stops where the exam was passed" {
+  tab = open_tab("/")
+  play(tab, ". . . 0 . 1 . 2")
+  tab.type("Tick", "5")
+  expect answers(tab) == ["__T"] and tab.texts(css(".lump.rewound")) == ["N", "A"]
+  tab.type("Tick", "20")
+  expect answers(tab) == ["ANT"] and tab.value("Tick") == "8"
+  tab.type("Tick", "22")
+  expect tab.value("Tick") == "8"
+
+  tab.click("Back to the start")
+  play(tab, "1")
+  expect tab.texts(css(".lump")) == ["N"]
+}
+
+test "a lump's mark is above the tick that it took" {
+  tab = open_tab("/")
+  play(tab, ". . . . . 1")
+  (marks, lump) = (tab.bounding_box(css(".marks")), tab.bounding_box(css(".lump")))
+  expect (lump.x + lump.width / 2.0 - (marks.x + marks.width * 6.0 / 24.0)).abs() < 1.0
+}
+
+test "the clock runs until it's stopped, sugar is dropped, or time is up" {
+  tab = open_tab("/")
+  tab.set_frame_rate(10)
+  tab.click("Run the clock")
+  wait(1s)
+  tab.click("Stop the clock")
+  wait(2s)
+  expect time_left(tab) == "22 ticks left"
+
+  tab.click("Run the clock")
+  play(tab, "0")
+  wait(2s)
+  expect time_left(tab) == "20 ticks left"
+
+  tab.click("Run the clock")
+  wait(20s)
+  expect time_left(tab) == "0 ticks left" and tab.is_disabled("Run the clock")
+}
+
+test "the clock doesn't run while the tab is hidden" {
+  tab = open_tab("/")
+  tab.click("Run the clock")
+  tab.hide()
+  wait(30s)
+  expect time_left(tab) == "23 ticks left"
+}
+
+test "an exam can be passed with the keyboard alone" {
+  tab = open_tab("/")
+  tab.press("t")
+  expect notice(tab) == "No free T is standing in a box." and time_left(tab) == "24 ticks left"
+  for key in "right right right right left t right n right a".words() { tab.press(key) }
+  expect answers(tab) == ["ANT"]
+  tab.press("home")
+  expect time_left(tab) == "24 ticks left"
+}
+
+test "an arrow key on the timeline moves one tick, and not two" {
+  tab = open_tab("/")
+  tab.press_in("Tick", "right")
+  expect time_left(tab) == "23 ticks left"
+}
