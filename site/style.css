@@ -69,6 +69,8 @@ main {
 
 canvas { display: block; width: 100%; aspect-ratio: 6 / 5; touch-action: manipulation; user-select: none }
 
+canvas.aiming { cursor: pointer }
+
 @media (max-width: 54rem) {
   .dream { grid-template-columns: minmax(0, 40rem); padding-inline: 0.5rem }
   h1 { font-size: 1.15rem }

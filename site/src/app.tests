@@ -61,3 +61,11 @@ test "a rewind takes the sugar back" {
   tab.click("Rewind")
   expect answers(tab) == ["___"] and tab.count(css(".roster .pinned")) == 0
 }
+
+test "a line says so once no word can fit it" {
+  tab = open_tab("/")
+  play(tab, ". 0")
+  expect answers(tab) == ["T__"] and tab.count(css(".mark")) == 0
+  play(tab, ". 1")
+  expect tab.texts(css(".mark")) == ["No word fits now."]
+}

@@ -2,6 +2,7 @@
 import browser
 import ../rules/colony { Colony }
 import ../rules/line { Line }
+import ../rules/outlook
 import ../rules/trail { Square }
 import ./colors
 import ./layout { Layout, height, width }
@@ -45,13 +46,31 @@ pub fn draw_boxes(pen: Pen, layout: Layout, line: Line, number: Int) {
   write(pen, "{number}", x, y, 14.0, family: colors.sans)
 }
 
+// A trail is solid wherever a free ant can still reach, and dotted elsewhere.
 pub fn draw_trails(pen: Pen, layout: Layout, colony: Colony) {
-  pen.line_width = layout.cell * 0.065
+  pen.line_width = layout.cell * 0.04
+  pen.set_line_dash([0.0, layout.cell / 7.0])
   for ant in colony.ants {
     pen.stroke_style = colors.pencil_for(ant, colony).line
     trace(pen, layout, ant.trail.squares + ant.trail.squares[..2])
     pen.stroke()
   }
+
+  pen.set_line_dash(List<F64>())
+  pen.line_width = layout.cell * 0.07
+  for ant in colony.ants.filter(ant => not ant.is_pinned) {
+    pen.stroke_style = colors.pencil_for(ant, colony).line
+    trace(pen, layout, outlook.reach(ant, colony))
+    pen.stroke()
+  }
+}
+
+// Presses harder over the stretch that one ant can reach.
+pub fn draw_reach(pen: Pen, layout: Layout, colony: Colony, ant: Int) {
+  pen.line_width = layout.cell * 0.1
+  pen.stroke_style = colors.pencil_for(colony.ants[ant], colony).strong
+  trace(pen, layout, outlook.reach(colony.ants[ant], colony))
+  pen.stroke()
 }
 
 // Lays a path with rounded corners, from the edge of the first square to the edge of the last.

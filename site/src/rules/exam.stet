@@ -16,6 +16,8 @@ pub fn Paper.is_solved_by(self, moves: [Move]) -> Bool {
   moves.size <= @deadline and all_hold_words(@lines, colony)
 }
 
+pub fn Paper.letters(self) -> List<u8> { @start.ants.map(ant => ant.letter) }
+
 // The ants that would fill a box if they were given sugar now.
 pub fn Paper.free_in_boxes(self, colony: Colony) -> List<Int> {
   var found = List<Int>()

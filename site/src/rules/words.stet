@@ -9,6 +9,6 @@ pub fn made_from(letters: [u8], length: Int) -> List<Text> {
   listed.filter(word => word.size == length and can_make(word, letters))
 }
 
-fn can_make(word: [u8], letters: [u8]) -> Bool {
+pub fn can_make(word: [u8], letters: [u8]) -> Bool {
   word.all(letter => word.count(it => it == letter) <= letters.count(it => it == letter))
 }

@@ -7,6 +7,7 @@ const running_tick = 600ms
 
 pub var sitting = Sitting(syllabus.exams[0])
 pub var is_running = false
+var pointed_at: Int? = none
 
 // What came of the last thing that the player tried, if that needs saying.
 pub var notice = ""
@@ -15,6 +16,14 @@ pub live paper = @sitting.exam.paper
 pub live colony = @sitting.colony()
 pub live outcome = @sitting.outcome()
 pub live is_writing = @outcome == :writing
+
+// The ant whose way ahead is shown.
+pub live studied: Int? = match @pointed_at {
+  some(ant) if @is_writing and @colony.allows(:sugar(ant)) => ant
+  else => none
+}
+
+pub fn point_at(ant: Int?) { @pointed_at = ant }
 
 // Whatever the player does stops the clock, and makes the last notice stale.
 fn interrupt() {

@@ -7,7 +7,10 @@ import ../state/desk
 
 const ticks_a_second = 4.0
 
-data Press { ant: Int, at: Point }
+// A finger that rests this long on an ant is only looking at where it's going.
+const long_press_ms = 450.0
+
+data Press { ant: Int, at: Point, time_stamp: F64 }
 
 live page_layout = Layout.of(desk.paper)
 
@@ -20,16 +23,24 @@ pub view Board() {
     if event.button != 0 { return }
     desk.stop()
     at = point_of(event)
-    @press = ant_near(at, @shown_time).map(ant => Press { ant, at })
+    ant = ant_near(at, @shown_time)
+    desk.point_at(ant)
+    @press = ant.map(it => Press { ant: it, at, time_stamp: event.time_stamp })
   }
 
   // Sliding off before letting go calls the sugar off.
   fn end_press(event: PointerEvent) {
     began = @press else return
     @press = none
-    if point_of(event).distance_to(began.at) < @page_layout.cell / 2.0 {
-      desk.drop_sugar(began.ant)
-    }
+    is_long = event.touch and event.time_stamp - began.time_stamp >= long_press_ms
+    has_slid = point_of(event).distance_to(began.at) > @page_layout.cell / 2.0
+    if not is_long and not has_slid { desk.drop_sugar(began.ant) }
+  }
+
+  // A finger leaves when it lifts, and the forecast stays so that it can be read.
+  fn leave(event: PointerEvent) {
+    @press = none
+    if not event.touch { desk.point_at(none) }
   }
 
   fn animate(canvas: HTMLCanvasElement) {
@@ -49,7 +60,12 @@ pub view Board() {
 
       fit_to_screen(canvas, pen)
       seconds = if is_calm { 0.0 } else { now / 1000.0 }
-      scene.draw(pen, desk.sitting, Scene { layout: @page_layout, time: @shown_time, seconds })
+      scene.draw(pen, desk.sitting, Scene {
+        layout: @page_layout,
+        time: @shown_time,
+        seconds,
+        studied: desk.studied,
+      })
     }
   }
 
@@ -57,13 +73,16 @@ pub view Board() {
     <canvas
       width="720"
       height="600"
+      class.aiming={desk.studied is not none}
       role="img"
       aria-label="The answer page"
       on.mount={await animate(element)}
       on.pointerdown={begin_press(event)}
+      on.pointermove={desk.point_at(ant_near(point_of(event), @shown_time))}
       on.pointerup={end_press(event)}
       on.pointercancel={@press = none}
-      on.pointerleave={@press = none}
+      on.pointerleave={leave(event)}
+      on.contextmenu.prevent={}
     ></canvas>
   </div>
 }

@@ -1,6 +1,8 @@
 // The question page, which shows what each line says so far.
 import icons { Icon }
 import ../rules/line { Line, blank }
+import ../rules/outlook
+import ../rules/words
 import ../state/desk
 
 pub view Questions() {
@@ -15,6 +17,8 @@ pub view Questions() {
 
 view Question(line: Line) {
   live letters = line.letters(desk.colony)
+  live candidates = words.made_from(desk.paper.letters(), line.size())
+  live is_spoiled = outlook.possible_words(line, desk.colony, @candidates).is_empty()
 
   <li>
     <p>{line.question}</p>
@@ -27,6 +31,9 @@ view Question(line: Line) {
       match line.mark(desk.colony) {
         :word => <span class="mark"><Icon name={icons.check}/>{praise(line, @letters)}</span>
         :not_a_word => <span class="mark"><Icon name={icons.x}/>"Not on my list."</span>
+        :unfinished if @is_spoiled => <span class="mark">
+          <Icon name={icons.x}/>"No word fits now."
+        </span>
         :unfinished => ""
       }
     </div>

@@ -29,3 +29,5 @@ button.pinned {
   box-shadow: 0 3px #c5cfe6;
   color: var(--ink);
 }
+
+button.studied { box-shadow: 0 0 0 4px #ffd257 }

@@ -12,8 +12,13 @@ pub view Roster() {
           <button
             class="plain"
             class.pinned={ant.is_pinned}
+            class.studied={desk.studied == i}
             style.--pencil={colors.pencil_for(ant, desk.colony).strong}
             aria-label="Sugar for ant {i + 1}: {wording.describe(ant, desk.paper.lines)}"
+            on.pointerenter={desk.point_at(i)}
+            on.pointerleave={desk.point_at(none)}
+            on.focus={desk.point_at(i)}
+            on.blur={desk.point_at(none)}
             on.click={desk.drop_sugar(i)}
           >
             "{Char(ant.letter)}"
