@@ -29,7 +29,7 @@
   height: 3.5rem;
 }
 
-h1 { margin-inline-end: auto; color: var(--paper); font-size: 1.5rem; font-style: italic }
+h1 { margin: 0 auto 0 0; color: var(--paper); font-size: 1.5rem; font-style: italic }
 
 /* The two pages of the booklet lie side by side, as large as the window allows. */
 .dream {
@@ -49,10 +49,10 @@ main {
 }
 
 .questions { grid-area: questions; padding: 1.4rem 1.6rem 0; border-radius: 0.5rem 0 0 }
-.roster { grid-area: roster; padding: 0.6rem 1.6rem 1rem; border-radius: 0 0 0 0.5rem }
+.roster, .verdict { grid-area: roster; padding: 0.6rem 1.6rem 1rem; border-radius: 0 0 0 0.5rem }
 .clock { grid-area: clock }
 
-.questions, .roster {
+.questions, .roster, .verdict {
   background: linear-gradient(to left, #2a244030, transparent 1.6rem), var(--paper);
   color: var(--ink);
   font-family: var(--font-heading);
@@ -75,8 +75,9 @@ canvas.aiming { cursor: pointer }
   .dream { grid-template-columns: minmax(0, 40rem); padding-inline: 0.5rem }
   h1 { font-size: 1.15rem }
   main { grid-template: "questions" "board" "clock" "roster" / minmax(0, 1fr) }
-  .questions, .roster { padding: 0.7rem 0.9rem; background: var(--paper) }
+  .questions, .roster, .verdict { padding: 0.7rem 0.9rem; background: var(--paper) }
   .questions { border-radius: 0.5rem 0.5rem 0 0 }
   .board { border-radius: 0 0 0.5rem 0.5rem }
-  .roster { margin-top: 0.5rem; border-radius: 0.5rem }
+  .roster, .verdict { border-radius: 0.5rem }
+  .verdict { position: sticky; bottom: 0.5rem; box-shadow: 0 0 1.5rem var(--night) }
 }

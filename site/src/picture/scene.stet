@@ -1,22 +1,33 @@
 // Draws one frame of the exam page.
 import browser
+import ../rules/grade { grade }
 import ../rules/sitting { Sitting }
 import ./ants { Portrait, draw_ant }
 import ./colors
 import ./guides
 import ./layout { Layout }
-import ./pose { poses }
+import ./pose { poses, ramp }
 import ./sheet
 import ./strokes { Pen }
+import ./teacher
 
-// `time` is the tick that's on show, which trails the sitting's own while the ants catch up.
-// `studied` is a free ant that the player is pointing at.
-pub data Scene { layout: Layout, time: F64, seconds: F64, studied: Int? }
+pub data Scene {
+  layout: Layout,
+  // The tick that's on show, which trails the sitting's own while the ants catch up.
+  time: F64,
+  // The wall clock, for fidgeting.
+  seconds: F64,
+  // A free ant that the player is pointing at.
+  studied: Int?,
+  // How far the teacher has got with marking a finished page, from 0 to 1.
+  marking: F64,
+}
 
 pub fn draw(pen: Pen, sitting: Sitting, scene: Scene) {
   pen.line_cap = :round
   pen.line_join = :round
   sheet.draw_paper(pen, scene.layout)
+  teacher.draw_shadow(pen, teacher_nearness(sitting, scene), scene.seconds)
   for index, line in sitting.exam.paper.lines {
     sheet.draw_boxes(pen, scene.layout, line, index + 1)
   }
@@ -29,6 +40,25 @@ pub fn draw(pen: Pen, sitting: Sitting, scene: Scene) {
 
   draw_ants(pen, sitting, scene)
   if scene.studied is some(ant) { guides.draw_forecast(pen, scene.layout, sitting, ant) }
+  draw_marking(pen, sitting, scene)
+}
+
+// She comes closer with each tick, and backs off from a page that has passed.
+fn teacher_nearness(sitting: Sitting, scene: Scene) -> F64 {
+  retreat = if sitting.outcome() == :passed { ramp(scene.marking, 0.0, 1.0) } else { 0.0 }
+  (1.0 - retreat) * scene.time / F64(sitting.exam.paper.deadline)
+}
+
+fn draw_marking(pen: Pen, sitting: Sitting, scene: Scene) {
+  for line in sitting.exam.paper.lines {
+    if line.mark(sitting.colony()) == :word { teacher.draw_tick(pen, scene.layout, line) }
+  }
+
+  match sitting.outcome() {
+    :passed => teacher.draw_grade(pen, grade(sitting.exam, sitting.tick).letter, scene.marking)
+    :collected => teacher.draw_stamp(pen, "PENCILS DOWN", scene.marking)
+    :writing => {}
+  }
 }
 
 fn draw_ants(pen: Pen, sitting: Sitting, scene: Scene) {

@@ -1,5 +1,6 @@
 // The exam that's on the desk, and what the player does to it.
 import ../exams/syllabus
+import ../rules/grade { Grade, grade }
 import ../rules/sitting { Sitting }
 import ./wording
 
@@ -16,6 +17,12 @@ pub live paper = @sitting.exam.paper
 pub live colony = @sitting.colony()
 pub live outcome = @sitting.outcome()
 pub live is_writing = @outcome == :writing
+
+pub live earned: Grade? = if @outcome == :passed {
+  grade(@sitting.exam, @sitting.tick)
+} else {
+  none
+}
 
 // The ant whose way ahead is shown.
 pub live studied: Int? = match @pointed_at {

@@ -16,6 +16,7 @@ live page_layout = Layout.of(desk.paper)
 
 pub view Board() {
   var shown_time = 0.0
+  var marking = 0.0
   var press: Press? = none
 
   fn begin_press(event: PointerEvent) {
@@ -43,28 +44,34 @@ pub view Board() {
     if not event.touch { desk.point_at(none) }
   }
 
+  fn move_on(seconds: F64) {
+    tick = F64(desk.sitting.tick)
+    @shown_time = caught_up(@shown_time, tick, seconds)
+    @marking = if desk.is_writing or @shown_time != tick {
+      0.0
+    } else {
+      min(1.0, @marking + seconds * 1.4)
+    }
+  }
+
   fn animate(canvas: HTMLCanvasElement) {
     pen = canvas.get_context("2d") else return
     var last_frame = await Window.next_frame()
     loop {
       now = await Window.next_frame()
-      is_calm = Window.matches_media("(prefers-reduced-motion: reduce)")
-      tick = F64(desk.sitting.tick)
-      @shown_time = if is_calm {
-        tick
-      } else {
-        caught_up(@shown_time, tick, (now - last_frame) / 1000.0)
-      }
 
+      // With reduced motion, every movement is over by the next frame, and nothing fidgets.
+      is_calm = Window.matches_media("(prefers-reduced-motion: reduce)")
+      move_on(if is_calm { 60.0 } else { (now - last_frame) / 1000.0 })
       last_frame = now
 
       fit_to_screen(canvas, pen)
-      seconds = if is_calm { 0.0 } else { now / 1000.0 }
       scene.draw(pen, desk.sitting, Scene {
         layout: @page_layout,
         time: @shown_time,
-        seconds,
+        seconds: if is_calm { 0.0 } else { now / 1000.0 },
         studied: desk.studied,
+        marking: @marking,
       })
     }
   }

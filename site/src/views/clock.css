@@ -5,10 +5,11 @@
   padding-top: 0.8rem;
 }
 
+p { margin: 0 }
 .buttons { grid-area: buttons; display: flex; gap: 0.4rem; padding-inline-end: 1rem }
 button { height: 2.75rem; font-size: 0.95rem; touch-action: manipulation }
 button.icon { flex: none; width: 2.75rem }
-button:not(.primary) { border-color: #ffffff2e; background: #ffffff14 }
+button:not(.primary) { background: #ffffff14 }
 button:not(.primary, :disabled):hover { background: #ffffff29 }
 button.primary { flex: 1 }
 

@@ -1,0 +1,30 @@
+// What the teacher has to say once the exam is over.
+import ../rules/grade { Grade }
+import ../state/desk
+
+table remark(earned: Grade) -> Str {
+  :top => "Flawless. I shall be checking your sleeves."
+  :a   => "Very good, if a little sticky."
+  :b   => "Adequate. The ants did most of the work."
+  :c   => "A pass, by the width of a feeler."
+}
+
+pub view Verdict() {
+  <section class="verdict light" aria-label="The teacher's verdict">
+    if desk.earned is some(earned) {
+      <h3>"{earned.letter}. {remark(earned)}"</h3>
+      <p>
+        "You passed in {desk.sitting.tick} ticks, and the answer key takes {desk.sitting.exam.key.size}."
+      </p>
+      <div class="row">
+        <button on.click={desk.go_to(0)}>"Sit it again"</button>
+      </div>
+    } else {
+      <h3>"Pencils down. Hand it over."</h3>
+      <p>"Luckily this is a dream, and you can rewind as far as you like."</p>
+      <div class="row">
+        <button class="primary" on.click={desk.go_to(0)}>"Sit it again"</button>
+      </div>
+    }
+  </section>
+}
