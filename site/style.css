@@ -22,15 +22,6 @@
     var(--night);
 }
 
-.dream > header {
-  display: flex;
-  align-items: center;
-  gap: 0.25rem;
-  height: 3.5rem;
-}
-
-h1 { margin: 0 auto 0 0; color: var(--paper); font-size: 1.5rem; font-style: italic }
-
 /* The two pages of the booklet lie side by side, as large as the window allows. */
 .dream {
   --left-page: 23rem;
@@ -73,7 +64,6 @@ canvas.aiming { cursor: pointer }
 
 @media (max-width: 54rem) {
   .dream { grid-template-columns: minmax(0, 40rem); padding-inline: 0.5rem }
-  h1 { font-size: 1.15rem }
   main { grid-template: "questions" "board" "clock" "roster" / minmax(0, 1fr) }
   .questions, .roster, .verdict { padding: 0.7rem 0.9rem; background: var(--paper) }
   .questions { border-radius: 0.5rem 0.5rem 0 0 }

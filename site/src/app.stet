@@ -1,17 +1,21 @@
 // The Crawling Exam: a puzzle in which ants carry off the letters of your answers.
+import site
 import widgets/tooltips
 import ./state/desk
 import ./state/keys
 import ./views/board { Board }
 import ./views/clock { Clock }
+import ./views/masthead { Masthead }
 import ./views/questions { Questions }
 import ./views/roster { Roster }
 import ./views/verdict { Verdict }
 
+const config = site.Config { base: "./" }
+
 view Page() {
   <div class="dream dark" on.keydown={keys.press(event)}>
-    <header><h1>"The Crawling Exam"</h1></header>
-    <main>
+    <Masthead/>
+    <main key={desk.paper.title}>
       <Questions/>
       <Board/>
       <Clock/>

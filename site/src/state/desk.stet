@@ -1,12 +1,13 @@
 // The exam that's on the desk, and what the player does to it.
-import ../exams/syllabus
 import ../rules/grade { Grade, grade }
 import ../rules/sitting { Sitting }
+import ./progress
+import ./timetable
 import ./wording
 
 const running_tick = 600ms
 
-pub var sitting = Sitting(syllabus.exams[0])
+pub var sitting = Sitting(timetable.chosen.exam())
 pub var is_running = false
 var pointed_at: Int? = none
 
@@ -28,6 +29,14 @@ pub live earned: Grade? = if @outcome == :passed {
 pub live studied: Int? = match @pointed_at {
   some(ant) if @is_writing and @colony.allows(:sugar(ant)) => ant
   else => none
+}
+
+task hand_out {
+  restart on timetable.chosen
+
+  interrupt()
+  @pointed_at = none
+  @sitting = Sitting(timetable.chosen.exam())
 }
 
 pub fn point_at(ant: Int?) { @pointed_at = ant }
@@ -73,13 +82,18 @@ task run_clock {
 
 pub fn drop_sugar(ant: Int) {
   interrupt()
-  @notice = if @sitting.play(:sugar(ant)) {
-    "{wording.describe(@colony.ants[ant], @paper.lines)}."
-  } else if @is_writing {
-    "{Char(@colony.ants[ant].letter)} has its sugar already. Rewind to take it back."
-  } else {
-    "Pencils are down. Rewind to change anything."
+  if not @sitting.play(:sugar(ant)) {
+    @notice = why_refused(ant)
+    return
   }
+
+  @notice = "{wording.describe(@colony.ants[ant], @paper.lines)}."
+  if @outcome == :passed { progress.record(@paper.title, @sitting.tick) }
+}
+
+fn why_refused(ant: Int) -> Text {
+  if not @is_writing { return "Pencils are down. Rewind to change anything." }
+  "{Char(@colony.ants[ant].letter)} has its sugar already. Rewind to take it back."
 }
 
 // Typing a letter pins only an ant that's in a box, so that a stray key does no harm.

@@ -1,5 +1,14 @@
-h2 { padding-bottom: 0.4rem; border-bottom: 3px double var(--ink); font-size: 2rem; line-height: 1.1 }
+header {
+  display: flex;
+  align-items: baseline;
+  justify-content: space-between;
+  padding-bottom: 0.4rem;
+  border-bottom: 3px double var(--ink);
+}
 
+h2 { margin: 0; font-size: 1.9rem; line-height: 1.1 }
+small { color: var(--faint-ink); font-size: 0.9rem; white-space: nowrap }
+p { margin: 0 }
 .advice { margin: 0.7rem 0; color: var(--faint-ink); font-size: 1rem; font-style: italic; line-height: 1.35 }
 
 ol { display: grid; gap: 0.8rem; margin: 0.9rem 0 0; padding-inline-start: 1.4rem; font-size: 1.05rem }

@@ -4,10 +4,11 @@ import ../rules/line { Line, blank }
 import ../rules/outlook
 import ../rules/words
 import ../state/desk
+import ../state/timetable
 
 pub view Questions() {
   <section class="questions light">
-    <h2>{desk.paper.title}</h2>
+    <header><h2>{desk.paper.title}</h2><small>{timetable.chosen.heading()}</small></header>
     <p class="advice">{desk.paper.advice}</p>
     <ol>
       for i, line in desk.paper.lines key i { <Question line={line}/> }

@@ -1,6 +1,7 @@
 // What the teacher has to say once the exam is over.
 import ../rules/grade { Grade }
 import ../state/desk
+import ../state/timetable
 
 table remark(earned: Grade) -> Str {
   :top => "Flawless. I shall be checking your sleeves."
@@ -16,7 +17,11 @@ pub view Verdict() {
       <p>
         "You passed in {desk.sitting.tick} ticks, and the answer key takes {desk.sitting.exam.key.size}."
       </p>
+      if timetable.next is none { <p><b>"The alarm rings. You have passed them all, and it's Saturday."</b></p> }
       <div class="row">
+        if timetable.next is some(next) {
+          <button class="primary" on.click={timetable.open(next)}>"Next exam"</button>
+        }
         <button on.click={desk.go_to(0)}>"Sit it again"</button>
       </div>
     } else {

@@ -1,0 +1,19 @@
+// The report card, which is kept in the browser.
+import storage
+import ../exams/syllabus
+import ../rules/exam { Exam }
+import ../rules/grade { Grade, grade }
+import ../rules/report { Report }
+
+live saved = storage.slot("crawling-exam-report", Report {})
+
+pub live passed_count = syllabus.exams.count(exam => best_ticks(exam) is not none)
+
+// The number of the first set exam that's still to be passed.
+pub live first_unpassed: Int? = syllabus.exams.find_where(exam => best_ticks(exam) is none).map(index => index + 1)
+
+pub fn best_ticks(exam: Exam) -> Int? { Int(try @saved.value.best.get(exam.paper.title)) }
+
+pub fn best_grade(exam: Exam) -> Grade? { grade(exam, try best_ticks(exam)) }
+
+pub fn record(title: Text, ticks: Int) { @saved.change(it => it.record(title, u16(ticks))) }

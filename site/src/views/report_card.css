@@ -1,0 +1,31 @@
+.subjects {
+  display: grid;
+  grid-template-columns: repeat(auto-fill, minmax(min(12rem, 47%), 1fr));
+  gap: 0.5rem;
+  margin: 0.8rem 0;
+  padding: 0;
+  list-style: none;
+}
+
+li { margin: 0 }
+
+.subjects button {
+  display: flex;
+  align-items: center;
+  justify-content: space-between;
+  width: 100%;
+  height: 100%;
+  padding: 0.6rem 0.7rem;
+  border: 1px solid #2a244040;
+  border-radius: 0.4rem;
+  background: #fffdf5;
+  font-family: var(--font-heading);
+  text-align: start;
+}
+
+.subjects button:hover { border-color: var(--ink) }
+.subjects button[aria-current=true] { border-color: var(--ink); background: #fff3c2 }
+
+b, small { display: block }
+small { color: var(--faint-ink) }
+.grade { color: var(--red-pen); font-size: 1.5rem; font-weight: bold; rotate: -8deg }

@@ -1,0 +1,79 @@
+import test_tabs { BrowserTab, css, open_tab, wait }
+import ../exams/syllabus
+import ../player { answers, play, time_left, title }
+
+with test_tabs
+
+const quick_pass = ". . . 0 . 1 . 2"
+const slow_pass = ". . . 0 . . . 2 . . . . . 1"
+
+fn first_subject(tab: BrowserTab) -> Text {
+  tab.click("Exams")
+  subject = tab.texts(css(".subjects li"))[0]
+  tab.click("Close")
+  subject
+}
+
+test "the report card keeps the best pass, through a reload" {
+  tab = open_tab("/")
+  expect first_subject(tab) == "1. Spelling 3 ants"
+  play(tab, slow_pass)
+  expect first_subject(tab) == "1. Spelling Passed in 14 ticks B"
+  for moves in [quick_pass, slow_pass] {
+    tab.click("Sit it again")
+    play(tab, moves)
+  }
+
+  expect title(tab) == "Spelling"
+  tab.reload()
+  expect first_subject(tab) == "1. Spelling Passed in 8 ticks A+" and title(tab) == "Biology"
+}
+
+test "choosing an exam starts it afresh, and Back returns to the one before" {
+  tab = open_tab("/")
+  play(tab, ". 0")
+  tab.click("Run the clock")
+  tab.click("Exams")
+  tab.click(css(".subjects li:nth-child(4) button"))
+  wait(2s)
+  expect title(tab) == "Arithmetic" and answers(tab) == ["___", "___"]
+  expect time_left(tab) == "34 ticks left" and tab.address() == "/?exam=4"
+  tab.back()
+  expect title(tab) == "Spelling" and time_left(tab) == "24 ticks left"
+}
+
+test "choosing the exam that's on the desk leaves it as it is" {
+  tab = open_tab("/")
+  play(tab, ". 0")
+  tab.click("Exams")
+  tab.click(css(".subjects li:nth-child(1) button"))
+  expect answers(tab) == ["T__"]
+}
+
+test "an address that names no exam opens the first" {
+  address = each("0", "13", "x", "")
+  expect title(open_tab("/?exam={address}")) == "Spelling"
+}
+
+test "every exam can be passed in turn" {
+  set_time_limit(3m)
+  tab = open_tab("/")
+  tab.set_frame_rate(2)
+  for exam in syllabus.exams {
+    expect title(tab) == exam.paper.title
+    play(tab, exam.key.map(move => if move is :sugar(ant) { "{ant}" } else { "." }).join(" "))
+    expect answers(tab) == exam.paper.lines.map(line => line.answer)
+    if title(tab) != "Philosophy" { tab.click("Next exam") }
+  }
+
+  expect tab.has_text(css(".verdict"), "The alarm rings")
+  tab.click("Exams")
+  expect tab.texts(css(".tally")) == ["12 of 12 passed. Sit them in any order."]
+}
+
+test "a listed word that the teacher didn't have in mind passes too" {
+  tab = open_tab("/?exam=2")
+  play(tab, ". . 3 . . . . . 1 0")
+  expect answers(tab) == ["BAR"] and tab.texts(css(".mark")) == ["Well, it's a word."]
+  expect tab.is_visible("Next exam")
+}
