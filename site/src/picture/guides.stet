@@ -2,6 +2,7 @@
 import browser
 import ../rules/outlook
 import ../rules/sitting { Sitting }
+import ../rules/trail { Square }
 import ./colors
 import ./layout { Layout }
 import ./strokes { Pen, oval, rounded_square, write }
@@ -36,4 +37,19 @@ pub fn draw_forecast(pen: Pen, layout: Layout, sitting: Sitting, ant: Int) {
     pen.fill_style = pencil.strong
     write(pen, "{arrival.in_ticks}", x, y, layout.cell * 0.2, family: colors.sans)
   }
+}
+
+// Pencils a letter in on the square where a hint wants it.
+pub fn draw_target(pen: Pen, layout: Layout, square: Square, letter: u8) {
+  at = layout.center(square)
+  pen.fill_style = "#d3f2df"
+  pen.stroke_style = "#1c7a4d"
+  pen.line_width = 3
+  pen.set_line_dash([7.0, 7.0])
+  rounded_square(pen, at.x, at.y, layout.cell * 0.86, layout.cell * 0.14)
+  pen.fill()
+  pen.stroke()
+  pen.set_line_dash(List<F64>())
+  pen.fill_style = "#5aa57d"
+  write(pen, "{Char(letter)}", at.x, at.y, layout.cell * 0.5)
 }

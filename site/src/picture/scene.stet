@@ -1,6 +1,7 @@
 // Draws one frame of the exam page.
 import browser
 import ../rules/grade { grade }
+import ../rules/hint { Hint }
 import ../rules/sitting { Sitting }
 import ./ants { Portrait, draw_ant }
 import ./colors
@@ -19,6 +20,7 @@ pub data Scene {
   seconds: F64,
   // A free ant that the player is pointing at.
   studied: Int?,
+  hint: Hint?,
   // How far the teacher has got with marking a finished page, from 0 to 1.
   marking: F64,
 }
@@ -36,6 +38,10 @@ pub fn draw(pen: Pen, sitting: Sitting, scene: Scene) {
   if scene.studied is some(ant) {
     guides.draw_spotlight(pen, scene.layout, sitting, ant)
     sheet.draw_reach(pen, scene.layout, sitting.colony(), ant)
+  }
+
+  if scene.hint is some(:sugar(ant, _, square)) {
+    guides.draw_target(pen, scene.layout, square, sitting.colony().ants[ant].letter)
   }
 
   draw_ants(pen, sitting, scene)

@@ -1,5 +1,7 @@
 // The exam that's on the desk, and what the player does to it.
+import ../rules/colony { Move }
 import ../rules/grade { Grade, grade }
+import ../rules/hint as hints { Hint }
 import ../rules/sitting { Sitting }
 import ./progress
 import ./timetable
@@ -10,6 +12,10 @@ const running_tick = 600ms
 pub var sitting = Sitting(timetable.chosen.exam())
 pub var is_running = false
 var pointed_at: Int? = none
+
+// A hint follows the clock, and stays up until the next lump of sugar.
+var plan = List<Move>()
+var is_hint_up = false
 
 // What came of the last thing that the player tried, if that needs saying.
 pub var notice = ""
@@ -25,6 +31,12 @@ pub live earned: Grade? = if @outcome == :passed {
   none
 }
 
+pub live hint: Hint? = if @is_hint_up and @outcome != :passed {
+  hints.next_step(@sitting, @plan)
+} else {
+  none
+}
+
 // The ant whose way ahead is shown.
 pub live studied: Int? = match @pointed_at {
   some(ant) if @is_writing and @colony.allows(:sugar(ant)) => ant
@@ -36,6 +48,8 @@ task hand_out {
 
   interrupt()
   @pointed_at = none
+  @plan = []
+  @is_hint_up = false
   @sitting = Sitting(timetable.chosen.exam())
 }
 
@@ -87,6 +101,7 @@ pub fn drop_sugar(ant: Int) {
     return
   }
 
+  @is_hint_up = false
   @notice = "{wording.describe(@colony.ants[ant], @paper.lines)}."
   if @outcome == :passed { progress.record(@paper.title, @sitting.tick) }
 }
@@ -105,4 +120,10 @@ pub fn write_letter(letter: u8) {
     [] => @notice = "No free {Char(letter)} is standing in a box."
     else => @notice = "More than one {Char(letter)} is in a box. Click the one that you mean."
   }
+}
+
+pub fn ask_for_hint() {
+  interrupt()
+  @plan = hints.plan(@sitting, @plan)
+  @is_hint_up = true
 }

@@ -10,7 +10,8 @@ live saved = storage.slot("crawling-exam-report", Report {})
 pub live passed_count = syllabus.exams.count(exam => best_ticks(exam) is not none)
 
 // The number of the first set exam that's still to be passed.
-pub live first_unpassed: Int? = syllabus.exams.find_where(exam => best_ticks(exam) is none).map(index => index + 1)
+pub live first_unpassed: Int? =
+  syllabus.exams.find_where(exam => best_ticks(exam) is none).map(index => index + 1)
 
 pub fn best_ticks(exam: Exam) -> Int? { Int(try @saved.value.best.get(exam.paper.title)) }
 

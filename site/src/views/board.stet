@@ -71,6 +71,7 @@ pub view Board() {
         time: @shown_time,
         seconds: if is_calm { 0.0 } else { now / 1000.0 },
         studied: desk.studied,
+        hint: desk.hint,
         marking: @marking,
       })
     }

@@ -1,6 +1,12 @@
 // The controls that move time.
 import icons { Icon }
 import ../state/desk
+import ../state/wording
+
+live status = match desk.hint {
+  some(hint) if desk.notice.is_empty() => wording.whisper(hint, desk.paper)
+  else => desk.notice
+}
 
 pub view Clock() {
   <section class="clock" aria-label="The clock">
@@ -38,7 +44,7 @@ pub view Clock() {
     <p role="timer" class.urgent={desk.is_writing and desk.sitting.ticks_left() <= 5}>
       "{desk.sitting.ticks_left().with_noun("tick", "ticks")} left"
     </p>
-    <p role="status">{desk.notice}</p>
+    <p role="status">{@status}</p>
   </section>
 }
 

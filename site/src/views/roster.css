@@ -1,4 +1,8 @@
+header { display: flex; align-items: center }
+header button { padding-inline: 0.4rem; color: var(--ink); font-family: var(--font-sans) }
+
 h3 {
+  margin: 0 auto 0 0;
   color: var(--faint-ink);
   font: 600 0.72rem var(--font-sans);
   letter-spacing: 0.1em;
@@ -9,7 +13,7 @@ ol { display: flex; flex-wrap: wrap; gap: 0.2rem 0.45rem; margin: 0.5rem 0 0; pa
 li { display: grid; justify-items: center; margin: 0 }
 small { color: var(--faint-ink); font: 0.7rem/1.4 var(--font-sans) }
 
-button {
+li button {
   display: grid;
   place-items: center;
   width: 2.3rem;
@@ -22,7 +26,7 @@ button {
   transition: border-radius 0.2s, background 0.2s;
 }
 
-button.pinned {
+li button.pinned {
   border: 1px solid #aab6d3;
   border-radius: 0.35rem;
   background: white;
@@ -30,4 +34,4 @@ button.pinned {
   color: var(--ink);
 }
 
-button.studied { box-shadow: 0 0 0 4px #ffd257 }
+li button.studied { box-shadow: 0 0 0 4px #ffd257 }

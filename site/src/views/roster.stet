@@ -1,11 +1,17 @@
 // The ants in their marching order, each as a button that drops sugar on it.
+import icons { Icon }
 import ../picture/colors
 import ../state/desk
 import ../state/wording
 
 pub view Roster() {
   <section class="roster light">
-    <h3>"Marching order"</h3>
+    <header>
+      <h3>"Marching order"</h3>
+      <button class="ghost small" on.click={desk.ask_for_hint()}>
+        <Icon name={icons.lightbulb}/>"Hint"
+      </button>
+    </header>
     <ol>
       for i, ant in desk.colony.ants key i {
         <li>

@@ -17,7 +17,9 @@ pub view Verdict() {
       <p>
         "You passed in {desk.sitting.tick} ticks, and the answer key takes {desk.sitting.exam.key.size}."
       </p>
-      if timetable.next is none { <p><b>"The alarm rings. You have passed them all, and it's Saturday."</b></p> }
+      if timetable.next is none {
+        <p><b>"The alarm rings. You have passed them all, and it's Saturday."</b></p>
+      }
       <div class="row">
         if timetable.next is some(next) {
           <button class="primary" on.click={timetable.open(next)}>"Next exam"</button>
@@ -29,6 +31,7 @@ pub view Verdict() {
       <p>"Luckily this is a dream, and you can rewind as far as you like."</p>
       <div class="row">
         <button class="primary" on.click={desk.go_to(0)}>"Sit it again"</button>
+        <button on.click={desk.ask_for_hint()}>"Hint"</button>
       </div>
     }
   </section>

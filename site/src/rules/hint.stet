@@ -1,0 +1,73 @@
+// Hints. A plan is a whole solution from the first tick, and a hint is its next step.
+import ./colony { Move }
+import ./outlook
+import ./search
+import ./sitting { Sitting }
+import ./trail { Square }
+import ./words
+
+// A search takes a noticeable moment, so there's a limit to how many are made for one hint.
+const most_searches = 3
+
+pub type Hint = rewind(ticks: Int) | sugar(ant: Int, in_ticks: Int, square: Square)
+
+// Finds a solution that keeps as much of the player's work as it can. `earlier` is the plan behind
+// the last hint, which is kept for as long as the player follows it.
+pub fn plan(sitting: Sitting, earlier: [Move]) -> List<Move> {
+  claim sitting.exam.paper.is_solved_by(result)
+
+  proposed = propose(sitting, earlier)
+  if sitting.exam.paper.is_solved_by(proposed) { proposed } else { sitting.exam.key }
+}
+
+fn propose(sitting: Sitting, earlier: [Move]) -> List<Move> {
+  if shared_ticks(sitting, sitting.exam.key) == sitting.tick { return sitting.exam.key }
+  if shared_ticks(sitting, earlier) == sitting.tick { return earlier.list() }
+
+  var searches = 0
+  for tick in reverse 0..=sitting.tick {
+    if tick < sitting.tick and sitting.moves[tick] == :wait { continue }
+    if tick <= shared_ticks(sitting, sitting.exam.key) or searches == most_searches { break }
+    candidates = words_to_try(sitting, tick) else continue
+    searches += 1
+    paper = sitting.exam.paper
+    if search.finish(paper, sitting.colonies[tick], paper.deadline - tick, candidates)
+        is some(rest) {
+      return sitting.moves[..tick] + rest
+    }
+  }
+
+  sitting.exam.key
+}
+
+// That's the teacher's answer on each line where it's still possible, and any word on the others.
+fn words_to_try(sitting: Sitting, tick: Int) -> List<List<Text>>? {
+  paper = sitting.exam.paper
+  candidates = paper.lines.map(line => {
+    possible = outlook.possible_words(line, sitting.colonies[tick], words.listed)
+    if possible.has(line.answer) { [line.answer] } else { possible }
+  })
+
+  if candidates.any(words_left => words_left.is_empty()) { none } else { candidates }
+}
+
+// How many of the moves that have been played are the plan's too.
+fn shared_ticks(sitting: Sitting, moves: [Move]) -> Int {
+  var tick = 0
+  while tick < sitting.tick and moves.get(tick) == sitting.moves[tick] { tick += 1 }
+  tick
+}
+
+// Returns none once the plan has been carried out.
+pub fn next_step(sitting: Sitting, moves: [Move]) -> Hint? {
+  shared = shared_ticks(sitting, moves)
+  if shared < sitting.tick { return :rewind(sitting.tick - shared) }
+
+  var colony = copy sitting.colony()
+  for in_ticks, move in moves[shared..] {
+    if move is :sugar(ant) { return :sugar(ant, in_ticks, colony.ants[ant].square()) }
+    colony = colony.after(move)
+  }
+
+  none
+}

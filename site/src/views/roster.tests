@@ -1,0 +1,40 @@
+import test_tabs { css, open_tab, wait }
+import ../player { answers, canvas, notice, play, spelling_point, time_left }
+
+with test_tabs
+
+test "the roster lists the ants in order, and says where each one is" {
+  tab = open_tab("/")
+  play(tab, ". . . 0 .")
+  labels = [1, 2, 3].map(number => tab.name_of(css(".roster li:nth-child({number}) button")))
+  expect labels == [
+    "Sugar for ant 1: T is pinned in box 3 of line 1",
+    "Sugar for ant 2: N is marching in box 2 of line 1",
+    "Sugar for ant 3: A is marching outside the boxes",
+  ]
+}
+
+test "a hint marks its box, follows the clock, and goes once the sugar is dropped" {
+  tab = open_tab("/")
+  tab.click("Hint")
+  wait(1s)
+  expect notice(tab)
+    == "Your neighbor whispers: “Wait 3 ticks, then pin T (ant 1) in box 3 of line 1.”"
+  (x, y) = spelling_point(tab, 4, 3)
+  expect tab.color_at(canvas, x - 28.0, y).g == 0xf2
+
+  play(tab, ". . . .")
+  expect notice(tab) == "Your neighbor whispers: “I'd rewind 1 tick.”"
+  tab.click("Rewind")
+  expect notice(tab) == "Your neighbor whispers: “Now! Pin T (ant 1) in box 3 of line 1.”"
+  play(tab, "0 .")
+  expect notice(tab) == ""
+}
+
+test "there's a hint for a page that has been collected" {
+  tab = open_tab("/")
+  play(tab, ". . . 0 . . . 2")
+  tab.type("Tick", "24")
+  tab.click("Hint")
+  expect notice(tab) == "Your neighbor whispers: “I'd rewind 16 ticks.”"
+}
