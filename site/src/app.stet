@@ -1,5 +1,6 @@
 // The Crawling Exam: a puzzle in which ants carry off the letters of your answers.
 import site
+import widgets/dialog
 import widgets/tooltips
 import ./state/desk
 import ./state/keys
@@ -21,6 +22,7 @@ view Page() {
       <Clock/>
       if desk.is_writing { <Roster/> } else { <Verdict/> }
     </main>
+    <dialog.ConfirmDialog/>
     <tooltips.Tooltips/>
   </div>
 }

@@ -21,6 +21,7 @@ pub data Scene {
   // A free ant that the player is pointing at.
   studied: Int?,
   hint: Hint?,
+  is_copied: Bool,
   // How far the teacher has got with marking a finished page, from 0 to 1.
   marking: F64,
 }
@@ -61,6 +62,7 @@ fn draw_marking(pen: Pen, sitting: Sitting, scene: Scene) {
   }
 
   match sitting.outcome() {
+    :passed if scene.is_copied => teacher.draw_stamp(pen, "COPIED", scene.marking)
     :passed => teacher.draw_grade(pen, grade(sitting.exam, sitting.tick).letter, scene.marking)
     :collected => teacher.draw_stamp(pen, "PENCILS DOWN", scene.marking)
     :writing => {}

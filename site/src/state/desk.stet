@@ -13,6 +13,9 @@ pub var sitting = Sitting(timetable.chosen.exam())
 pub var is_running = false
 var pointed_at: Int? = none
 
+// The moves on the page came from the answer key, so they can't earn a grade.
+pub var is_copied = false
+
 // A hint follows the clock, and stays up until the next lump of sugar.
 var plan = List<Move>()
 var is_hint_up = false
@@ -25,7 +28,7 @@ pub live colony = @sitting.colony()
 pub live outcome = @sitting.outcome()
 pub live is_writing = @outcome == :writing
 
-pub live earned: Grade? = if @outcome == :passed {
+pub live earned: Grade? = if @outcome == :passed and not @is_copied {
   grade(@sitting.exam, @sitting.tick)
 } else {
   none
@@ -46,10 +49,15 @@ pub live studied: Int? = match @pointed_at {
 task hand_out {
   restart on timetable.chosen
 
+  take_fresh_page()
+}
+
+fn take_fresh_page() {
   interrupt()
   @pointed_at = none
   @plan = []
   @is_hint_up = false
+  @is_copied = false
   @sitting = Sitting(timetable.chosen.exam())
 }
 
@@ -73,6 +81,11 @@ pub fn go_to(tick: Int) {
 
 pub fn rewind() { go_to(@sitting.tick - 1) }
 
+// The player's own moves stay on the timeline, but the answer key's don't.
+pub fn start_over() {
+  if @is_copied { take_fresh_page() } else { go_to(0) }
+}
+
 pub fn stop() { @is_running = false }
 
 pub fn run_or_stop() {
@@ -84,7 +97,7 @@ pub fn run_or_stop() {
 task run_clock {
   run while @is_running
 
-  while @sitting.play(:wait) and @is_writing {
+  while @sitting.play(running_move()) and @is_writing {
     await sleep(running_tick)
 
     // A hidden tab gets no frames, so the teacher doesn't come while the player is away.
@@ -92,6 +105,10 @@ task run_clock {
   }
 
   @is_running = false
+}
+
+fn running_move() -> Move {
+  if @is_copied { @sitting.moves.get(@sitting.tick) else :wait } else { :wait }
 }
 
 pub fn drop_sugar(ant: Int) {
@@ -103,7 +120,7 @@ pub fn drop_sugar(ant: Int) {
 
   @is_hint_up = false
   @notice = "{wording.describe(@colony.ants[ant], @paper.lines)}."
-  if @outcome == :passed { progress.record(@paper.title, @sitting.tick) }
+  if @earned is not none { progress.record(@paper.title, @sitting.tick) }
 }
 
 fn why_refused(ant: Int) -> Text {
@@ -126,4 +143,12 @@ pub fn ask_for_hint() {
   interrupt()
   @plan = hints.plan(@sitting, @plan)
   @is_hint_up = true
+}
+
+pub fn play_answer_key() {
+  take_fresh_page()
+  for move in copy @sitting.exam.key { @sitting.play(move) }
+  @sitting.rewind_to(0)
+  @is_copied = true
+  @is_running = true
 }

@@ -23,7 +23,7 @@ pub fn press(event: KeyEvent) {
   match chosen {
     :wait => desk.wait()
     :rewind => desk.rewind()
-    :start_over => desk.go_to(0)
+    :start_over => desk.start_over()
     :run => if not event.repeat { desk.run_or_stop() }
     :sugar(letter) => if not event.repeat { desk.write_letter(letter) }
   }

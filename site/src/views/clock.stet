@@ -3,9 +3,11 @@ import icons { Icon }
 import ../state/desk
 import ../state/wording
 
-live status = match desk.hint {
-  some(hint) if desk.notice.is_empty() => wording.whisper(hint, desk.paper)
-  else => desk.notice
+live status: Text = match desk.hint {
+  _ if not desk.notice.is_empty() => desk.notice
+  some(hint) => wording.whisper(hint, desk.paper)
+  none if desk.is_copied => "This is the answer key. Go back to the start to sit the exam yourself."
+  none => ""
 }
 
 pub view Clock() {
@@ -16,8 +18,8 @@ pub view Clock() {
         aria-label="Back to the start"
         data-tip="Back to the start"
         data-tip-keys="Home"
-        disabled={desk.sitting.tick == 0}
-        on.click={desk.go_to(0)}
+        disabled={desk.sitting.tick == 0 and not desk.is_copied}
+        on.click={desk.start_over()}
       >
         <Icon name={icons.rotate_ccw}/>
       </button>

@@ -1,8 +1,21 @@
 // The ants in their marching order, each as a button that drops sugar on it.
 import icons { Icon }
+import widgets/dialog
 import ../picture/colors
 import ../state/desk
 import ../state/wording
+
+action offer_answer_key() {
+  skip if running
+
+  desk.stop()
+  is_wanted = await dialog.confirm(
+    "Watch the answer key?",
+    detail: "It replaces the moves that you've made on this page, and earns no grade.",
+    accept: "Watch it",
+  )
+  if is_wanted { desk.play_answer_key() }
+}
 
 pub view Roster() {
   <section class="roster light">
@@ -10,6 +23,9 @@ pub view Roster() {
       <h3>"Marching order"</h3>
       <button class="ghost small" on.click={desk.ask_for_hint()}>
         <Icon name={icons.lightbulb}/>"Hint"
+      </button>
+      <button class="ghost small" aria-label="Answer key" on.click={offer_answer_key()}>
+        <Icon name={icons.key_round}/>"Key"
       </button>
     </header>
     <ol>

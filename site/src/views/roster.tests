@@ -38,3 +38,31 @@ test "there's a hint for a page that has been collected" {
   tab.click("Hint")
   expect notice(tab) == "Your neighbor whispers: “I'd rewind 16 ticks.”"
 }
+
+test "declining the answer key leaves the page alone" {
+  tab = open_tab("/")
+  play(tab, ". 0")
+  tab.click("Answer key")
+  tab.click("Cancel")
+  wait(2s)
+  expect answers(tab) == ["T__"] and time_left(tab) == "22 ticks left"
+}
+
+test "the answer key plays itself, and earns no grade even if the player finishes it" {
+  tab = open_tab("/")
+  tab.set_frame_rate(10)
+  play(tab, ". 0")
+  tab.click("Answer key")
+  tab.click("Watch it")
+  wait(7s)
+  expect answers(tab) == ["ANT"] and tab.is_visible("That is my own answer key.")
+  tab.click("Rewind")
+  play(tab, "2")
+  expect tab.is_visible("That is my own answer key.")
+  expect tab.stored(:local, "crawling-exam-report") is none
+
+  tab.click("Sit it yourself")
+  expect tab.count(css(".lump")) == 0
+  play(tab, ". . . 0 . 1 . 2")
+  expect tab.stored(:local, "crawling-exam-report") is not none
+}

@@ -24,13 +24,17 @@ pub view Verdict() {
         if timetable.next is some(next) {
           <button class="primary" on.click={timetable.open(next)}>"Next exam"</button>
         }
-        <button on.click={desk.go_to(0)}>"Sit it again"</button>
+        <button on.click={desk.start_over()}>"Sit it again"</button>
       </div>
+    } else if desk.outcome == :passed {
+      <h3>"That is my own answer key."</h3>
+      <p>"There's no grade for copying, but now you know that it can be done."</p>
+      <button class="primary" on.click={desk.start_over()}>"Sit it yourself"</button>
     } else {
       <h3>"Pencils down. Hand it over."</h3>
       <p>"Luckily this is a dream, and you can rewind as far as you like."</p>
       <div class="row">
-        <button class="primary" on.click={desk.go_to(0)}>"Sit it again"</button>
+        <button class="primary" on.click={desk.start_over()}>"Sit it again"</button>
         <button on.click={desk.ask_for_hint()}>"Hint"</button>
       </div>
     }
