@@ -5,6 +5,9 @@ import ./exam { Exam, Paper }
 import ./line { Line }
 import ./trail { Heading, Square, Trail }
 
+// An ant's letter, the index of its trail, its square and its heading.
+pub type Start = (u8, Int, (Int, Int), Heading)
+
 pub data Draft {
   title: Text,
   advice: Text = "",
@@ -12,15 +15,16 @@ pub data Draft {
   lines: List<((Int, Int), Text, Text)>,
   // Each trail is a list of its corners.
   trails: List<List<(Int, Int)>>,
-  // Each ant has a letter, the index of its trail, a square and a heading.
-  ants: List<(u8, Int, (Int, Int), Heading)>,
+  ants: List<Start>,
   // The recorded solution has a word for each tick: a dot to wait, or the index of an ant to pin.
   key: Text,
   deadline: Int,
 }
 
 // Returns none if the draft breaks a rule, or its key doesn't solve it.
-pub fn Draft.exam(self) -> Exam? {
+pub fn Draft.exam(self) -> Exam? { Exam.of(try @paper(), try parse_moves(@key)) }
+
+pub fn Draft.paper(self) -> Paper? {
   var ants = List<Ant>()
   for (letter, index, at, heading) in @ants {
     trail = try Trail.through(try @trails.get(index))
@@ -28,15 +32,7 @@ pub fn Draft.exam(self) -> Exam? {
   }
 
   lines = @lines.map(((at, answer, question)) => Line { start: square(at), answer, question })
-  paper = Paper {
-    title: @title,
-    advice: @advice,
-    lines,
-    start: try Colony.of(ants),
-    deadline: @deadline,
-  }
-
-  Exam.of(paper, try parse_moves(@key))
+  Paper { title: @title, advice: @advice, lines, start: try Colony.of(ants), deadline: @deadline }
 }
 
 pub fn parse_moves(text: Str) -> List<Move>? {

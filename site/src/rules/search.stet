@@ -5,7 +5,7 @@ import ./exam { Paper }
 import ./line { blank }
 import ./outlook
 
-const most_attempts = 120
+const most_attempts = 250
 
 // `hopes` has the words that each line might still come to hold.
 data Attempt {

@@ -9,7 +9,7 @@ import ./wording
 
 const running_tick = 600ms
 
-pub var sitting = Sitting(timetable.chosen.exam())
+pub var sitting = Sitting(timetable.exam)
 pub var is_running = false
 var pointed_at: Int? = none
 
@@ -58,7 +58,7 @@ fn take_fresh_page() {
   @plan = []
   @is_hint_up = false
   @is_copied = false
-  @sitting = Sitting(timetable.chosen.exam())
+  @sitting = Sitting(timetable.exam)
 }
 
 pub fn point_at(ant: Int?) { @pointed_at = ant }

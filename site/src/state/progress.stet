@@ -1,5 +1,6 @@
 // The report card, which is kept in the browser.
 import storage
+import ../exams/dreams
 import ../exams/syllabus
 import ../rules/exam { Exam }
 import ../rules/grade { Grade, grade }
@@ -12,6 +13,14 @@ pub live passed_count = syllabus.exams.count(exam => best_ticks(exam) is not non
 // The number of the first set exam that's still to be passed.
 pub live first_unpassed: Int? =
   syllabus.exams.find_where(exam => best_ticks(exam) is none).map(index => index + 1)
+
+pub live next_dream = first_unpassed_dream()
+
+fn first_unpassed_dream() -> Int {
+  var number = 1
+  while @saved.value.best.has(dreams.title(number)) { number += 1 }
+  number
+}
 
 pub fn best_ticks(exam: Exam) -> Int? { Int(try @saved.value.best.get(exam.paper.title)) }
 

@@ -1,42 +1,52 @@
 // Which exam is being sat. That's kept in the address, so that it can be reloaded or shared.
 import router
+import ../exams/dreams
 import ../exams/syllabus
 import ../rules/exam { Exam }
 import ./progress
 
-// The set exams are numbered from 1.
-pub type Choice = set(number: Int)
+// Both kinds are numbered from 1.
+pub type Choice = set(number: Int) | dream(number: Int)
 
 // This is settled when the page loads, so that passing an exam doesn't whisk it away.
-var resumed = Choice.set(progress.first_unpassed else 1)
+var resumed = first_unpassed()
 
 pub live chosen: Choice = asked_for() else @resumed
 
+pub live exam: Exam = match @chosen {
+  :set(number) => syllabus.exams[number - 1]
+  :dream(number) => dreams.dream(number)
+}
+
+pub live heading: Text = match @chosen {
+  :set(number) => "Paper {number} of {syllabus.exams.size}"
+  :dream(_) => "Recurring"
+}
+
+// After the last set exam come any that were skipped, and then the dreams.
+pub live next: Choice = match @chosen {
+  :set(number) if number < syllabus.exams.size => :set(number + 1)
+  :dream(number) if number < dreams.last => :dream(number + 1)
+  else => first_unpassed()
+}
+
+fn first_unpassed() -> Choice {
+  if progress.first_unpassed is some(number) { :set(number) } else { :dream(progress.next_dream) }
+}
+
 fn asked_for() -> Choice? {
-  number = try (try router.query("exam")).to_int()
-  if 1 <= number <= syllabus.exams.size { :set(number) } else { none }
+  if number_in_address("exam", syllabus.exams.size) is some(number) { return :set(number) }
+  :dream(try number_in_address("dream", dreams.last))
 }
 
-pub fn Choice.exam(self) -> Exam {
-  match self {
-    :set(number) => syllabus.exams[number - 1]
-  }
-}
-
-pub fn Choice.heading(self) -> Text {
-  match self {
-    :set(number) => "Paper {number} of {syllabus.exams.size}"
-  }
+fn number_in_address(name: Str, highest: Int) -> Int? {
+  number = try (try router.query(name)).to_int()
+  if 1 <= number <= highest { number } else { none }
 }
 
 pub fn open(choice: Choice) {
   match choice {
     :set(number) => router.push("?exam={number}")
+    :dream(number) => router.push("?dream={number}")
   }
-}
-
-// The exam after this one, or after the last, one that was skipped.
-pub live next: Choice? = match @chosen {
-  :set(number) if number < syllabus.exams.size => :set(number + 1)
-  else => progress.first_unpassed.map(number => Choice.set(number))
 }

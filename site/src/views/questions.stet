@@ -8,7 +8,7 @@ import ../state/timetable
 
 pub view Questions() {
   <section class="questions light">
-    <header><h2>{desk.paper.title}</h2><small>{timetable.chosen.heading()}</small></header>
+    <header><h2>{desk.paper.title}</h2><small>{timetable.heading}</small></header>
     <p class="advice">{desk.paper.advice}</p>
     <ol>
       for i, line in desk.paper.lines key i { <Question line={line}/> }

@@ -7,14 +7,13 @@
   list-style: none;
 }
 
-li { margin: 0 }
+li { display: grid; margin: 0 }
 
-.subjects button {
+button {
   display: flex;
   align-items: center;
   justify-content: space-between;
   width: 100%;
-  height: 100%;
   padding: 0.6rem 0.7rem;
   border: 1px solid #2a244040;
   border-radius: 0.4rem;
@@ -23,9 +22,12 @@ li { margin: 0 }
   text-align: start;
 }
 
-.subjects button:hover { border-color: var(--ink) }
-.subjects button[aria-current=true] { border-color: var(--ink); background: #fff3c2 }
+button:hover { border-color: var(--ink) }
+button[aria-current=true] { border-color: var(--ink); background: #fff3c2 }
 
 b, small { display: block }
 small { color: var(--faint-ink) }
 .grade { color: var(--red-pen); font-size: 1.5rem; font-weight: bold; rotate: -8deg }
+
+button.recurring { background: var(--ink); color: var(--paper) }
+.recurring small { color: #cfc7e4 }

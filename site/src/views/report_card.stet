@@ -28,6 +28,12 @@ pub view ReportCard(on.close) {
         </li>
       }
     </ol>
+    <button class="plain recurring" on.click={choose(:dream(progress.next_dream))}>
+      <span>
+        <b>"Dream {progress.next_dream}"</b>
+        <small>"The dream recurs, with new questions and new ants each time."</small>
+      </span>
+    </button>
   </Handout>
 }
 

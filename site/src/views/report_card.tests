@@ -1,6 +1,8 @@
 import test_tabs { BrowserTab, css, open_tab, wait }
+import ../exams/dreams
 import ../exams/syllabus
 import ../player { answers, play, time_left, title }
+import ../rules/exam { Exam }
 
 with test_tabs
 
@@ -12,6 +14,10 @@ fn first_subject(tab: BrowserTab) -> Text {
   subject = tab.texts(css(".subjects li"))[0]
   tab.click("Close")
   subject
+}
+
+fn play_key(tab: BrowserTab, exam: Exam) {
+  play(tab, exam.key.map(move => if move is :sugar(ant) { "{ant}" } else { "." }).join(" "))
 }
 
 test "the report card keeps the best pass, through a reload" {
@@ -51,8 +57,8 @@ test "choosing the exam that's on the desk leaves it as it is" {
 }
 
 test "an address that names no exam opens the first" {
-  address = each("0", "13", "x", "")
-  expect title(open_tab("/?exam={address}")) == "Spelling"
+  query = each("exam=0", "exam=13", "exam=x", "exam=", "dream=-1", "dream=1000000")
+  expect title(open_tab("/?{query}")) == "Spelling"
 }
 
 test "every exam can be passed in turn" {
@@ -61,7 +67,7 @@ test "every exam can be passed in turn" {
   tab.set_frame_rate(2)
   for exam in syllabus.exams {
     expect title(tab) == exam.paper.title
-    play(tab, exam.key.map(move => if move is :sugar(ant) { "{ant}" } else { "." }).join(" "))
+    play_key(tab, exam)
     expect answers(tab) == exam.paper.lines.map(line => line.answer)
     if title(tab) != "Philosophy" { tab.click("Next exam") }
   }
@@ -76,4 +82,18 @@ test "a listed word that the teacher didn't have in mind passes too" {
   play(tab, ". . 3 . . . . . 1 0")
   expect answers(tab) == ["BAR"] and tab.texts(css(".mark")) == ["Well, it's a word."]
   expect tab.is_visible("Next exam")
+}
+
+test "a dream can be opened by its address, and passing it leads to the next" {
+  tab = open_tab("/?dream=1")
+  expect title(tab) == "Dream 1"
+  play_key(tab, dreams.dream(1))
+  tab.click("Dream on")
+  expect title(tab) == "Dream 2"
+
+  tab.visit("/")
+  tab.click("Exams")
+  expect tab.texts(css(".tally")) == ["0 of 12 passed. Sit them in any order."]
+  tab.click(css(".recurring"))
+  expect tab.address() == "/?dream=2"
 }

@@ -11,19 +11,21 @@ table remark(earned: Grade) -> Str {
 }
 
 pub view Verdict() {
+  live has_graduated = timetable.chosen is :set(_) and timetable.next is :dream(_)
+
   <section class="verdict light" aria-label="The teacher's verdict">
     if desk.earned is some(earned) {
       <h3>"{earned.letter}. {remark(earned)}"</h3>
       <p>
         "You passed in {desk.sitting.tick} ticks, and the answer key takes {desk.sitting.exam.key.size}."
       </p>
-      if timetable.next is none {
+      if @has_graduated {
         <p><b>"The alarm rings. You have passed them all, and it's Saturday."</b></p>
       }
       <div class="row">
-        if timetable.next is some(next) {
-          <button class="primary" on.click={timetable.open(next)}>"Next exam"</button>
-        }
+        <button class="primary" on.click={timetable.open(timetable.next)}>
+          if timetable.next is :dream(_) { "Dream on" } else { "Next exam" }
+        </button>
         <button on.click={desk.start_over()}>"Sit it again"</button>
       </div>
     } else if desk.outcome == :passed {
