@@ -1,0 +1,39 @@
+// How to play.
+import widgets/shortcuts
+import ../state/keys
+import ./handout { Handout }
+
+pub view RulesSheet(on.close) {
+  <Handout title="How to play" on.close={on.close()}>
+    <p>
+      "Ants have carried off your answers. Get a word onto every line before the teacher collects the page."
+    </p>
+    <ol>
+      <li>
+        <b>"Ants march. "</b>
+        "On each tick, every free ant takes one step along its trail, in the order of the numbers on their tails."
+      </li>
+      <li>
+        <b>"Ants turn back. "</b>
+        "If sugar or another ant is in the way, an ant steps the other way instead. If both ways are blocked, it waits."
+      </li>
+      <li>
+        <b>"Sugar is for good. "</b>
+        "Click an ant to pin it, in a box or anywhere else. Each lump takes a tick, and only pinned letters count."
+      </li>
+      <li>
+        <b>"Any listed word passes, "</b>
+        "whether or not it answers the question. Finish as fast as the answer key for an A+."
+      </li>
+      <li>
+        <b>"It's only a dream. "</b>
+        "Rewind as often as you like. Point at an ant, or rest a finger on it, to see how many ticks it needs to get to each square."
+      </li>
+    </ol>
+    <div class="keys">
+      <h3>"Keys"</h3>
+      <p>"Type a letter to pin the ant that has it in a box."</p>
+      <shortcuts.Sheet commands={keys.clock_commands}/>
+    </div>
+  </Handout>
+}
