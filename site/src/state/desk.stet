@@ -4,6 +4,7 @@ import ../rules/grade { Grade, grade }
 import ../rules/hint as hints { Hint }
 import ../rules/sitting { Sitting }
 import ./progress
+import ./sound { Cue }
 import ./timetable
 import ./wording
 
@@ -69,9 +70,25 @@ fn interrupt() {
   @notice = ""
 }
 
+// Returns false if the move is refused.
+fn make(move: Move) -> ignorable Bool {
+  if not @sitting.play(move) { return false }
+  sound.play(cue_for(move))
+  true
+}
+
+fn cue_for(move: Move) -> Cue {
+  match @outcome {
+    :passed => :passed
+    :collected => :collected
+    :writing if move != :wait => :sugar
+    :writing => if @sitting.tick % 2 == 1 { :tick } else { :tock }
+  }
+}
+
 pub fn wait() {
   interrupt()
-  @sitting.play(:wait)
+  make(:wait)
 }
 
 pub fn go_to(tick: Int) {
@@ -97,7 +114,7 @@ pub fn run_or_stop() {
 task run_clock {
   run while @is_running
 
-  while @sitting.play(running_move()) and @is_writing {
+  while make(running_move()) and @is_writing {
     await sleep(running_tick)
 
     // A hidden tab gets no frames, so the teacher doesn't come while the player is away.
@@ -113,7 +130,7 @@ fn running_move() -> Move {
 
 pub fn drop_sugar(ant: Int) {
   interrupt()
-  if not @sitting.play(:sugar(ant)) {
+  if not make(:sugar(ant)) {
     @notice = why_refused(ant)
     return
   }

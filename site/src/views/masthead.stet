@@ -1,6 +1,7 @@
 // The title, and the buttons that open the handouts.
 import icons { Icon }
 import ../state/desk
+import ../state/sound
 import ./report_card { ReportCard }
 import ./rules_sheet { RulesSheet }
 import ./word_list { WordList }
@@ -9,6 +10,7 @@ type Opened = nothing | rules | word_list | report_card
 
 pub view Masthead() {
   var opened = Opened.nothing
+  live sound_label = if sound.is_muted { "Turn the sound on" } else { "Turn the sound off" }
 
   fn open(handout: Opened) {
     desk.stop()
@@ -25,6 +27,14 @@ pub view Masthead() {
     </button>
     <button class="ghost" aria-label="Exams" on.click={open(:report_card)}>
       <Icon name={icons.graduation_cap}/><span>"Exams"</span>
+    </button>
+    <button
+      class="ghost"
+      aria-label={@sound_label}
+      data-tip={@sound_label}
+      on.click={sound.toggle()}
+    >
+      <Icon name={if sound.is_muted { icons.volume_x } else { icons.volume_2 }}/>
     </button>
   </header>
   match @opened {

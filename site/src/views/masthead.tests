@@ -24,3 +24,10 @@ test "opening a handout stops the clock, and its keys don't reach the exam" {
   tab.press("right")
   expect time_left(tab) == "22 ticks left"
 }
+
+test "the sound stays off after a reload" {
+  tab = open_tab("/")
+  tab.click("Turn the sound off")
+  tab.reload()
+  expect tab.is_visible("Turn the sound on")
+}
