@@ -78,6 +78,8 @@ pub fn Sitting.rewind_to(edit self, tick: Int) {
 // Goes as near to a tick as it can. Going forward, it repeats the moves that were rewound, and then
 // it waits.
 pub fn Sitting.go_to(edit self, tick: Int) {
+  claim if 0 <= tick <= old @tick { @tick == tick and @colony() == (old @colonies)[tick] }
+
   if tick < @tick { @rewind_to(max(tick, 0)) }
   while @tick < tick {
     if not @play(@moves.get(@tick) else :wait) { return }

@@ -51,6 +51,7 @@ pub fn Trail.size(self) -> Int { @squares.size }
 pub fn Trail.next(self, place: Int, heading: Heading) -> Int {
   require 0 <= place < @size()
   claim 0 <= result < @size()
+  claim result == (place + (if heading == :forward { 1 } else { -1 })).floor_mod(@size())
   claim @squares[place].touches(@squares[result])
 
   match heading {
