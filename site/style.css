@@ -52,7 +52,7 @@ main {
 .board {
   grid-area: board;
   display: grid;
-  align-items: center;
+  align-items: end;
   overflow: hidden;
   border-radius: 0 0.5rem 0.5rem 0;
   background: var(--paper);
@@ -62,6 +62,8 @@ canvas { display: block; width: 100%; aspect-ratio: 6 / 5; touch-action: manipul
 
 canvas.aiming { cursor: pointer }
 
+dialog.confirm { background: #2c2348 }
+
 @media (max-width: 54rem) {
   .dream { grid-template-columns: minmax(0, 40rem); padding-inline: 0.5rem }
   main { grid-template: "questions" "board" "clock" "roster" / minmax(0, 1fr) }
@@ -69,5 +71,5 @@ canvas.aiming { cursor: pointer }
   .questions { border-radius: 0.5rem 0.5rem 0 0 }
   .board { border-radius: 0 0 0.5rem 0.5rem }
   .roster, .verdict { border-radius: 0.5rem }
-  .verdict { position: sticky; bottom: 0.5rem; box-shadow: 0 0 1.5rem var(--night) }
+  .verdict.passed { position: sticky; bottom: 0.5rem; box-shadow: 0 0 1.5rem var(--night) }
 }

@@ -69,3 +69,27 @@ test "a line says so once no word can fit it" {
   play(tab, ". 1")
   expect tab.texts(css(".mark")) == ["No word fits now."]
 }
+
+test "the largest exam fits a phone, with the clock on the first screen" {
+  tab = open_tab("/?exam=12")
+  tab.resize(360, 740)
+  wait(1s)
+  button = tab.bounding_box("Wait a tick")
+  expect not tab.overflows_horizontally(css("html")) and button.y + button.height <= 740.0
+}
+
+test "with reduced motion, an ant is on its new square by the next frame" {
+  tab = open_tab("/")
+  tab.set_reduced_motion(true)
+  tab.type("Tick", "3")
+  wait(50ms)
+  point_at_square(tab, 4, 3)
+  expect tab.texts(css(".studied")) == ["T"]
+}
+
+test "random use doesn't break the page" {
+  set_time_limit(3m)
+  tab = open_tab("/?exam=4")
+  tab.set_frame_rate(5)
+  tab.run_random_steps(80)
+}

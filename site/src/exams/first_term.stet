@@ -5,7 +5,7 @@ pub const drafts: List<Draft> = [spelling, biology, geography, arithmetic, athle
 
 const spelling = Draft {
   title: "Spelling",
-  advice: "Wait until an ant stands in the box where you want its letter. Then click it to drop sugar.",
+  advice: "You turn the page over, and your answer gets up and walks away. Luckily, you have sugar. Wait until an ant stands in the box where its letter belongs, and then click it to pin it there.",
   lines: [((2, 3), "ANT", "What has walked off with your answer?")],
   trails: [[(0, 0), (2, 0), (2, 1), (4, 1), (4, 0), (6, 0), (6, 3), (0, 3)]],
   ants: [('T', 0, (1, 3), :backward), ('N', 0, (0, 1), :backward), ('A', 0, (2, 0), :backward)],

@@ -56,9 +56,9 @@ fn draw_feelers(pen: Pen, phase: F64) {
 
 fn draw_body(pen: Pen, pencil: Pencil) {
   pen.fill_style = pencil.dark
-  oval(pen, -32.0, 0.0, 19.0, 14.5)
+  oval(pen, -33.0, 0.0, 19.0, 14.5)
   pen.fill()
-  oval(pen, 32.0, 0.0, 12.5, 11.0)
+  oval(pen, 33.0, 0.0, 12.5, 11.0)
   pen.fill()
   for side in [-1.0, 1.0] {
     pen.fill_style = "white"
@@ -75,12 +75,13 @@ fn draw_load(pen: Pen, ant: Portrait) {
   pen.fill_style = ant.pencil.strong
   pen.stroke_style = colors.paper
   pen.line_width = 2
-  oval(pen, 0.0, 0.0, 23.0, 23.0)
+  oval(pen, 0.0, 0.0, 25.0, 25.0)
   pen.fill()
   pen.stroke()
   pen.fill_style = "white"
-  write(pen, "{Char(ant.letter)}", 0.0, 0.0, 32.0)
-  (x, y) = (-36.5 * ant.pose.angle.cos(), -36.5 * ant.pose.angle.sin())
+  write(pen, "{Char(ant.letter)}", 0.0, 0.0, 36.0)
+  if ant.pose.sugar == 1.0 { return }
+  (x, y) = (-38.0 * ant.pose.angle.cos(), -38.0 * ant.pose.angle.sin())
   write(pen, "{ant.number}", x, y, 16.0, family: colors.sans)
 }
 

@@ -23,13 +23,22 @@ pub data Layout { cell: F64, corner: Point }
 // Centers the exam's trails, and makes them as large as will fit.
 pub fn Layout.of(paper: Paper) -> Layout {
   squares = paper.start.ants.flat_map(ant => ant.trail.squares)
-  columns = F64(squares.map(square => square.column).max() else 0) + 1.0
-  rows = F64(squares.map(square => square.row).max() else 0) + 1.0
-  cell = min(largest_cell, min((width - 2.0 * margin) / columns, (height - 2.0 * margin) / rows))
+  (left, right) = extent(squares.map(square => square.column))
+  (top, bottom) = extent(squares.map(square => square.row))
+  fitting = min((width - 2.0 * margin) / (right - left), (height - 2.0 * margin) / (bottom - top))
+  cell = min(largest_cell, fitting)
   Layout {
     cell,
-    corner: Point { x: (width - cell * columns) / 2.0, y: (height - cell * rows) / 2.0 },
+    corner: Point {
+      x: (width - cell * (left + right)) / 2.0,
+      y: (height - cell * (top + bottom)) / 2.0,
+    },
   }
+}
+
+// The outer edges of some columns or rows.
+fn extent(indexes: [Int]) -> (F64, F64) {
+  (F64(indexes.min() else 0), F64(indexes.max() else 0) + 1.0)
 }
 
 pub fn Layout.center(self, square: Square) -> Point {

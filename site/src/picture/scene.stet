@@ -62,9 +62,9 @@ fn draw_marking(pen: Pen, sitting: Sitting, scene: Scene) {
   }
 
   match sitting.outcome() {
-    :passed if scene.is_copied => teacher.draw_stamp(pen, "COPIED", scene.marking)
+    :passed if scene.is_copied => teacher.draw_grade(pen, "?!", scene.marking)
     :passed => teacher.draw_grade(pen, grade(sitting.exam, sitting.tick).letter, scene.marking)
-    :collected => teacher.draw_stamp(pen, "PENCILS DOWN", scene.marking)
+    :collected => teacher.draw_stamp(pen, scene.marking)
     :writing => {}
   }
 }

@@ -9,7 +9,7 @@ import ./strokes { Pen, write }
 // She comes up behind the desk as `nearness` goes from 0 to 1. She has feelers too.
 pub fn draw_shadow(pen: Pen, nearness: F64, seconds: F64) {
   pen.save()
-  pen.translate(width * (0.8 - 0.3 * nearness), height + 150.0 - 470.0 * nearness * nearness.sqrt())
+  pen.translate(width * (0.8 - 0.3 * nearness), height + 310.0 - 630.0 * nearness)
   pen.rotate((seconds * 0.7).sin() * 0.025 - 0.2 * (1.0 - nearness))
 
   // The parts are filled as one path, so that the shadow is no darker where they overlap.
@@ -97,7 +97,7 @@ pub fn draw_grade(pen: Pen, grade: Str, progress: F64) {
 }
 
 // Brings a rubber stamp down on the page as `progress` goes from 0 to 1.
-pub fn draw_stamp(pen: Pen, text: Str, progress: F64) {
+pub fn draw_stamp(pen: Pen, progress: F64) {
   landing = min(1.0, progress * 3.0)
   pen.save()
   pen.translate(width / 2.0, 90.0)
@@ -112,6 +112,6 @@ pub fn draw_stamp(pen: Pen, text: Str, progress: F64) {
   pen.line_width = 6
   pen.stroke()
   pen.fill_style = colors.red_pen
-  write(pen, text, 0.0, 0.0, 48.0)
+  write(pen, "PENCILS DOWN", 0.0, 0.0, 48.0)
   pen.restore()
 }

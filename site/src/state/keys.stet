@@ -11,10 +11,16 @@ pub const clock_commands: List<Command<Action>> = [
   Command { id: :start_over, label: "Back to the start", keys: "home" },
 ]
 
-const letter_commands: List<Command<Action>> = "ABCDEFGHIJKLMNOPQRSTUVWXYZ".bytes.map(letter => {
-  name = "{Char(letter)}"
-  Command { id: Action.sugar(letter), label: "Pin {name}", keys: name.lower_ascii() }
-})
+const letter_commands: List<Command<Action>> = "ABCDEFGHIJKLMNOPQRSTUVWXYZ".bytes.flat_map(
+  letter => {
+    name = "{Char(letter)}".lower_ascii()
+    [name, "shift+{name}"].map(keys => Command {
+      id: Action.sugar(letter),
+      label: "Pin {name}",
+      keys,
+    })
+  }
+)
 
 var listener = shortcuts.Listener()
 

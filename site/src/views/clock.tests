@@ -56,7 +56,7 @@ test "an exam can be passed with the keyboard alone" {
   tab = open_tab("/")
   tab.press("t")
   expect notice(tab) == "No free T is standing in a box." and time_left(tab) == "24 ticks left"
-  for key in "right right right right left t right n right a".words() { tab.press(key) }
+  for key in "right right right right left t right shift+n right a".words() { tab.press(key) }
   expect answers(tab) == ["ANT"]
   tab.press("home")
   expect time_left(tab) == "24 ticks left"
@@ -66,4 +66,26 @@ test "an arrow key on the timeline moves one tick, and not two" {
   tab = open_tab("/")
   tab.press_in("Tick", "right")
   expect time_left(tab) == "23 ticks left"
+}
+
+test "dragging the timeline goes on working as the verdict comes and goes" {
+  tab = open_tab("/")
+  play(tab, ". . . 0 . 1 . 2")
+  tab.click("Back to the start")
+  width = tab.bounding_box("Tick").width
+  tab.point_at("Tick", 9.0, 28.0)
+  tab.pointer_down()
+  tab.point_at("Tick", width / 2.0, 28.0)
+  expect answers(tab) == ["ANT"]
+  tab.point_at("Tick", 9.0 + (width - 18.0) * 4.0 / 24.0, 28.0)
+  tab.pointer_up()
+  expect answers(tab) == ["__T"] and time_left(tab) == "20 ticks left"
+}
+
+test "a typed letter that two ants in boxes both carry pins neither" {
+  tab = open_tab("/?exam=12")
+  play(tab, ". . .")
+  tab.press("a")
+  expect notice(tab) == "More than one A is in a box. Click the one that you mean."
+  expect tab.count(css(".lump")) == 0
 }

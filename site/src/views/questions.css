@@ -11,7 +11,7 @@ small { color: var(--faint-ink); font-size: 0.9rem; white-space: nowrap }
 p { margin: 0 }
 .advice { margin: 0.7rem 0; color: var(--faint-ink); font-size: 1rem; font-style: italic; line-height: 1.35 }
 
-ol { display: grid; gap: 0.8rem; margin: 0.9rem 0 0; padding-inline-start: 1.4rem; font-size: 1.05rem }
+ol { display: grid; gap: 1rem; margin: 0.9rem 0 0.4rem; padding-inline-start: 1.4rem; font-size: 1.05rem }
 li { margin: 0; line-height: 1.3 }
 li::marker { font-weight: bold }
 

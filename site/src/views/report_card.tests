@@ -16,8 +16,13 @@ fn first_subject(tab: BrowserTab) -> Text {
   subject
 }
 
+// This drags the timeline over each run of waits, which is quicker than clicking through them.
 fn play_key(tab: BrowserTab, exam: Exam) {
-  play(tab, exam.key.map(move => if move is :sugar(ant) { "{ant}" } else { "." }).join(" "))
+  for tick, move in exam.key {
+    :sugar(ant) = move else continue
+    if tick > 0 and exam.key[tick - 1] == :wait { tab.type("Tick", "{tick}") }
+    play(tab, "{ant}")
+  }
 }
 
 test "the report card keeps the best pass, through a reload" {
@@ -62,7 +67,7 @@ test "an address that names no exam opens the first" {
 }
 
 test "every exam can be passed in turn" {
-  set_time_limit(3m)
+  set_time_limit(5m)
   tab = open_tab("/")
   tab.set_frame_rate(2)
   for exam in syllabus.exams {

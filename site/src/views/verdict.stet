@@ -1,6 +1,7 @@
 // What the teacher has to say once the exam is over.
 import ../rules/grade { Grade }
 import ../state/desk
+import ../state/progress
 import ../state/timetable
 
 table remark(earned: Grade) -> Str {
@@ -11,9 +12,9 @@ table remark(earned: Grade) -> Str {
 }
 
 pub view Verdict() {
-  live has_graduated = timetable.chosen is :set(_) and timetable.next is :dream(_)
+  live has_graduated = timetable.chosen is :set(_) and progress.first_unpassed is none
 
-  <section class="verdict light" aria-label="The teacher's verdict">
+  <section class="verdict light" class.passed={desk.outcome == :passed} role="alert">
     if desk.earned is some(earned) {
       <h3>"{earned.letter}. {remark(earned)}"</h3>
       <p>
@@ -23,7 +24,7 @@ pub view Verdict() {
         <p><b>"The alarm rings. You have passed them all, and it's Saturday."</b></p>
       }
       <div class="row">
-        <button class="primary" on.click={timetable.open(timetable.next)}>
+        <button class="primary" autofocus on.click={timetable.open(timetable.next)}>
           if timetable.next is :dream(_) { "Dream on" } else { "Next exam" }
         </button>
         <button on.click={desk.start_over()}>"Sit it again"</button>
