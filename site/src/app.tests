@@ -93,3 +93,12 @@ test "random use doesn't break the page" {
   tab.set_frame_rate(5)
   tab.run_random_steps(80)
 }
+
+test "a full line that isn't a word is marked wrong, and doesn't pass" {
+  tab = open_tab("/")
+  play(tab, ". . 0 . 1")
+  tab.type("Tick", "23")
+  play(tab, "2")
+  expect answers(tab) == ["NTA"] and tab.texts(css(".mark")) == ["Not on my list."]
+  expect tab.is_visible("Pencils down. Hand it over.")
+}
