@@ -60,11 +60,11 @@ These hold for every exam and every series of moves. The claims are in site/src/
   A line can be lost without that warning.
 - That dreams get new questions and ants, which is tested for the first 60.
 - Everything on the screen: the controls, the pointer and touch, the text, the saved grades and the
-  phone layout. The tests read the canvas's pixels for the ants, the trails, the forecast, the hint
-  and the teacher's shadow.
+  phone layout. The tests read the canvas's pixels for the ants, the trails, the forecast, the hint,
+  and the teacher's shadow and ticks.
 
-The sounds and the red pen's marks on the canvas aren't tested. The word list was written for this
-game, so it lacks some real words.
+The sounds, and the grade and the stamp on the canvas, aren't tested. The word list was written for
+this game, so it lacks some real words.
 
 ## The code
 

@@ -7,6 +7,7 @@ const ant_blue = (0x25, 0x63, 0xb8)
 const ant_body = (0x17, 0x2c, 0x52)
 const trail_blue = (0x7a, 0xa5, 0xdc)
 const white = (255, 255, 255)
+const red_pen = (0xc6, 0x28, 0x32)
 
 // The color at some hundredths of a square across and down from a square's center.
 fn color_near(tab: BrowserTab, column: Int, row: Int, across: F64, down: F64) -> (Int, Int, Int) {
@@ -78,4 +79,29 @@ test "a finger that rests on an ant only studies it" {
   wait(1s)
   tab.finger_up()
   expect tab.texts(css(".studied")) == ["T"] and time_left(tab) == "24 ticks left"
+}
+
+// Which of some points on a free ant's disc are covered by its letter.
+fn letter_shape(tab: BrowserTab, column: Int, row: Int) -> List<Bool> {
+  wait(2s)
+  points = [-8.0, 0.0, 8.0].flat_map(across => [-9.0, -3.0, 3.0, 9.0].map(down => (across, down)))
+  points.map(((across, down)) => color_near(tab, column, row, across, down).0 > 150)
+}
+
+test "each ant carries its own letter along with it" {
+  tab = open_tab("/")
+  shapes = [letter_shape(tab, 1, 3), letter_shape(tab, 0, 1), letter_shape(tab, 2, 0)]
+  expect shapes[0] != shapes[1] and shapes[1] != shapes[2] and shapes[0] != shapes[2]
+  play(tab, ". .")
+  expect [letter_shape(tab, 3, 3), letter_shape(tab, 0, 3), letter_shape(tab, 0, 0)] == shapes
+}
+
+test "the red pen ticks a line only once it holds a word" {
+  tab = open_tab("/")
+  play(tab, ". . . 0 . 1 .")
+  wait(2s)
+  expect color_near(tab, 4, 3, 50.0, -38.0) != red_pen
+  play(tab, "2")
+  wait(2s)
+  expect color_near(tab, 4, 3, 50.0, -38.0) == red_pen
 }

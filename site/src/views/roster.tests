@@ -66,3 +66,12 @@ test "the answer key plays itself, and earns no grade even if the player finishe
   play(tab, ". . . 0 . 1 . 2")
   expect tab.stored(:local, "crawling-exam-report") is not none
 }
+
+test "a hint doesn't carry over to another exam" {
+  tab = open_tab("/")
+  tab.click("Hint")
+  tab.click("Exams")
+  tab.click(css(".subjects li:nth-child(2) button"))
+  play(tab, ".")
+  expect notice(tab) == ""
+}
