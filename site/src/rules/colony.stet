@@ -63,7 +63,15 @@ pub fn Colony.after(self, move: Move) -> Colony {
 
   var ants = copy @ants
   for turn in 0..ants.size {
+    invariant every i in turn..ants.size { ants[i] == @ants[i] }
+
     ant = ants[turn]
+
+    // What the ant sees around it is what the claim says that it should.
+    prove every square: Square {
+      is_taken(ants, square) == is_taken_on_turn(turn, square, @ants, ants)
+    }
+
     ants[turn] = if move == :sugar(turn) {
       ant.pinned()
     } else {
