@@ -1,6 +1,5 @@
 // Draws one frame of the exam page.
 import browser
-import ../rules/grade { grade }
 import ../rules/hint { Hint }
 import ../rules/sitting { Sitting }
 import ./ants { Portrait, draw_ant }
@@ -21,7 +20,6 @@ pub data Scene {
   // A free ant that the player is pointing at.
   studied: Int?,
   hint: Hint?,
-  is_copied: Bool,
   // How far the teacher has got with marking a finished page, from 0 to 1.
   marking: F64,
 }
@@ -62,8 +60,7 @@ fn draw_marking(pen: Pen, sitting: Sitting, scene: Scene) {
   }
 
   match sitting.outcome() {
-    :passed if scene.is_copied => teacher.draw_grade(pen, "?!", scene.marking)
-    :passed => teacher.draw_grade(pen, grade(sitting.exam, sitting.tick).letter, scene.marking)
+    :passed => teacher.draw_grade(pen, sitting.earned()?.letter else "?!", scene.marking)
     :collected => teacher.draw_stamp(pen, scene.marking)
     :writing => {}
   }

@@ -1,6 +1,7 @@
 // One attempt at an exam, with its history.
 import ./colony { Colony, Move }
 import ./exam { Exam }
+import ./grade { Grade, grade }
 import ./line { all_hold_words }
 
 pub type Outcome = writing | passed | collected
@@ -12,6 +13,8 @@ pub type Sitting {
   pub readonly moves: List<Move>,
   pub readonly colonies: List<Colony>,
   pub readonly tick: Int,
+  // The timeline began as the answer key's, so the sugar on it can't earn a grade.
+  pub readonly is_copied: Bool = false,
 }
   claim 0 <= @tick <= @moves.size and @colonies.size == @moves.size + 1
   // The history is just what the moves make of the starting position.
@@ -22,9 +25,25 @@ pub type Sitting {
 
 pub fn Sitting.new(take exam: Exam) -> Sitting {
   claim result.tick == 0 and result.moves.is_empty() and result.exam == exam
+  claim not result.is_copied
 
   start = exam.paper.start
   Sitting { exam, moves: [], colonies: [start], tick: 0 }
+}
+
+// The answer key, rewound to its start.
+pub fn Sitting.of_key(exam: Exam) -> Sitting {
+  claim result.tick == 0 and result.moves == exam.key and result.exam == exam
+  claim result.is_copied
+
+  var sitting = Sitting(exam)
+  for move in exam.key {
+    if not sitting.play(move) { panic("an exam's key has a move that isn't allowed") }
+  }
+
+  sitting.rewind_to(0)
+  sitting.is_copied = true
+  sitting
 }
 
 pub fn Sitting.colony(self) -> read Colony { @colonies[@tick] }
@@ -38,6 +57,11 @@ pub fn Sitting.outcome(self) -> Outcome {
 
   if all_hold_words(@exam.paper.lines, @colony()) { return :passed }
   if @ticks_left() > 0 { :writing } else { :collected }
+}
+
+// Returns none unless the page has passed, and the pass is the player's own.
+pub fn Sitting.earned(self) -> Grade? {
+  if @outcome() == :passed and not @is_copied { grade(@exam, @tick) } else { none }
 }
 
 // Spends a tick on a move. Returns false if the exam is over, or the move isn't allowed.

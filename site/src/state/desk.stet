@@ -1,6 +1,5 @@
 // The exam that's on the desk, and what the player does to it.
 import ../rules/colony { Move }
-import ../rules/grade { Grade, grade }
 import ../rules/hint as hints { Hint }
 import ../rules/sitting { Sitting }
 import ./progress
@@ -14,9 +13,6 @@ pub var sitting = Sitting(timetable.exam)
 pub var is_running = false
 var pointed_at: Int? = none
 
-// The moves on the page came from the answer key, so they can't earn a grade.
-pub var is_copied = false
-
 // A hint follows the clock, and stays up until the next lump of sugar.
 var plan = List<Move>()
 var is_hint_up = false
@@ -28,12 +24,7 @@ pub live paper = @sitting.exam.paper
 pub live colony = @sitting.colony()
 pub live outcome = @sitting.outcome()
 pub live is_writing = @outcome == :writing
-
-pub live earned: Grade? = if @outcome == :passed and not @is_copied {
-  grade(@sitting.exam, @sitting.tick)
-} else {
-  none
-}
+pub live earned = @sitting.earned()
 
 pub live hint: Hint? = if @is_hint_up and @outcome != :passed {
   hints.next_step(@sitting, @plan)
@@ -58,7 +49,6 @@ fn take_fresh_page() {
   @pointed_at = none
   @plan = []
   @is_hint_up = false
-  @is_copied = false
   @sitting = Sitting(timetable.exam)
 }
 
@@ -100,7 +90,7 @@ pub fn rewind() { go_to(@sitting.tick - 1) }
 
 // The player's own moves stay on the timeline, but the answer key's don't.
 pub fn start_over() {
-  if @is_copied { take_fresh_page() } else { go_to(0) }
+  if @sitting.is_copied { take_fresh_page() } else { go_to(0) }
 }
 
 pub fn stop() { @is_running = false }
@@ -125,7 +115,7 @@ task run_clock {
 }
 
 fn running_move() -> Move {
-  if @is_copied { @sitting.moves.get(@sitting.tick) else :wait } else { :wait }
+  if @sitting.is_copied { @sitting.moves.get(@sitting.tick) else :wait } else { :wait }
 }
 
 pub fn drop_sugar(ant: Int) {
@@ -164,8 +154,6 @@ pub fn ask_for_hint() {
 
 pub fn play_answer_key() {
   take_fresh_page()
-  for move in copy @sitting.exam.key { @sitting.play(move) }
-  @sitting.rewind_to(0)
-  @is_copied = true
+  @sitting = Sitting.of_key(timetable.exam)
   @is_running = true
 }

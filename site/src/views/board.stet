@@ -72,7 +72,6 @@ pub view Board() {
         seconds: if is_calm { 0.0 } else { now / 1000.0 },
         studied: desk.studied,
         hint: desk.hint,
-        is_copied: desk.is_copied,
         marking: @marking,
       })
     }

@@ -6,7 +6,8 @@ import ../state/wording
 live status: Text = match desk.hint {
   _ if not desk.notice.is_empty() => desk.notice
   some(hint) => wording.whisper(hint, desk.paper)
-  none if desk.is_copied => "This is the answer key. Go back to the start to sit the exam yourself."
+  none if desk.sitting.is_copied =>
+    "This is the answer key. Go back to the start to sit the exam yourself."
   none => ""
 }
 
@@ -18,7 +19,7 @@ pub view Clock() {
         aria-label="Back to the start"
         data-tip="Back to the start"
         data-tip-keys="Home"
-        disabled={desk.sitting.tick == 0 and not desk.is_copied}
+        disabled={desk.sitting.tick == 0 and not desk.sitting.is_copied}
         on.click={desk.start_over()}
       >
         <Icon name={icons.rotate_ccw}/>
