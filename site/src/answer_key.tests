@@ -1,6 +1,10 @@
 // What the page makes of a sitting, once the answer key has been started.
 import test_tabs { BrowserTab, css, open_tab, wait }
+import ./exams/syllabus
 import ./player { answers, notice, play, time_left }
+import ./rules/colony { Colony, Move }
+import ./rules/line { all_hold_words }
+import ./rules/samples
 
 with test_tabs
 
@@ -90,4 +94,109 @@ test "the key's moves are graded and recorded if they're all made by hand" {
   play(tab, ". . . 0 . 1 . 2")
   expect verdict(tab) == top_grade
   expect passes_on_report_card(tab) == ["1. Spelling Passed in 8 ticks A+"]
+}
+
+const spelling = syllabus.exams[0]
+
+// A plain model of the Spelling exam, which remembers who made each move.
+data Entry { move: Move, is_keys: Bool }
+data Model { timeline: List<Entry> = [], tick: Int = 0, is_key_up: Bool = false, best: Int? = none }
+
+fn Model.page(self) -> List<Entry> { @timeline[..@tick].list() }
+
+fn Model.colony(self) -> Colony {
+  var colony = spelling.paper.start
+  for entry in @page() { colony = colony.after(entry.move) }
+  colony
+}
+
+fn Model.has_passed(self) -> Bool { all_hold_words(spelling.paper.lines, @colony()) }
+fn Model.is_over(self) -> Bool { @has_passed() or @tick == spelling.paper.deadline }
+fn Model.has_key_sugar(self) -> Bool { @page().any(entry => entry.is_keys and entry.move != :wait) }
+
+fn Model.play_by_hand(edit self, move: Move) {
+  if not @colony().allows(move) { return }
+  if @is_key_up and not @has_key_sugar() {
+    @is_key_up = false
+    @timeline.truncate(@tick)
+  }
+
+  if @timeline.get(@tick)?.move == move {
+    @timeline[@tick].is_keys = false
+  } else {
+    @timeline = @page() + [Entry { move, is_keys: false }]
+  }
+
+  @tick += 1
+  if @has_passed() and not @has_key_sugar() { @best = min(@tick, @best else @tick) }
+}
+
+fn Model.drag_to(edit self, tick: Int) {
+  @tick = min(@tick, tick)
+  while @tick < tick and not @is_over() {
+    if @tick == @timeline.size { @timeline.push(Entry { move: :wait, is_keys: false }) }
+    @tick += 1
+  }
+}
+
+type AntIndex = Int where 0 <= it < 3
+type Tick = Int where 0 <= it <= 9
+type Step = start_key | wait | sugar(AntIndex) | drag(Tick) | run_a_tick | start_over | finish(Bool)
+type Steps = List<Step> where it.size <= 8
+
+fn take_step(tab: BrowserTab, edit model: Model, step: Step) {
+  match step {
+    :drag(tick) => {
+      tab.type("Tick", "{tick}")
+      model.drag_to(tick)
+    }
+    :start_over => {
+      if model.tick > 0 or model.is_key_up { tab.click("Back to the start") }
+      model = if model.is_key_up { Model { best: model.best } } else { Model { ..model, tick: 0 } }
+    }
+    _ if model.is_over() => {}
+    :start_key => {
+      for label in ["Answer key", "Watch it", "Stop the clock"] { tab.click(label) }
+      timeline = spelling.key.map(move => Entry { move, is_keys: true })
+      model = Model { timeline, tick: 1, is_key_up: true, best: model.best }
+    }
+    :run_a_tick => {
+      tab.click("Run the clock")
+      if model.is_key_up { model.drag_to(model.tick + 1) } else { model.play_by_hand(:wait) }
+      if not model.is_over() { tab.click("Stop the clock") }
+    }
+    :wait => play_by_hand(tab, edit model, :wait)
+    :sugar(ant) => play_by_hand(tab, edit model, :sugar(ant))
+
+    // Random moves seldom pass, so this makes the rest of the key's moves, or of another solution.
+    :finish(is_as_key) => {
+      solution = if is_as_key { spelling.key } else { samples.moves(". . . 0 . . . 2 1") }
+      for move in solution[min(model.tick, solution.size)..] {
+        if not model.is_over() { play_by_hand(tab, edit model, move) }
+      }
+    }
+  }
+}
+
+fn play_by_hand(tab: BrowserTab, edit model: Model, move: Move) {
+  play(tab, if move is :sugar(ant) { "{ant}" } else { "." })
+  model.play_by_hand(move)
+}
+
+test "whatever was watched, a pass counts exactly when the player dropped every lump" (
+  steps: Steps,
+  last_drag: Tick,
+  is_as_key: Bool,
+) {
+  set_time_limit(5m)
+  tab = open_tab("/?exam=1")
+  var model = Model {}
+  for step in [Step.start_key] + steps + [:drag(last_drag), :finish(is_as_key)] {
+    take_step(tab, edit model, step)
+    expect tab.value("Tick") == "{model.tick}"
+    expect tab.count(css(".lump")) == model.timeline.count(entry => entry.move != :wait)
+    expect tab.is_visible("Next exam") == (model.has_passed() and not model.has_key_sugar())
+    expect tab.stored(:local, "crawling-exam-report")
+      == model.best.map(ticks => `{"best":{"Spelling":` + "{ticks}" + "}}")
+  }
 }

@@ -22,6 +22,12 @@ pub type Sitting {
   claim every at, move in @moves { @colonies[at + 1] == @colonies[at].after(move) }
   // Nothing happens once the teacher has collected the page.
   claim every at in 0..@moves.size { at < @exam.paper.deadline }
+  // The first lump on a copied timeline is the key's, so a page with any sugar on it has that one.
+  claim every at, move in @moves {
+    if @is_copied and move != :wait and not has_sugar(@moves[..at]) { @exam.key.get(at) == move }
+  }
+
+fn has_sugar(moves: [Move]) -> Bool { moves.any(move => move != :wait) }
 
 pub fn Sitting.new(take exam: Exam) -> Sitting {
   claim result.tick == 0 and result.moves.is_empty() and result.exam == exam
@@ -59,8 +65,13 @@ pub fn Sitting.outcome(self) -> Outcome {
   if @ticks_left() > 0 { :writing } else { :collected }
 }
 
+// Sugar that has been rewound is on the timeline, but not on the page.
+pub fn Sitting.has_key_sugar(self) -> Bool { @is_copied and has_sugar(@moves[..@tick]) }
+
 // Returns none unless the page has passed, and the pass is the player's own.
 pub fn Sitting.earned(self) -> Grade? {
+  claim (result is none) == (@outcome() != :passed or @has_key_sugar())
+
   if @outcome() == :passed and not @is_copied { grade(@exam, @tick) } else { none }
 }
 
@@ -75,6 +86,15 @@ pub fn Sitting.play(edit self, move: Move) -> ignorable Bool {
   // The past is never rewritten.
   claim every at in 0..=old @tick { @colonies[at] == (old @colonies)[at] }
   claim @exam == old @exam
+
+  // The player's own move is never held against them, and never clears the key's sugar either.
+  claim @has_key_sugar() == (old self).has_key_sugar()
+  claim if result { @is_copied == (old self).has_key_sugar() }
+
+  // Once a sitting is the player's own, no lump of the key's is left for them to replay.
+  claim if old @is_copied and not @is_copied {
+    every at, kept in @moves { kept == :wait or (at == old @tick and kept == move) }
+  }
 
   if @outcome() != :writing or not @colony().allows(move) { return false }
   if @moves.get(@tick) != move {
@@ -95,6 +115,7 @@ pub fn Sitting.rewind_to(edit self, tick: Int) {
   // Every ant has the position, the direction and the sugar that it had at that tick.
   claim @tick == tick and @colony() == (old @colonies)[tick]
   claim @moves == old @moves and @colonies == old @colonies and @exam == old @exam
+  claim @is_copied == old @is_copied
 
   @tick = tick
 }
@@ -103,6 +124,11 @@ pub fn Sitting.rewind_to(edit self, tick: Int) {
 // it waits.
 pub fn Sitting.go_to(edit self, tick: Int) {
   claim if 0 <= tick <= old @tick { @tick == tick and @colony() == (old @colonies)[tick] }
+
+  // Replaying doesn't change whose sitting it is, or the moves that were there to replay.
+  claim @is_copied == old @is_copied
+  claim every at, move in old @moves { @moves.get(at) == move }
+  claim every at in (old @moves).size..@moves.size { @moves[at] == :wait }
 
   if tick < @tick { @rewind_to(max(tick, 0)) }
   while @tick < tick {
