@@ -188,8 +188,8 @@ test "whatever was watched, a pass counts exactly when the player dropped every 
   last_drag: Tick,
   is_as_key: Bool,
 ) {
-  set_time_limit(5m)
   tab = open_tab("/?exam=1")
+  tab.set_frame_rate(2)
   var model = Model {}
   for step in [Step.start_key] + steps + [:drag(last_drag), :finish(is_as_key)] {
     take_step(tab, edit model, step)

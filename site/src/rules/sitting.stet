@@ -13,7 +13,7 @@ pub type Sitting {
   pub readonly moves: List<Move>,
   pub readonly colonies: List<Colony>,
   pub readonly tick: Int,
-  // The timeline began as the answer key's, so the sugar on it can't earn a grade.
+  // The timeline began as the answer key's, and the player hasn't yet made the sitting their own.
   pub readonly is_copied: Bool = false,
 }
   claim 0 <= @tick <= @moves.size and @colonies.size == @moves.size + 1
@@ -72,10 +72,13 @@ pub fn Sitting.has_key_sugar(self) -> Bool { @is_copied and has_sugar(@moves[..@
 pub fn Sitting.earned(self) -> Grade? {
   claim (result is none) == (@outcome() != :passed or @has_key_sugar())
 
-  if @outcome() == :passed and not @is_copied { grade(@exam, @tick) } else { none }
+  if @outcome() == :passed and not @has_key_sugar() { grade(@exam, @tick) } else { none }
 }
 
-// Spends a tick on a move. Returns false if the exam is over, or the move isn't allowed.
+fn Sitting.allows(self, move: Move) -> Bool { @outcome() == :writing and @colony().allows(move) }
+
+// Spends a tick on the player's own move. Returns false if the exam is over, or the move isn't
+// allowed.
 pub fn Sitting.play(edit self, move: Move) -> ignorable Bool {
   claim result == ((old self).outcome() == :writing and (old self).colony().allows(move))
   claim if not result { self == old self }
@@ -96,17 +99,43 @@ pub fn Sitting.play(edit self, move: Move) -> ignorable Bool {
     every at, kept in @moves { kept == :wait or (at == old @tick and kept == move) }
   }
 
-  if @outcome() != :writing or not @colony().allows(move) { return false }
+  if not @allows(move) { return false }
+  if @is_copied and not @has_key_sugar() {
+    @forget_rewound()
+    @is_copied = false
+  }
+
+  @advance(move)
+  true
+}
+
+// Spends a tick on the move that was rewound, or else on waiting. Returns none if the exam is over.
+pub fn Sitting.replay(edit self) -> Move? {
+  claim @is_copied == old @is_copied
+
+  move = @moves.get(@tick) else :wait
+  if not @allows(move) { return none }
+  @advance(move)
+  move
+}
+
+fn Sitting.advance(edit self, move: Move) {
+  proved require @allows(move)
+  proved require not @is_copied or @has_key_sugar() or move == (@moves.get(@tick) else :wait)
+
   if @moves.get(@tick) != move {
     next = @colony().after(move)
-    @moves.truncate(@tick)
+    @forget_rewound()
     @moves.push(move)
-    @colonies.truncate(@tick + 1)
     @colonies.push(next)
   }
 
   @tick += 1
-  true
+}
+
+fn Sitting.forget_rewound(edit self) {
+  @moves.truncate(@tick)
+  @colonies.truncate(@tick + 1)
 }
 
 pub fn Sitting.rewind_to(edit self, tick: Int) {
@@ -132,6 +161,6 @@ pub fn Sitting.go_to(edit self, tick: Int) {
 
   if tick < @tick { @rewind_to(max(tick, 0)) }
   while @tick < tick {
-    if not @play(@moves.get(@tick) else :wait) { return }
+    if @replay() is none { return }
   }
 }

@@ -104,7 +104,7 @@ pub fn run_or_stop() {
 task run_clock {
   run while @is_running
 
-  while make(running_move()) and @is_writing {
+  while run_a_tick() and @is_writing {
     await sleep(running_tick)
 
     // A hidden tab gets no frames, so the teacher doesn't come while the player is away.
@@ -114,8 +114,12 @@ task run_clock {
   @is_running = false
 }
 
-fn running_move() -> Move {
-  if @sitting.is_copied { @sitting.moves.get(@sitting.tick) else :wait } else { :wait }
+// The clock replays the key, so that it can be studied without the sitting becoming the player's.
+fn run_a_tick() -> Bool {
+  if not @sitting.is_copied { return make(:wait) }
+  move = @sitting.replay() else return false
+  sound.play(cue_for(move))
+  true
 }
 
 pub fn drop_sugar(ant: Int) {
