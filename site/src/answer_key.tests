@@ -1,4 +1,5 @@
 // What the page makes of a sitting, once the answer key has been started.
+import random
 import test_tabs { BrowserTab, css, open_tab, wait }
 import ./exams/syllabus
 import ./player { answers, notice, play, time_left }
@@ -139,10 +140,25 @@ fn Model.drag_to(edit self, tick: Int) {
   }
 }
 
-type AntIndex = Int where 0 <= it < 3
-type Tick = Int where 0 <= it <= 9
-type Step = start_key | wait | sugar(AntIndex) | drag(Tick) | run_a_tick | start_over | finish(Bool)
-type Steps = List<Step> where it.size <= 8
+type Step = start_key | wait | sugar(Int) | drag(Int) | run_a_tick | start_over | finish(Bool)
+
+// Each round goes to some tick, does a few things there, and then tries to pass.
+fn drawn_steps(seed: u64) -> List<Step> {
+  var dice = random.new(seed), steps: List<Step> = [:start_key]
+  for _ in 0..3 {
+    steps.push(:drag(dice.below(10)))
+    for _ in 0..dice.below(4) {
+      ant = dice.below(3)
+      tick = dice.below(10)
+      choices: List<Step> = [:start_key, :wait, :sugar(ant), :drag(tick), :run_a_tick, :start_over]
+      steps.push(choices[dice.below(choices.size)])
+    }
+
+    steps.push(:finish(dice.below(2) == 0))
+  }
+
+  steps
+}
 
 fn take_step(tab: BrowserTab, edit model: Model, step: Step) {
   match step {
@@ -183,15 +199,12 @@ fn play_by_hand(tab: BrowserTab, edit model: Model, move: Move) {
   model.play_by_hand(move)
 }
 
-test "whatever was watched, a pass counts exactly when the player dropped every lump" (
-  steps: Steps,
-  last_drag: Tick,
-  is_as_key: Bool,
-) {
+test "whatever was watched, a pass counts exactly when the player dropped every lump" {
+  seed = each(0..24)
   tab = open_tab("/?exam=1")
   tab.set_frame_rate(2)
   var model = Model {}
-  for step in [Step.start_key] + steps + [:drag(last_drag), :finish(is_as_key)] {
+  for step in drawn_steps(u64(seed)) {
     take_step(tab, edit model, step)
     expect tab.value("Tick") == "{model.tick}"
     expect tab.count(css(".lump")) == model.timeline.count(entry => entry.move != :wait)
