@@ -11,6 +11,7 @@ with test_tabs
 
 const top_grade = "A+. Flawless. I shall be checking your sleeves."
 const called_the_key = "That is my own answer key."
+const called_partly_copied = "That was partly copied."
 
 fn open_and_watch_key(exam: Int) -> BrowserTab {
   tab = open_tab("/?exam={exam}")
@@ -95,6 +96,20 @@ test "the key's moves are graded and recorded if they're all made by hand" {
   play(tab, ". . . 0 . 1 . 2")
   expect verdict(tab) == top_grade
   expect passes_on_report_card(tab) == ["1. Spelling Passed in 8 ticks A+"]
+}
+
+test "another word on top of the key's sugar is partly copied, until it's all done by hand" {
+  tab = open_and_watch_key(3)
+  tab.type("Tick", "10")
+  expect tab.texts(css(".roster .pinned")) == ["E", "A"]
+  play(tab, ". . . . . . . . 1 4")
+  expect answers(tab) == ["MAKE"] and tab.value("Tick") == "20"
+  expect verdict(tab) == called_partly_copied and passes_on_report_card(tab) == []
+
+  tab.type("Tick", "0")
+  play(tab, ". . . . 0 . . . . 2 . . . . . . . . 1 4")
+  expect answers(tab) == ["MAKE"] and verdict(tab) == "B. Adequate. The ants did most of the work."
+  expect passes_on_report_card(tab) == ["3. Geography Passed in 20 ticks B"]
 }
 
 const spelling = syllabus.exams[0]
