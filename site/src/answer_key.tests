@@ -130,6 +130,10 @@ fn Model.has_passed(self) -> Bool { all_hold_words(spelling.paper.lines, @colony
 fn Model.is_over(self) -> Bool { @has_passed() or @tick == spelling.paper.deadline }
 fn Model.has_key_sugar(self) -> Bool { @page().any(entry => entry.is_keys and entry.move != :wait) }
 
+fn Model.is_on_keys_path(self) -> Bool {
+  @page().map(entry => entry.move) == spelling.key[..min(@tick, spelling.key.size)]
+}
+
 fn Model.play_by_hand(edit self, move: Move) {
   if not @colony().allows(move) { return }
   if @is_key_up and not @has_key_sugar() {
@@ -226,5 +230,11 @@ test "whatever was watched, a pass counts exactly when the player dropped every 
     expect tab.is_visible("Next exam") == (model.has_passed() and not model.has_key_sugar())
     expect tab.stored(:local, "crawling-exam-report")
       == model.best.map(ticks => `{"best":{"Spelling":` + "{ticks}" + "}}")
+
+    is_copied_pass = model.has_passed() and model.has_key_sugar()
+    said = verdict(tab)
+    expect (said == called_the_key) == (is_copied_pass and model.is_on_keys_path())
+    expect (said == called_partly_copied) == (is_copied_pass and not model.is_on_keys_path())
+    if not model.is_on_keys_path() { expect not notice(tab).contains("This is the answer key") }
   }
 }
