@@ -105,6 +105,9 @@ test "another word on top of the key's sugar is partly copied, until it's all do
   play(tab, ". . . . . . . . 1 4")
   expect answers(tab) == ["MAKE"] and tab.value("Tick") == "20"
   expect verdict(tab) == called_partly_copied and passes_on_report_card(tab) == []
+  tab.click("Rewind")
+  expect notice(tab)
+    == "This page has sugar from the answer key. Go back to the start to sit the exam yourself."
 
   tab.type("Tick", "0")
   play(tab, ". . . . 0 . . . . 2 . . . . . . . . 1 4")

@@ -68,6 +68,11 @@ pub fn Sitting.outcome(self) -> Outcome {
 // Sugar that has been rewound is on the timeline, but not on the page.
 pub fn Sitting.has_key_sugar(self) -> Bool { @is_copied and has_sugar(@moves[..@tick]) }
 
+// Whether the moves so far are the key's, whoever made them.
+pub fn Sitting.follows_key(self) -> Bool {
+  every at in 0..@tick { @exam.key.get(at) == @moves[at] }
+}
+
 // Returns none unless the page has passed, and the pass is the player's own.
 pub fn Sitting.earned(self) -> Grade? {
   claim (result is none) == (@outcome() != :passed or @has_key_sugar())

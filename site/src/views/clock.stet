@@ -1,14 +1,22 @@
 // The controls that move time.
 import icons { Icon }
+import ../rules/sitting { Sitting }
 import ../state/desk
 import ../state/wording
 
 live status: Text = match desk.hint {
   _ if not desk.notice.is_empty() => desk.notice
   some(hint) => wording.whisper(hint, desk.paper)
-  none if desk.sitting.is_copied =>
-    "This is the answer key. Go back to the start to sit the exam yourself."
+  none if desk.sitting.is_copied => about_the_key(desk.sitting)
   none => ""
+}
+
+fn about_the_key(sitting: Sitting) -> Text {
+  if sitting.follows_key() {
+    "This is the answer key. Go back to the start to sit the exam yourself."
+  } else {
+    "This page has sugar from the answer key. Go back to the start to sit the exam yourself."
+  }
 }
 
 pub view Clock() {

@@ -30,7 +30,9 @@ pub view Verdict() {
         <button on.click={desk.start_over()}>"Sit it again"</button>
       </div>
     } else if desk.outcome == :passed {
-      <h3>"That is my own answer key."</h3>
+      <h3>
+        if desk.sitting.follows_key() { "That is my own answer key." } else { "That was partly copied." }
+      </h3>
       <p>"There's no grade for copying, but now you know that it can be done."</p>
       <button class="primary" on.click={desk.start_over()}>"Sit it yourself"</button>
     } else {
