@@ -73,6 +73,18 @@ test "waiting a tick at the start takes the key off the timeline" {
   expect verdict(tab) == "Pencils down. Hand it over."
 }
 
+test "the notice says how to begin from the start, and to go back once the key's sugar is down" {
+  tab = open_and_watch_key(1)
+  for tick in [0, 3] {
+    tab.type("Tick", "{tick}")
+    expect notice(tab)
+      == "This is the answer key. Wait a tick or drop sugar to begin your own sitting."
+  }
+
+  tab.type("Tick", "4")
+  expect notice(tab) == "This is the answer key. Go back to the start to sit the exam yourself."
+}
+
 test "a refused move at the start leaves the key on the timeline" {
   tab = open_and_watch_key(1)
   tab.type("Tick", "0")
