@@ -250,6 +250,12 @@ test "whatever was watched, a pass counts exactly when the player dropped every 
     said = verdict(tab)
     expect (said == called_the_key) == (is_copied_pass and model.is_on_keys_path())
     expect (said == called_partly_copied) == (is_copied_pass and not model.is_on_keys_path())
-    if not model.is_on_keys_path() { expect not notice(tab).contains("This is the answer key") }
+
+    advice = notice(tab)
+    expect advice.contains("begin your own") == (model.is_key_up and not model.has_key_sugar())
+    if advice.contains("Go back to the start") { expect model.has_key_sugar() }
+    if advice.contains("This is the answer key") {
+      expect model.is_key_up and model.is_on_keys_path()
+    }
   }
 }
