@@ -12,7 +12,9 @@ live status: Text = match desk.hint {
 }
 
 fn about_the_key(sitting: Sitting) -> Text {
-  if sitting.follows_key() {
+  if not sitting.has_key_sugar() {
+    "This is the answer key. Wait a tick or drop sugar to begin your own sitting."
+  } else if sitting.follows_key() {
     "This is the answer key. Go back to the start to sit the exam yourself."
   } else {
     "This page has sugar from the answer key. Go back to the start to sit the exam yourself."
