@@ -66,7 +66,11 @@ pub fn Sitting.outcome(self) -> Outcome {
 }
 
 // Sugar that has been rewound is on the timeline, but not on the page.
-pub fn Sitting.has_key_sugar(self) -> Bool { @is_copied and has_sugar(@moves[..@tick]) }
+pub fn Sitting.has_key_sugar(self) -> Bool {
+  claim result == (@is_copied and any at in 0..@tick { @moves[at] is :sugar(_) })
+
+  @is_copied and has_sugar(@moves[..@tick])
+}
 
 // Whether the moves so far are the key's, whoever made them.
 pub fn Sitting.follows_key(self) -> Bool {
