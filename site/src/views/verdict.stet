@@ -31,7 +31,11 @@ pub view Verdict() {
       </div>
     } else if desk.outcome == :passed {
       <h3>
-        if desk.sitting.follows_key() { "That is my own answer key." } else { "That was partly copied." }
+        if desk.sitting.follows_key() {
+          "That is my own answer key."
+        } else {
+          "That was partly copied."
+        }
       </h3>
       <p>"There's no grade for copying, but now you know that it can be done."</p>
       <button class="primary" on.click={desk.start_over()}>"Sit it yourself"</button>
