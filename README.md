@@ -36,6 +36,19 @@ Where SPEC.md is silent, these were decided here.
   that's finished on the last tick is in time.
 - Matching or beating the recorded solution earns an A+. It isn't always the fastest there is.
 
+Once the key has been started:
+
+- Rewinding, dragging the timeline and running the clock only replay, even from the start, so that
+  the key can be studied. While the timeline has the focus, the arrow keys count as dragging it.
+- If you wait a tick or drop sugar while none of the key's sugar is on the page, the sitting becomes
+  your own. All that was rewound leaves the timeline, the notice about the key goes, and a pass is
+  graded and recorded as usual. A refused move changes nothing.
+- A page that passes with any of the key's sugar on it earns no grade, and leaves the report card
+  alone. The teacher calls it her key if its moves are exactly the key's, and otherwise says that it
+  was partly copied. One that runs out of time is collected like any other.
+- Until the key's first lump, the notice says how to begin your own sitting, and after that it says
+  to go back to the start. **Back to the start** and **Sit it yourself** hand you a fresh page.
+
 ## What's proved
 
 These hold for every exam and every series of moves. The claims are in site/src/rules.
@@ -50,6 +63,9 @@ These hold for every exam and every series of moves. The claims are in site/src/
   after the deadline.
 - Every exam has a recorded solution, and the plan behind every hint is a solution. Both are
   checked each time that one is made, by playing the moves. That check itself is only tested.
+- A pass earns a grade exactly when none of the key's sugar is on the page. A move of your own while
+  there's none makes the sitting yours, and leaves no lump of the key's to replay. No other move,
+  rewind or replay changes whose sitting it is. Putting that grade on the report card is only tested.
 - Finishing sooner never earns a lower grade, and recording a pass never worsens a best result.
 
 ## What's only tested
@@ -58,6 +74,8 @@ These hold for every exam and every series of moves. The claims are in site/src/
   search behind them can miss a way, so a hint may say to rewind when you needn't.
 - The forecast of an ant's steps, the fading of trails, and the warning that no word fits a line.
   A line can be lost without that warning.
+- Which controls make a move and which only replay, and what the teacher and the notice say about
+  the key. Random sittings on the page are compared with a model that remembers who made each move.
 - That dreams get new questions and ants, which is tested for the first 60.
 - Everything on the screen: the controls, the pointer and touch, the text, the saved grades and the
   phone layout. The tests read the canvas's pixels for the ants, the trails, the forecast, the hint,
