@@ -47,7 +47,8 @@ Once the key has been started:
   alone. The teacher calls it her key if its moves are exactly the key's, and otherwise says that it
   was partly copied. One that runs out of time is collected like any other.
 - Until the key's first lump, the notice says how to begin your own sitting, and after that it says
-  to go back to the start. **Back to the start** and **Sit it yourself** hand you a fresh page.
+  to go back to the start.
+- Until the sitting is your own, **Back to the start** and **Sit it yourself** hand you a fresh page.
 
 ## What's proved
 
