@@ -15,11 +15,18 @@ pub type Mark = unfinished | word | not_a_word
 pub fn Line.size(self) -> Int { @answer.size }
 
 pub fn Line.box(self, index: Int) -> Square {
+  claim result.row == @start.row and result.column - @start.column == index
+
   Square { column: @start.column + index, row: @start.row }
 }
 
 // Which of the line's boxes a square is, if it's one of them.
 pub fn Line.index_of(self, square: Square) -> Int? {
+  claim if result is some(index) { 0 <= index < @size() and @box(index) == square }
+  claim every index in 0..@size() {
+    if @box(index) returns box { (box == square) == (result == index) }
+  }
+
   index = square.column - @start.column
   if square.row == @start.row and 0 <= index < @size() { index } else { none }
 }
@@ -48,6 +55,11 @@ pub fn Line.letters(self, colony: Colony) -> List<u8> {
 
 // Any listed word will do, whatever the teacher had in mind.
 pub fn Line.mark(self, colony: Colony) -> Mark {
+  claim (result == :unfinished) == @letters(colony).has(blank)
+  claim if result != :unfinished {
+    (result == :word) == any word in words.listed { word.bytes == @letters(colony) }
+  }
+
   letters = @letters(colony)
   if letters.has(blank) { return :unfinished }
   if words.listed.any(word => word.bytes == letters) { :word } else { :not_a_word }

@@ -4,6 +4,10 @@ pub data Square { column: Int, row: Int }
 
 // Whether two squares share a side.
 pub fn Square.touches(self, other: Square) -> Bool {
+  claim result
+    == ((@row == other.row and (@column - other.column) is -1 | 1)
+      or (@column == other.column and (@row - other.row) is -1 | 1))
+
   (@column - other.column).abs() + (@row - other.row).abs() == 1
 }
 
