@@ -1,3 +1,4 @@
+import crc
 import ../rules/sitting { Sitting }
 import ../rules/words
 
@@ -16,4 +17,25 @@ test "a dream has new questions, and a key that answers them with time to spare"
   for move in exam.key { expect sitting.play(move) }
   expect sitting.outcome() == :passed and sitting.ticks_left() >= 10
   for line in exam.paper.lines { expect line.letters(sitting.colony()) == line.answer.bytes }
+}
+
+fn summary(exam: Exam) -> Text {
+  answers = exam.paper.lines.map(line => line.answer)
+  ants = exam.paper.start.ants.map(ant => {
+    "{Char(ant.letter)}{ant.square().column},{ant.square().row}{ant.heading.name[..1]}"
+  })
+
+  key = exam.key.map(move => if move is :sugar(ant) { "{ant}" } else { "." })
+  "{answers.join(" ")} | {ants.join(" ")} | {key.join(" ")} | {exam.paper.deadline}"
+}
+
+// Addresses are shared and grades are saved by a dream's number. So a change to the questions, the
+// set exams or the search mustn't quietly turn it into another puzzle.
+test "a dream's number gives the same exam as it always has" {
+  expect summary(dream(42))
+    == "ICE FOX | E3,0f F2,5b X2,1b O6,1b C1,5b I3,4b | . 1 . . . . . . . 4 . 5 . . . . 3 2 . . . . . 0 | 48"
+
+  var checksum: u32 = 0
+  for number in 1..=60 { checksum = crc.crc32(checksum, summary(dream(number))) }
+  expect checksum == 3_960_894_428
 }
