@@ -82,7 +82,8 @@ fn try_lettering(take draft: Draft, edit rng: Rng) -> Exam? {
   paper = try draft.paper()
   answers = paper.lines.map(line => List<Text>.filled(1, line.answer))
   key = search.finish(paper, paper.start, moves.size, answers) else moves
-  Exam.of(Paper { ..paper, deadline: min(2 * key.size + 4, longest_deadline) }, key)
+  draft.deadline = min(2 * key.size + 4, longest_deadline)
+  Exam.of(try draft.paper(), key)
 }
 
 // Returns the moves, and how they leave the ants.

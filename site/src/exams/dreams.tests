@@ -19,6 +19,13 @@ test "a dream has new questions, and a key that answers them with time to spare"
   for line in exam.paper.lines { expect line.letters(sitting.colony()) == line.answer.bytes }
 }
 
+test "every trail of a dream goes through an answer box, and no box is on two lines" {
+  paper = dream(each(1..=60)).paper
+  boxes = paper.lines.flat_map(line => List.filled_by(line.size(), index => line.box(index)))
+  expect paper.lines.size > 1 and Set.of(boxes).size == boxes.size
+  for ant in paper.start.ants { expect ant.trail.squares.any(square => boxes.has(square)) }
+}
+
 fn summary(exam: Exam) -> Text {
   answers = exam.paper.lines.map(line => line.answer)
   ants = exam.paper.start.ants.map(ant => {

@@ -32,7 +32,7 @@ pub fn Draft.paper(self) -> Paper? {
   }
 
   lines = @lines.map(((at, answer, question)) => Line { start: square(at), answer, question })
-  Paper { title: @title, advice: @advice, lines, start: try Colony.of(ants), deadline: @deadline }
+  Paper.of(@title, @advice, lines, try Colony.of(ants), @deadline)
 }
 
 pub fn parse_moves(text: Str) -> List<Move>? {

@@ -1,9 +1,58 @@
 // An exam, which can't exist without a recorded solution that passes it.
 import ./colony { Colony, Move }
 import ./line { Line, all_hold_words }
+import ./trail { Square }
+
+// The report card saves a pass's ticks as a u16.
+const latest_deadline = 65_535
 
 // The teacher collects the page once `deadline` ticks have gone by.
-pub data Paper { title: Text, advice: Text, lines: List<Line>, start: Colony, deadline: Int }
+pub type Paper {
+  pub readonly title: Text,
+  pub readonly advice: Text,
+  pub readonly lines: List<Line>,
+  pub readonly start: Colony,
+  pub readonly deadline: Int,
+}
+  claim 0 <= @deadline <= latest_deadline
+  // There's something to answer, and none of it has been done already.
+  claim @lines.size > 0 and every line in @lines { line.size() > 0 }
+  claim every ant in @start.ants { not ant.is_pinned }
+  // No two lines share a box.
+  claim are_apart(@lines)
+  // Every ant's trail goes through an answer box.
+  claim every ant in @start.ants {
+    any square in ant.trail.squares {
+      any line in @lines { line.index_of(square) is not none }
+    }
+  }
+
+// Returns none if the paper would break one of those rules.
+pub fn Paper.of(
+  take title: Text,
+  take advice: Text,
+  take lines: List<Line>,
+  take start: Colony,
+  deadline: Int,
+) -> Paper? {
+  if deadline < 0 or deadline > latest_deadline { return none }
+  if lines.is_empty() or lines.any(line => line.size() == 0) or not are_apart(lines) { return none }
+  for ant in start.ants {
+    if ant.is_pinned or not ant.trail.squares.any(square => is_box(lines, square)) { return none }
+  }
+
+  Paper { title, advice, lines, start, deadline }
+}
+
+fn are_apart(lines: [Line]) -> Bool {
+  every later in 0..lines.size {
+    every earlier in 0..later { not lines[earlier].overlaps(lines[later]) }
+  }
+}
+
+fn is_box(lines: [Line], square: Square) -> Bool {
+  lines.any(line => line.index_of(square) is not none)
+}
 
 // Whether every move is allowed, and they leave a word on every line in time.
 pub fn Paper.is_solved_by(self, moves: [Move]) -> Bool {
@@ -22,9 +71,7 @@ pub fn Paper.letters(self) -> List<u8> { @start.ants.map(ant => ant.letter) }
 pub fn Paper.free_in_boxes(self, colony: Colony) -> List<Int> {
   var found = List<Int>()
   for index, ant in colony.ants {
-    if not ant.is_pinned and @lines.any(line => line.index_of(ant.square()) is not none) {
-      found.push(index)
-    }
+    if not ant.is_pinned and is_box(@lines, ant.square()) { found.push(index) }
   }
 
   found

@@ -32,7 +32,38 @@ test "a full line that isn't a listed word doesn't pass" {
 
 test "every line has to hold a word" {
   lines = samples.top.lines + [((1, 3), "ANT", "Six legs")]
+  expect Draft { ..samples.top, lines }.paper() is not none
   expect Draft { ..samples.top, lines }.exam() is none
+}
+
+test "a paper needs a line, and each line needs a box" {
+  expect Draft { ..samples.top, lines: [], ants: [] }.paper() is none
+  lines = samples.top.lines + [((1, 3), "", "Say nothing")]
+  expect Draft { ..samples.top, lines }.paper() is none
+}
+
+test "lines can lie end to end, but can't share a box" {
+  column = each(-2..=4)
+  lines = samples.top.lines + [((column, 1), "ANT", "Six legs")]
+  expect (Draft { ..samples.top, lines }.paper() is not none) == (column is -2 | 4)
+}
+
+test "a paper can't have a trail that misses the boxes" {
+  row = each(1, 2)
+  trails = samples.top.trails + [[(2, row), (2, 4), (3, 4), (3, row)]]
+  ants = samples.top.ants + [('X', 4, (2, 4), :forward)]
+  expect (Draft { ..samples.top, trails, ants }.paper() is not none) == (row == 1)
+}
+
+test "a paper can't be handed out with sugar on it" {
+  lines = samples.exam().paper.lines
+  expect Paper.of("", "", lines, samples.colony_after("."), 16) is not none
+  expect Paper.of("", "", lines, samples.colony_after("0"), 16) is none
+}
+
+test "a deadline has to fit on the report card" {
+  deadline = each(-1, 0, 65_535, 65_536)
+  expect (Draft { ..samples.top, deadline }.paper() is not none) == (deadline is 0 | 65_535)
 }
 
 test "a key can use the last tick, but no more" {

@@ -9,12 +9,14 @@ pub const blank: u8 = '_'
 // The boxes run to the right from `start`, one for each letter of the answer that the teacher has
 // in mind.
 pub data Line { start: Square, answer: Text, question: Text }
+  where start.column <= Int.max_value() - answer.size
 
 pub type Mark = unfinished | word | not_a_word
 
 pub fn Line.size(self) -> Int { @answer.size }
 
 pub fn Line.box(self, index: Int) -> Square {
+  require 0 <= index < @size()
   claim result.row == @start.row and result.column - @start.column == index
 
   Square { column: @start.column + index, row: @start.row }
@@ -22,13 +24,23 @@ pub fn Line.box(self, index: Int) -> Square {
 
 // Which of the line's boxes a square is, if it's one of them.
 pub fn Line.index_of(self, square: Square) -> Int? {
-  claim if result is some(index) { 0 <= index < @size() and @box(index) == square }
-  claim every index in 0..@size() {
-    if @box(index) returns box { (box == square) == (result == index) }
+  claim if result is some(index) { 0 <= index < @size() }
+  claim every index in 0..@size() { (result == index) == (@box(index) == square) }
+
+  is_box = square.row == @start.row and @start.column <= square.column < @start.column + @size()
+  if is_box { square.column - @start.column } else { none }
+}
+
+pub fn Line.overlaps(self, other: Line) -> Bool {
+  claim result == any square: Square {
+    @index_of(square) is not none and other.index_of(square) is not none
   }
 
-  index = square.column - @start.column
-  if square.row == @start.row and 0 <= index < @size() { index } else { none }
+  prove every square: Square {
+    if @index_of(square) is some(index) { @box(index) == square }
+  }
+
+  any index in 0..@size() { other.index_of(@box(index)) is not none }
 }
 
 // Only a pinned ant counts as written. One that's passing through a box leaves it blank.
