@@ -21,6 +21,8 @@ pub fn Colony.of(take ants: List<Ant>) -> Colony? {
 }
 
 pub fn Colony.allows(self, move: Move) -> Bool {
+  claim result == (move == :wait or any i, ant in @ants { move == :sugar(i) and not ant.is_pinned })
+
   match move {
     :wait => true
     :sugar(ant) => 0 <= ant < @ants.size and not @ants[ant].is_pinned
@@ -80,6 +82,12 @@ pub fn Colony.after(self, move: Move) -> Colony {
   }
 
   Colony { ants }
+}
+
+// How the ants stand after a series of moves.
+pub spec fn Colony.after_all(self, moves: [Move]) -> Colony {
+  last = moves.last() else return self
+  @after_all(moves[..moves.size - 1]).after(last)
 }
 
 fn is_taken(ants: [Ant], square: Square) -> Bool { ants.any(ant => ant.square() == square) }

@@ -56,13 +56,26 @@ fn is_box(lines: [Line], square: Square) -> Bool {
 
 // Whether every move is allowed, and they leave a word on every line in time.
 pub fn Paper.is_solved_by(self, moves: [Move]) -> Bool {
+  claim result
+    == (moves.size <= @deadline
+      and all_hold_words(@lines, @start.after_all(moves))
+      and every at, move in moves { @accepts(@start.after_all(moves[..at]), move) })
+
   var colony = @start
-  for move in moves {
+  for done, move in moves {
+    invariant colony == @start.after_all(moves[..done])
+    invariant every at in 0..done { @accepts(@start.after_all(moves[..at]), moves[at]) }
+
     if not colony.allows(move) or all_hold_words(@lines, colony) { return false }
     colony = colony.after(move)
   }
 
   moves.size <= @deadline and all_hold_words(@lines, colony)
+}
+
+// A move has to be one that the ants allow, on a page that hasn't passed already.
+pub spec fn Paper.accepts(self, colony: Colony, move: Move) -> Bool {
+  colony.allows(move) and not all_hold_words(@lines, colony)
 }
 
 pub fn Paper.letters(self) -> List<u8> { @start.ants.map(ant => ant.letter) }

@@ -20,7 +20,8 @@ pub type Sitting {
   // The history is just what the moves make of the starting position.
   claim @colonies[0] == @exam.paper.start
   claim every at, move in @moves { @colonies[at + 1] == @colonies[at].after(move) }
-  // Nothing happens once the teacher has collected the page.
+  // Nothing happens once the page has passed, or the teacher has collected it.
+  claim every at, move in @moves { @exam.paper.accepts(@colonies[at], move) }
   claim every at in 0..@moves.size { at < @exam.paper.deadline }
   // The first lump on a copied timeline is the key's, so a page with any sugar on it has that one.
   claim every at, move in @moves {
@@ -41,9 +42,13 @@ pub fn Sitting.new(take exam: Exam) -> Sitting {
 pub fn Sitting.of_key(exam: Exam) -> Sitting {
   claim result.tick == 0 and result.moves == exam.key and result.exam == exam
   claim result.is_copied
+  claim never panics
 
   var sitting = Sitting(exam)
-  for move in exam.key {
+  for done, move in exam.key {
+    invariant sitting.exam == exam and sitting.tick == done and sitting.moves == exam.key[..done]
+    invariant sitting.colony() == exam.paper.start.after_all(exam.key[..done])
+
     if not sitting.play(move) { panic("an exam's key has a move that isn't allowed") }
   }
 
@@ -95,7 +100,8 @@ pub fn Sitting.play(edit self, move: Move) -> ignorable Bool {
     @tick == old @tick + 1 and @colony() == (old self).colony().after(move)
   }
 
-  // The past is never rewritten.
+  // The move goes on the timeline, and the past is never rewritten.
+  claim if result { @moves[..@tick] == (old @moves)[..old @tick] + [move] }
   claim every at in 0..=old @tick { @colonies[at] == (old @colonies)[at] }
   claim @exam == old @exam
 
@@ -172,4 +178,34 @@ pub fn Sitting.go_to(edit self, tick: Int) {
   while @tick < tick {
     if @replay() is none { return }
   }
+}
+
+// Plays moves by hand on a fresh page. Returns none if one is refused.
+fn sat(exam: Exam, moves: [Move]) -> Sitting? {
+  // What's called a solution, such as a key or a hint's plan, is just what passes when it's played.
+  claim (result is some(sitting) and sitting.outcome() == :passed) == exam.paper.is_solved_by(moves)
+  claim if result is some(sitting) {
+    sitting.exam == exam and sitting.tick == moves.size and not sitting.is_copied
+  }
+
+  claim never panics
+
+  var sitting = Sitting(exam)
+  for done, move in moves {
+    invariant sitting.exam == exam and sitting.tick == done and not sitting.is_copied
+    invariant sitting.colony() == exam.paper.start.after_all(moves[..done])
+    invariant every at in 0..done {
+      exam.paper.accepts(exam.paper.start.after_all(moves[..at]), moves[at])
+    }
+
+    if not sitting.play(move) { return none }
+  }
+
+  sitting
+}
+
+pub proof fn playing_the_key_earns_top_marks(exam: Exam) {
+  claim sat(exam, exam.key) is some(sitting)
+    and sitting.outcome() == :passed
+    and sitting.earned() == :top
 }

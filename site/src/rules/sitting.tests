@@ -13,6 +13,12 @@ test "the key passes on its last move, and then nothing more can be played" {
   expect not sitting.play(:wait) and sitting.tick == 10
 }
 
+test "moves that aren't a solution are refused, or leave the page unfinished" {
+  expect sat(samples.exam(), samples.moves(". 0 . . . 2"))?.outcome() == :writing
+  expect sat(samples.exam(), samples.moves(". 0 0")) is none
+  expect sat(samples.exam(), samples.moves("{samples.top.key} .")) is none
+}
+
 test "the page is collected at the deadline, and a rewind gets it back" {
   var sitting = sitting_after("")
   sitting.go_to(99)
