@@ -85,3 +85,9 @@ pub fn all_hold_words(lines: [Line], colony: Colony) -> Bool {
 
   lines.all(line => line.mark(colony) == :word)
 }
+
+// Only sugar writes anything, so no page ever passes by waiting.
+pub proof fn waiting_writes_nothing(lines: [Line], colony: Colony) {
+  claim every line in lines { line.letters(colony.after(:wait)) == line.letters(colony) }
+  claim all_hold_words(lines, colony.after(:wait)) == all_hold_words(lines, colony)
+}

@@ -2,7 +2,7 @@
 import ./colony { Colony, Move }
 import ./exam { Exam }
 import ./grade { Grade, grade }
-import ./line { all_hold_words }
+import ./line { all_hold_words, waiting_writes_nothing }
 
 pub type Outcome = writing | passed | collected
 
@@ -41,7 +41,7 @@ pub fn Sitting.new(take exam: Exam) -> Sitting {
 // The answer key, rewound to its start.
 pub fn Sitting.of_key(exam: Exam) -> Sitting {
   claim result.tick == 0 and result.moves == exam.key and result.exam == exam
-  claim result.is_copied
+  claim result.is_copied and result.ends_in_pass()
   claim never panics
 
   var sitting = Sitting(exam)
@@ -68,6 +68,11 @@ pub fn Sitting.outcome(self) -> Outcome {
 
   if all_hold_words(@exam.paper.lines, @colony()) { return :passed }
   if @ticks_left() > 0 { :writing } else { :collected }
+}
+
+// Whether the page would pass if all that's been rewound were replayed.
+pub spec fn Sitting.ends_in_pass(self) -> Bool {
+  all_hold_words(@exam.paper.lines, @colonies[@moves.size])
 }
 
 // Sugar that has been rewound is on the timeline, but not on the page.
@@ -126,8 +131,25 @@ pub fn Sitting.play(edit self, move: Move) -> ignorable Bool {
 
 // Spends a tick on the move that was rewound, or else on waiting. Returns none if the exam is over.
 pub fn Sitting.replay(edit self) -> Move? {
-  claim @is_copied == old @is_copied
+  spec due = (old @moves).get(old @tick) else :wait
+  claim (result is none) == ((old self).outcome() != :writing)
+  claim if result is none { self == old self }
+  claim if result is some(move) {
+    move == due and @tick == old @tick + 1 and @colony() == (old self).colony().after(move)
+  }
 
+  // The timeline is kept, and only grows by a wait at its end.
+  claim @moves
+    == if result is none or old @tick < (old @moves).size {
+      old @moves
+    } else {
+      old @moves + [:wait]
+    }
+
+  claim @ends_in_pass() == (old self).ends_in_pass()
+  claim @is_copied == old @is_copied and @exam == old @exam
+
+  proof waiting_writes_nothing(@exam.paper.lines, @colony())
   move = @moves.get(@tick) else :wait
   if not @allows(move) { return none }
   @advance(move)
@@ -169,13 +191,30 @@ pub fn Sitting.rewind_to(edit self, tick: Int) {
 pub fn Sitting.go_to(edit self, tick: Int) {
   claim if 0 <= tick <= old @tick { @tick == tick and @colony() == (old @colonies)[tick] }
 
+  // It stops short only at the pass that the timeline ends in, or else at the deadline.
+  spec last_tick = if (old self).ends_in_pass() {
+    (old @moves).size
+  } else {
+    (old @exam).paper.deadline
+  }
+
+  claim @tick == min(max(tick, 0), last_tick)
+
   // Replaying doesn't change whose sitting it is, or the moves that were there to replay.
-  claim @is_copied == old @is_copied
+  claim @is_copied == old @is_copied and @exam == old @exam
+  claim @moves.size == max((old @moves).size, @tick)
+  claim @ends_in_pass() == (old self).ends_in_pass()
   claim every at, move in old @moves { @moves.get(at) == move }
   claim every at in (old @moves).size..@moves.size { @moves[at] == :wait }
+  claim every at, colony in old @colonies { @colonies[at] == colony }
+  claim terminates
 
   if tick < @tick { @rewind_to(max(tick, 0)) }
   while @tick < tick {
+    invariant @ends_in_pass() == (old self).ends_in_pass() and @tick <= max(tick, 0)
+    invariant @moves.size == max((old @moves).size, @tick)
+    invariant if @ends_in_pass() { @moves.size == (old @moves).size }
+
     if @replay() is none { return }
   }
 }

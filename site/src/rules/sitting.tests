@@ -47,6 +47,21 @@ test "going forward repeats what was rewound, until another move is made" {
   expect sitting.colony().ants.all(ant => not ant.is_pinned)
 }
 
+test "the key replays a move at a time, and stops at its pass" {
+  var sitting = Sitting.of_key(samples.exam())
+  for move in samples.moves(samples.top.key) { expect sitting.replay() == move }
+  expect sitting.outcome() == :passed and sitting.replay() is none and sitting.tick == 10
+}
+
+test "going forward stops where it's asked to, and waits once the rewound moves run out" {
+  var sitting = sitting_after(". 0 . 2")
+  sitting.go_to(1)
+  sitting.go_to(3)
+  expect sitting.tick == 3 and sitting.colony() == samples.colony_after(". 0 .")
+  sitting.go_to(6)
+  expect sitting.tick == 6 and sitting.moves == samples.moves(". 0 . 2 . .")
+}
+
 type AntIndex = Int where 0 <= it < 4
 type Tick = Int where 0 <= it <= 16
 type Step = wait | sugar(AntIndex) | rewind(Tick)
