@@ -10,13 +10,17 @@ pub table Grade | letter: Str {
 
 // Matching the key earns an A+. The ticks between that and the deadline are shared out in thirds.
 pub fn grade(exam: Exam, ticks: Int) -> Grade {
-  claim (result == :top) == (ticks <= exam.key.size)
+  spec par = exam.key.size
+  spec deadline = exam.paper.deadline
+  claim (result == :top) == (ticks <= par)
+  claim (result == :a) == (par < ticks and 3 * ticks <= 2 * par + deadline)
+  claim (result == :c) == (3 * ticks > par + 2 * deadline)
 
+  if ticks <= exam.key.size { return :top }
   late = ticks - exam.key.size
   slack = exam.paper.deadline - exam.key.size
-  if late <= 0 { return :top }
-  if 3 * late <= slack { return :a }
-  if 3 * late <= 2 * slack { :b } else { :c }
+  if late <= slack / 3 { return :a }
+  if late <= 2 * slack / 3 { :b } else { :c }
 }
 
 pub proof fn finishing_sooner_never_hurts(exam: Exam, sooner: Int, later: Int) {

@@ -2,7 +2,7 @@
 import ./colony { Colony, Move }
 import ./exam { Exam }
 import ./grade { Grade, grade }
-import ./line { all_hold_words, waiting_writes_nothing }
+import ./line { all_hold_words, blank, waiting_writes_nothing }
 
 pub type Outcome = writing | passed | collected
 
@@ -90,7 +90,19 @@ pub fn Sitting.follows_key(self) -> Bool {
 // Returns none unless the page has passed, and the pass is the player's own.
 pub fn Sitting.earned(self) -> Grade? {
   claim (result is none) == (@outcome() != :passed or @has_key_sugar())
+  claim if result is some(earned) { earned == grade(@exam, @tick) }
 
+  // Only a solution earns anything, and never on a timeline that's still the key's.
+  claim if result is not none { @exam.paper.is_solved_by(@moves) and @tick == @moves.size }
+  claim if result is not none { not @is_copied }
+
+  prove every at in 0..=@moves.size {
+    @colonies[at] == @exam.paper.start.after_all(@moves[..at])
+  } by {
+    page_follows_from_moves(self, at)
+  }
+
+  proof a_pass_needs_sugar(self, @tick)
   if @outcome() == :passed and not @has_key_sugar() { grade(@exam, @tick) } else { none }
 }
 
@@ -216,6 +228,28 @@ pub fn Sitting.go_to(edit self, tick: Int) {
     invariant if @ends_in_pass() { @moves.size == (old @moves).size }
 
     if @replay() is none { return }
+  }
+}
+
+// However a page was reached, it's as if only the moves before it had ever been made.
+pub proof fn page_follows_from_moves(sitting: Sitting, tick: Int) {
+  require 0 <= tick <= sitting.moves.size
+  claim sitting.colonies[tick] == sitting.exam.paper.start.after_all(sitting.moves[..tick])
+
+  if tick > 0 { page_follows_from_moves(sitting, tick - 1) }
+}
+
+pub proof fn a_pass_needs_sugar(sitting: Sitting, tick: Int) {
+  require 0 <= tick <= sitting.moves.size
+  claim if all_hold_words(sitting.exam.paper.lines, sitting.colonies[tick]) {
+    any at in 0..tick { sitting.moves[at] is :sugar(_) }
+  }
+
+  if tick > 0 {
+    a_pass_needs_sugar(sitting, tick - 1)
+    waiting_writes_nothing(sitting.exam.paper.lines, sitting.colonies[tick - 1])
+  } else {
+    prove sitting.exam.paper.lines[0].letters(sitting.exam.paper.start)[0] == blank
   }
 }
 
