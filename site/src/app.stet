@@ -4,6 +4,9 @@ import widgets/dialog
 import widgets/tooltips
 import ./state/desk
 import ./state/keys
+import ./state/progress
+import ./state/sound
+import ./rules/sitting { Sitting }
 import ./views/board { Board }
 import ./views/clock { Clock }
 import ./views/masthead { Masthead }
@@ -12,6 +15,10 @@ import ./views/roster { Roster }
 import ./views/verdict { Verdict }
 
 const config = site.Config { base: "./" }
+
+// No control, now or later, can make a move that isn't marked, or save a result any other way.
+claim never uses Sitting.play except [progress.play_and_record, Sitting.of_key]
+claim never uses Storage.set except [progress.play_and_record, sound.toggle]
 
 view Page() {
   <div class="dream dark" on.keydown={keys.press(event)}>

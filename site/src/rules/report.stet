@@ -1,17 +1,64 @@
 // The player's best result in each exam.
 import json { Json }
+import ./colony { Move }
+import ./exam { Exam }
+import ./sitting { Sitting }
 
-// Each passed exam's title, with the fewest ticks that it has taken.
-pub data Report { best: Map<Text, u16> = Map() }
-Report is Json
+// Each passed exam's title, with the fewest ticks that it has taken. Only `record` adds to it.
+pub type Report { pub readonly best: Map<Text, u16> = Map() }
+pub Report is Json
 
-pub fn Report.record(edit self, title: Str, ticks: u16) {
-  claim @best.get(title) is some(kept) and kept <= ticks
-  claim @best.get(title) == ticks or @best.get(title) == (old @best).get(title)
+pub fn Report.new() -> Report {
+  claim result.best.is_empty()
+
+  Report {}
+}
+
+// Enters the sitting's pass, if it has earned a grade.
+pub fn Report.record(edit self, sitting: Sitting) {
+  spec title = sitting.exam.paper.title
+  claim if sitting.earned() is none {
+    identical(self, old self)
+  } else {
+    @best.get(title) is some(kept)
+      and kept == min(sitting.tick, (old @best).get(title) else sitting.tick)
+  }
 
   // No result is ever lost or made worse, and no other exam's changes.
   claim every other, before in old @best { @best.get(other) is some(kept) and kept <= before }
   claim every other, kept in @best { other == title or (old @best).get(other) == kept }
+  claim never panics
 
-  @best[title] = min(ticks, @best.get(title) else ticks)
+  if sitting.earned() is none { return }
+  ticks = u16(sitting.tick)
+  @best[sitting.exam.paper.title] = min(ticks, @best.get(sitting.exam.paper.title) else ticks)
+}
+
+// All that can happen to the sitting on the desk.
+type Event = play(Move) | replay | go_to(Int) | fresh_page(Exam) | answer_key(Exam)
+
+// The desk records a pass only after the player's own move. This shows that that's enough: however
+// a graded page was reached, the report has that pass or a better one.
+fn after_events(first: Exam, take report: Report, events: [Event]) -> (Sitting, Report) {
+  claim if result.0.earned() is not none { result.1.has_matched(result.0) }
+
+  var sitting = Sitting(first)
+  for event in events {
+    invariant if sitting.ends_in_pass() and not sitting.is_copied { report.has_matched(sitting) }
+
+    match event {
+      :play(move) => if sitting.play(move) { report.record(sitting) }
+      :replay => _ = sitting.replay()
+      :go_to(tick) => sitting.go_to(tick)
+      :fresh_page(exam) => sitting = Sitting(exam)
+      :answer_key(exam) => sitting = Sitting.of_key(exam)
+    }
+  }
+
+  (sitting, report)
+}
+
+// Whether the report has a pass that's as quick as the sitting's whole timeline.
+spec fn Report.has_matched(self, sitting: Sitting) -> Bool {
+  @best.get(sitting.exam.paper.title) is some(kept) and kept <= sitting.moves.size
 }

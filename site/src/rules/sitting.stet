@@ -32,7 +32,7 @@ fn has_sugar(moves: [Move]) -> Bool { moves.any(move => move != :wait) }
 
 pub fn Sitting.new(take exam: Exam) -> Sitting {
   claim result.tick == 0 and result.moves.is_empty() and result.exam == exam
-  claim not result.is_copied
+  claim not result.is_copied and not result.ends_in_pass()
 
   start = exam.paper.start
   Sitting { exam, moves: [], colonies: [start], tick: 0 }
@@ -129,6 +129,11 @@ pub fn Sitting.play(edit self, move: Move) -> ignorable Bool {
   // Once a sitting is the player's own, no lump of the key's is left for them to replay.
   claim if old @is_copied and not @is_copied {
     every at, kept in @moves { kept == :wait or (at == old @tick and kept == move) }
+  }
+
+  // A pass gets onto the timeline only by being played, and the key's never becomes the player's.
+  claim if @ends_in_pass() and @outcome() != :passed {
+    (old self).ends_in_pass() and @moves == old @moves and @is_copied == old @is_copied
   }
 
   if not @allows(move) { return false }

@@ -62,7 +62,7 @@ fn interrupt() {
 
 // Returns false if the move is refused.
 fn make(move: Move) -> ignorable Bool {
-  if not @sitting.play(move) { return false }
+  @sitting = progress.play_and_record(@sitting, move) else return false
   sound.play(cue_for(move))
   true
 }
@@ -131,7 +131,6 @@ pub fn drop_sugar(ant: Int) {
 
   @is_hint_up = false
   @notice = "{wording.describe(@colony.ants[ant], @paper.lines)}."
-  if @earned is not none { progress.record(@paper.title, @sitting.tick) }
 }
 
 fn why_refused(ant: Int) -> Text {

@@ -2,11 +2,13 @@
 import storage
 import ../exams/dreams
 import ../exams/syllabus
+import ../rules/colony { Move }
 import ../rules/exam { Exam }
 import ../rules/grade { Grade, grade }
 import ../rules/report { Report }
+import ../rules/sitting { Sitting }
 
-live saved = storage.slot("crawling-exam-report", Report {})
+live saved = storage.slot("crawling-exam-report", Report())
 
 pub live passed_count = syllabus.exams.count(exam => best_ticks(exam) is not none)
 
@@ -26,4 +28,13 @@ pub fn best_ticks(exam: Exam) -> Int? { Int(try @saved.value.best.get(exam.paper
 
 pub fn best_grade(exam: Exam) -> Grade? { grade(exam, try best_ticks(exam)) }
 
-pub fn record(title: Text, ticks: Int) { @saved.change(it => it.record(title, u16(ticks))) }
+// Makes the player's own move, and saves the pass if that earns one. Returns none if it's refused.
+pub fn play_and_record(take sitting: Sitting, move: Move) -> Sitting? {
+  claim if result is some(played) and played.earned() is not none {
+    Report.record(_, played) called
+  }
+
+  if not sitting.play(move) { return none }
+  if sitting.earned() is not none { @saved.change(it => it.record(sitting)) }
+  sitting
+}

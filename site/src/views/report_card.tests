@@ -40,6 +40,18 @@ test "the report card keeps the best pass, through a reload" {
   expect first_subject(tab) == "1. Spelling Passed in 8 ticks A+" and title(tab) == "Biology"
 }
 
+test "tabs that pass at the same time keep each other's results, and the quicker of two" {
+  (quick, slow, other) = (open_tab("/?exam=1"), open_tab("/?exam=1"), open_tab("/?exam=2"))
+  play(quick, ". . . 0 . 1 .")
+  play(slow, ". . . 0 . . . 2")
+  play(other, ". . . . 2 . . . 1")
+  play(quick, "2")
+  play(other, "0")
+  play(slow, "1")
+  expect [quick, slow, other].all(tab => tab.is_visible("Next exam"))
+  expect slow.stored(:local, "crawling-exam-report") == `{"best":{"Spelling":8,"Biology":10}}`
+}
+
 test "choosing an exam starts it afresh, and Back returns to the one before" {
   tab = open_tab("/")
   play(tab, ". 0")
