@@ -86,6 +86,15 @@ pub fn Colony.after(self, move: Move) -> Colony {
 
 // How the ants stand after a series of moves.
 pub spec fn Colony.after_all(self, moves: [Move]) -> Colony {
+  claim result.ants.size == @ants.size
+  claim every i, ant in @ants {
+    result.ants[i].letter == ant.letter and result.ants[i].trail == ant.trail
+  }
+
+  claim every i, ant in @ants {
+    if ant.is_pinned { result.ants[i] == ant }
+  }
+
   last = moves.last() else return self
   @after_all(moves[..moves.size - 1]).after(last)
 }

@@ -1,20 +1,37 @@
 // Where the ants can still go, and which words that leaves.
 import ./ant { Ant }
-import ./colony { Colony }
+import ./colony { Colony, Move }
 import ./line { Line, blank }
 import ./trail { Heading, Square }
 import ./words
 
+part proofs/outlook
+
 // The stretch of trail that a free ant is fenced into, from one lump of sugar to the next, with
 // both. If its trail has no sugar, that's a whole lap each way.
 pub fn reach(ant: Ant, colony: Colony) -> List<Square> {
+  claim result.has(ant.square()) and ends_only_at_sugar(result, ant, colony)
+
   sugar = colony.ants.filter(other => other.is_pinned).map(other => other.square())
-  walk(ant, :backward, sugar).reversed() + [ant.square()] + walk(ant, :forward, sugar)
+  (behind, ahead) = (walk(ant, :backward, sugar), walk(ant, :forward, sugar))
+  proof walks_fence_in(ant, colony, sugar, behind, ahead)
+  behind.reversed() + [ant.square()] + ahead
+}
+
+pub proof fn no_ant_leaves_its_reach(colony: Colony, ant: Int, moves: [Move]) {
+  require 0 <= ant < colony.ants.size
+  claim reach(colony.ants[ant], colony).has(colony.after_all(moves).ants[ant].square())
+
+  stays_on_stretch(colony, ant, reach(colony.ants[ant], colony), moves)
 }
 
 fn walk(ant: Ant, heading: Heading, sugar: [Square]) -> List<Square> {
+  claim is_walk(ant, heading, sugar, result)
+
   var squares = List<Square>(), place = ant.place
-  for _ in 0..ant.trail.size() {
+  for steps in 0..ant.trail.size() {
+    invariant squares.size == steps and place == place_after(ant, heading, steps)
+
     place = ant.trail.next(place, heading)
     squares.push(ant.trail.squares[place])
     if sugar.has(ant.trail.squares[place]) { break }

@@ -1,5 +1,4 @@
 import ../exams/syllabus
-import ./colony { Move }
 import ./samples
 
 fn words_after(moves: Str) -> List<Text> {
