@@ -70,6 +70,16 @@ test "a line says so once no word can fit it" {
   expect tab.texts(css(".mark")) == ["No word fits now."]
 }
 
+test "the warning is only on the line that's lost, and a rewind takes it back" {
+  tab = open_tab("/?exam=6")
+  play(tab, ". 0 1")
+  expect answers(tab) == ["_T__", "____"]
+  expect tab.texts(css(".questions li:nth-child(1) .mark")) == []
+  expect tab.texts(css(".questions li:nth-child(2) .mark")) == ["No word fits now."]
+  tab.click("Rewind")
+  expect tab.count(css(".mark")) == 0
+}
+
 test "the largest exam fits a phone, with the clock on the first screen" {
   tab = open_tab("/?exam=12")
   tab.resize(360, 740)

@@ -1,7 +1,9 @@
 // Where the ants can still go, and which words that leaves.
 import ./ant { Ant }
 import ./colony { Colony, Move }
+import ./exam { Paper }
 import ./line { Line, blank }
+import ./sitting { Sitting, page_follows_from_moves }
 import ./trail { Heading, Square }
 import ./words
 
@@ -10,19 +12,26 @@ part proofs/outlook
 // The stretch of trail that a free ant is fenced into, from one lump of sugar to the next, with
 // both. If its trail has no sugar, that's a whole lap each way.
 pub fn reach(ant: Ant, colony: Colony) -> List<Square> {
-  claim result.has(ant.square()) and ends_only_at_sugar(result, ant, colony)
+  claim every square: Square {
+    if can_get_to(ant, colony, square) { result.has(square) }
+  }
 
   sugar = colony.ants.filter(other => other.is_pinned).map(other => other.square())
   (behind, ahead) = (walk(ant, :backward, sugar), walk(ant, :forward, sugar))
   proof walks_fence_in(ant, colony, sugar, behind, ahead)
+  proof never_leaves(behind.reversed() + [ant.square()] + ahead, ant, colony)
   behind.reversed() + [ant.square()] + ahead
 }
 
-pub proof fn no_ant_leaves_its_reach(colony: Colony, ant: Int, moves: [Move]) {
-  require 0 <= ant < colony.ants.size
-  claim reach(colony.ants[ant], colony).has(colony.after_all(moves).ants[ant].square())
+// Whether any moves at all would bring one of the colony's ants to a square.
+spec fn can_get_to(ant: Ant, colony: Colony, square: Square) -> Bool {
+  opaque
 
-  stays_on_stretch(colony, ant, reach(colony.ants[ant], colony), moves)
+  any moves: List<Move> {
+    any i, same in colony.ants {
+      same == ant and colony.after_all(moves).ants[i].square() == square
+    }
+  }
 }
 
 fn walk(ant: Ant, heading: Heading, sugar: [Square]) -> List<Square> {
@@ -59,11 +68,23 @@ pub fn forecast(colony: Colony, ant: Int, ticks: Int) -> List<Arrival> {
 // The words, out of those given, that agree with a line's pinned letters, and have a free ant
 // within reach for every other box. The line can't come to hold any of the rest.
 pub fn possible_words(line: Line, colony: Colony, candidates: [Text]) -> List<Text> {
+  claim every word in candidates {
+    if fits(word, line, colony) { result.has(word) }
+  }
+
   written = line.letters(colony)
   free = colony.ants.filter(ant => not ant.is_pinned)
   var choices = written.map(letter => if letter == blank { List<u8>() } else { [letter] })
-  for ant in free {
-    for square in reach(ant, colony) {
+  for done, ant in free {
+    invariant has_offers(choices, line, colony, free[..done])
+
+    squares = reach(ant, colony)
+    for passed, square in squares {
+      invariant has_offers(choices, line, colony, free[..done])
+      invariant every box, found in choices {
+        if written[box] == blank and squares[..passed].has(line.box(box)) { found.has(ant.letter) }
+      }
+
       if line.index_of(square) is some(box) and written[box] == blank {
         choices[box].push(ant.letter)
       }
@@ -71,9 +92,50 @@ pub fn possible_words(line: Line, colony: Colony, candidates: [Text]) -> List<Te
   }
 
   letters = written + free.map(ant => ant.letter)
-  candidates.filter(word => {
-    word.size == line.size()
-      and (every box, letter in word.bytes { choices[box].has(letter) })
-      and words.can_make(word, letters)
-  })
+  prove every word in candidates {
+    if fits(word, line, colony) { can_spell(word, choices, letters) }
+  } by {
+    fitting_word_can_be_spelled(word, line, colony, choices, letters)
+  }
+
+  candidates.filter(word => can_spell(word, choices, letters))
+}
+
+fn can_spell(word: [u8], choices: [List<u8>], letters: [u8]) -> Bool {
+  word.size == choices.size
+    and (every box, letter in word { choices[box].has(letter) })
+    and words.can_make(word, letters)
+}
+
+// The words that a line has any chance of holding. They don't change during an exam.
+pub fn shortlist(paper: Paper, line: Line) -> List<Text> {
+  words.made_from(paper.letters(), line.size())
+}
+
+// Whether to warn that no word fits. A line can be lost without this being true.
+pub fn is_spoiled(line: Line, colony: Colony, shortlisted: [Text]) -> Bool {
+  possible_words(line, colony, shortlisted).is_empty()
+}
+
+// Once a line is called spoiled, no moves can ever put a listed word on it.
+pub proof fn a_spoiled_line_is_lost(sitting: Sitting, line: Line, moves: [Move]) {
+  claim if is_spoiled(line, sitting.colony(), shortlist(sitting.exam.paper, line)) {
+    line.mark(sitting.colony().after_all(moves)) != :word
+  }
+
+  colony = sitting.colony()
+  later = colony.after_all(moves)
+  if line.mark(later) == :word
+      and words.listed.first_where(word => word.bytes == line.letters(later)) is some(word) {
+    written_word_fitted(word, line, colony, moves)
+    page_follows_from_moves(sitting, sitting.tick)
+    written_word_was_on_the_ants(
+      word,
+      line,
+      sitting.exam.paper,
+      sitting.moves[..sitting.tick],
+      moves,
+    )
+    prove shortlist(sitting.exam.paper, line).has(word)
+  }
 }

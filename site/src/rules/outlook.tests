@@ -12,6 +12,16 @@ test "sugar rules out the words that disagree with it, or need an ant that it ha
   expect words_after("1") == []
 }
 
+test "a line is spoiled once every word is ruled out, and not just the teacher's" {
+  paper = samples.exam().paper
+  line = paper.lines[0]
+  spoiled = ["", ". 0", "0", "1", "0 3"].map(moves => {
+    is_spoiled(line, samples.colony_after(moves), shortlist(paper, line))
+  })
+
+  expect spoiled == [false, false, false, true, true]
+}
+
 test "two lumps can fence ants off from their boxes" {
   paper = syllabus.exams[2].paper
   var colony = paper.start

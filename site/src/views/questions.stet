@@ -2,7 +2,6 @@
 import icons { Icon }
 import ../rules/line { Line, blank }
 import ../rules/outlook
-import ../rules/words
 import ../state/desk
 import ../state/timetable
 
@@ -18,8 +17,8 @@ pub view Questions() {
 
 view Question(line: Line) {
   live letters = line.letters(desk.colony)
-  live candidates = words.made_from(desk.paper.letters(), line.size())
-  live is_spoiled = outlook.possible_words(line, desk.colony, @candidates).is_empty()
+  live shortlist = outlook.shortlist(desk.paper, line)
+  live is_spoiled = outlook.is_spoiled(line, desk.colony, @shortlist)
 
   <li>
     <p>{line.question}</p>

@@ -22,6 +22,7 @@ fn play_key(tab: BrowserTab, exam: Exam) {
     :sugar(ant) = move else continue
     if tick > 0 and exam.key[tick - 1] == :wait { tab.type("Tick", "{tick}") }
     play(tab, "{ant}")
+    expect not tab.texts(css(".mark")).has("No word fits now.")
   }
 }
 

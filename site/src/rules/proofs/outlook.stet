@@ -1,4 +1,4 @@
-// Why an ant stays within its reach.
+// Why an ant stays within its reach, and why a word that can still be written is never ruled out.
 part of outlook
 
 spec fn has_sugar_on(colony: Colony, square: Square) -> Bool {
@@ -117,5 +117,162 @@ proof fn stays_on_stretch(colony: Colony, ant: Int, stretch: [Square], moves: [M
         or after.square() == before.ahead()
         or after.square() == before.behind()
     }
+  }
+}
+
+proof fn never_leaves(stretch: [Square], ant: Ant, colony: Colony) {
+  require stretch.has(ant.square()), ends_only_at_sugar(stretch, ant, colony)
+  claim every square: Square {
+    if can_get_to(ant, colony, square) { stretch.has(square) }
+  }
+
+  prove every moves: List<Move> {
+    every i, same in colony.ants {
+      if same == ant { stretch.has(colony.after_all(moves).ants[i].square()) }
+    }
+  } by {
+    stays_on_stretch(colony, i, stretch, moves)
+  }
+}
+
+// Each of the word's letters could get into its box, and there are enough of each.
+spec fn fits(word: [u8], line: Line, colony: Colony) -> Bool {
+  written = line.letters(colony)
+  free = colony.ants.filter(ant => not ant.is_pinned)
+  word.size == line.size()
+    and not word.has(blank)
+    and (every box, letter in word {
+      is_offered(letter, written[box], line.box(box), free, colony)
+    })
+    and (every letter in word { word.count_of(letter) <= supply(letter, line, colony) })
+}
+
+// Whether a box has the letter already, or is empty and within reach of one of these ants that has
+// it.
+spec fn is_offered(letter: u8, written: u8, box: Square, ants: [Ant], colony: Colony) -> Bool {
+  if written != blank { return letter == written }
+  any ant in ants { ant.letter == letter and can_get_to(ant, colony, box) }
+}
+
+// Each box's choices have all that's offered to it by these ants.
+spec fn has_offers(choices: [List<u8>], line: Line, colony: Colony, ants: [Ant]) -> Bool {
+  written = line.letters(colony)
+  choices.size == line.size() and every box, found in choices {
+    if written[box] != blank {
+      found.has(written[box])
+    } else {
+      every ant in ants {
+        if can_get_to(ant, colony, line.box(box)) { found.has(ant.letter) }
+      }
+    }
+  }
+}
+
+// How many of a letter are on a line already, or still marching.
+spec fn supply(letter: u8, line: Line, colony: Colony) -> Int {
+  line.letters(colony).count_of(letter) + marching(colony).count_of(letter)
+}
+
+// Each ant's letter, or a blank once it's pinned.
+spec fn marching(colony: Colony) -> [u8] {
+  colony.ants.map(ant => if ant.is_pinned { blank } else { ant.letter })
+}
+
+// A lump takes one letter from the marchers, and puts it in one box at most.
+proof fn a_move_adds_no_letter(letter: u8, line: Line, colony: Colony, move: Move) {
+  require letter != blank
+  claim supply(letter, line, colony.after(move)) <= supply(letter, line, colony)
+
+  next = colony.after(move)
+  if move is :sugar(index) and colony.allows(move) {
+    ant = colony.ants[index]
+    prove marching(next) == marching(colony).with_item_at(index, blank)
+    count_of_with(marching(colony), index, blank, letter)
+    if line.index_of(ant.square()) is some(box) {
+      prove line.letters(next) == line.letters(colony).with_item_at(box, ant.letter)
+      count_of_with(line.letters(colony), box, ant.letter, letter)
+    } else {
+      prove line.letters(next) == line.letters(colony)
+    }
+  } else {
+    prove marching(next) == marching(colony)
+    prove line.letters(next) == line.letters(colony)
+  }
+}
+
+proof fn moves_add_no_letter(letter: u8, line: Line, colony: Colony, moves: [Move]) {
+  require letter != blank
+  claim supply(letter, line, colony.after_all(moves)) <= supply(letter, line, colony)
+
+  if moves.last() is some(last) {
+    moves_add_no_letter(letter, line, colony, moves[..moves.size - 1])
+    a_move_adds_no_letter(letter, line, colony.after_all(moves[..moves.size - 1]), last)
+  }
+}
+
+proof fn marching_letters_are_the_free_ants(letter: u8, ants: [Ant]) {
+  require letter != blank
+  claim ants.map(ant => if ant.is_pinned { blank } else { ant.letter }).count_of(letter)
+    == ants.filter(ant => not ant.is_pinned).map(ant => ant.letter).count_of(letter)
+}
+
+proof fn fitting_word_can_be_spelled(
+  word: [u8],
+  line: Line,
+  colony: Colony,
+  choices: [List<u8>],
+  letters: [u8],
+) {
+  spec free = colony.ants.filter(ant => not ant.is_pinned)
+
+  require fits(word, line, colony), has_offers(choices, line, colony, free)
+  require letters == line.letters(colony) + free.map(ant => ant.letter)
+
+  claim can_spell(word, choices, letters)
+
+  prove every box, letter in word { choices[box].has(letter) }
+  prove every letter in word { word.count_of(letter) <= letters.count_of(letter) } by {
+    marching_letters_are_the_free_ants(letter, colony.ants)
+  }
+}
+
+proof fn written_word_fitted(word: [u8], line: Line, colony: Colony, moves: [Move]) {
+  require word == line.letters(colony.after_all(moves)), not word.has(blank)
+  claim fits(word, line, colony)
+
+  later = colony.after_all(moves)
+  written = line.letters(colony)
+  free = colony.ants.filter(ant => not ant.is_pinned)
+  prove every box, letter in word {
+    is_offered(letter, written[box], line.box(box), free, colony)
+  } by {
+    if later.ants.find_where(ant => ant.is_pinned and ant.square() == line.box(box)) is some(ant) {
+      prove can_get_to(colony.ants[ant], colony, line.box(box))
+      prove colony.ants[ant].letter == letter
+      prove colony.ants[ant].is_pinned or free.has(colony.ants[ant])
+    }
+  }
+
+  prove every letter in word { word.count_of(letter) <= supply(letter, line, colony) } by {
+    moves_add_no_letter(letter, line, colony, moves)
+  }
+}
+
+proof fn written_word_was_on_the_ants(
+  word: [u8],
+  line: Line,
+  paper: Paper,
+  earlier: [Move],
+  moves: [Move],
+) {
+  require word == line.letters(paper.start.after_all(earlier).after_all(moves)), not word.has(blank)
+  claim words.can_make(word, paper.letters())
+
+  prove marching(paper.start) == paper.letters()
+  prove every letter in word { word.count_of(letter) <= paper.letters().count_of(letter) } by {
+    moves_add_no_letter(letter, line, paper.start, earlier)
+    moves_add_no_letter(letter, line, paper.start.after_all(earlier), moves)
+    prove not line.letters(paper.start).has(letter)
+    count_of_positive(line.letters(paper.start), letter)
   }
 }
