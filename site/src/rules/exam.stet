@@ -82,6 +82,12 @@ pub fn Paper.letters(self) -> List<u8> { @start.ants.map(ant => ant.letter) }
 
 // The ants that would fill a box if they were given sugar now.
 pub fn Paper.free_in_boxes(self, colony: Colony) -> List<Int> {
+  claim every index in result { 0 <= index < colony.ants.size }
+  claim every index, ant in colony.ants {
+    result.has(index)
+      == (not ant.is_pinned and any line in @lines { line.index_of(ant.square()) is not none })
+  }
+
   var found = List<Int>()
   for index, ant in colony.ants {
     if not ant.is_pinned and is_box(@lines, ant.square()) { found.push(index) }

@@ -53,6 +53,9 @@ fn words_to_try(sitting: Sitting, tick: Int) -> List<List<Text>>? {
 
 // How many of the moves that have been played are the plan's too.
 fn shared_ticks(sitting: Sitting, moves: [Move]) -> Int {
+  claim 0 <= result <= min(sitting.tick, moves.size) and moves[..result] == sitting.moves[..result]
+  claim result == sitting.tick or moves.get(result) != sitting.moves[result]
+
   var tick = 0
   while tick < sitting.tick and moves.get(tick) == sitting.moves[tick] { tick += 1 }
   tick
@@ -60,11 +63,38 @@ fn shared_ticks(sitting: Sitting, moves: [Move]) -> Int {
 
 // Returns none once the plan has been carried out.
 pub fn next_step(sitting: Sitting, moves: [Move]) -> Hint? {
+  spec is_on_plan = moves.starts_with(sitting.moves[..sitting.tick])
+
+  // It says to rewind only if the player has left the plan, and then to just where they left it.
+  claim (result is some(:rewind(_))) == not is_on_plan
+  claim if result is some(:rewind(ticks)) {
+    kept = sitting.tick - ticks
+    0 <= kept < sitting.tick
+      and moves.starts_with(sitting.moves[..kept])
+      and moves.get(kept) != sitting.moves[kept]
+  }
+
+  // Otherwise it gives the plan's next lump, and where that ant will be by then.
+  claim if result is some(:sugar(ant, in_ticks, square)) {
+    due = sitting.tick + in_ticks
+    in_ticks >= 0
+      and moves.get(due) == Move.sugar(ant)
+      and (every at in sitting.tick..due { moves[at] == :wait })
+      and sitting.colony().after_all(moves[sitting.tick..due]).ants[ant].square() == square
+  }
+
+  claim if result is none {
+    every at in sitting.tick..moves.size { moves[at] == :wait }
+  }
+
   shared = shared_ticks(sitting, moves)
   if shared < sitting.tick { return :rewind(sitting.tick - shared) }
 
   var colony = copy sitting.colony()
   for in_ticks, move in moves[shared..] {
+    invariant colony == sitting.colony().after_all(moves[shared..shared + in_ticks])
+    invariant every at in shared..shared + in_ticks { moves[at] == :wait }
+
     if move is :sugar(ant) { return :sugar(ant, in_ticks, colony.ants[ant].square()) }
     colony = colony.after(move)
   }
