@@ -93,7 +93,6 @@ pub fn next_step(sitting: Sitting, moves: [Move]) -> Hint? {
   var colony = copy sitting.colony()
   for in_ticks, move in moves[shared..] {
     invariant colony == sitting.colony().after_all(moves[shared..shared + in_ticks])
-    invariant every at in shared..shared + in_ticks { moves[at] == :wait }
 
     if move is :sugar(ant) { return :sugar(ant, in_ticks, colony.ants[ant].square()) }
     colony = colony.after(move)

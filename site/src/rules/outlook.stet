@@ -80,7 +80,6 @@ pub fn possible_words(line: Line, colony: Colony, candidates: [Text]) -> List<Te
 
     squares = reach(ant, colony)
     for passed, square in squares {
-      invariant has_offers(choices, line, colony, free[..done])
       invariant every box, found in choices {
         if written[box] == blank and squares[..passed].has(line.box(box)) { found.has(ant.letter) }
       }

@@ -2,7 +2,7 @@
 import ./colony { Colony, Move }
 import ./exam { Exam }
 import ./grade { Grade, grade }
-import ./line { all_hold_words, blank, waiting_writes_nothing }
+import ./line { all_hold_words, waiting_writes_nothing }
 
 pub type Outcome = writing | passed | collected
 
@@ -229,8 +229,6 @@ pub fn Sitting.go_to(edit self, tick: Int) {
   if tick < @tick { @rewind_to(max(tick, 0)) }
   while @tick < tick {
     invariant @ends_in_pass() == (old self).ends_in_pass() and @tick <= max(tick, 0)
-    invariant @moves.size == max((old @moves).size, @tick)
-    invariant if @ends_in_pass() { @moves.size == (old @moves).size }
 
     if @replay() is none { return }
   }
@@ -253,8 +251,6 @@ pub proof fn a_pass_needs_sugar(sitting: Sitting, tick: Int) {
   if tick > 0 {
     a_pass_needs_sugar(sitting, tick - 1)
     waiting_writes_nothing(sitting.exam.paper.lines, sitting.colonies[tick - 1])
-  } else {
-    prove sitting.exam.paper.lines[0].letters(sitting.exam.paper.start)[0] == blank
   }
 }
 

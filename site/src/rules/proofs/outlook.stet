@@ -187,10 +187,8 @@ proof fn a_move_adds_no_letter(letter: u8, line: Line, colony: Colony, move: Mov
   if move is :sugar(index) and colony.allows(move) {
     ant = colony.ants[index]
     prove marching(next) == marching(colony).with_item_at(index, blank)
-    count_of_with(marching(colony), index, blank, letter)
     if line.index_of(ant.square()) is some(box) {
       prove line.letters(next) == line.letters(colony).with_item_at(box, ant.letter)
-      count_of_with(line.letters(colony), box, ant.letter, letter)
     } else {
       prove line.letters(next) == line.letters(colony)
     }
@@ -230,7 +228,6 @@ proof fn fitting_word_can_be_spelled(
 
   claim can_spell(word, choices, letters)
 
-  prove every box, letter in word { choices[box].has(letter) }
   prove every letter in word { word.count_of(letter) <= letters.count_of(letter) } by {
     marching_letters_are_the_free_ants(letter, colony.ants)
   }
@@ -248,8 +245,6 @@ proof fn written_word_fitted(word: [u8], line: Line, colony: Colony, moves: [Mov
   } by {
     if later.ants.find_where(ant => ant.is_pinned and ant.square() == line.box(box)) is some(ant) {
       prove can_get_to(colony.ants[ant], colony, line.box(box))
-      prove colony.ants[ant].letter == letter
-      prove colony.ants[ant].is_pinned or free.has(colony.ants[ant])
     }
   }
 
@@ -273,6 +268,5 @@ proof fn written_word_was_on_the_ants(
     moves_add_no_letter(letter, line, paper.start, earlier)
     moves_add_no_letter(letter, line, paper.start.after_all(earlier), moves)
     prove not line.letters(paper.start).has(letter)
-    count_of_positive(line.letters(paper.start), letter)
   }
 }
