@@ -2,11 +2,11 @@
 import site
 import widgets/dialog
 import widgets/tooltips
+import ./rules/sitting { Sitting }
 import ./state/desk
 import ./state/keys
 import ./state/progress
 import ./state/sound
-import ./rules/sitting { Sitting }
 import ./views/board { Board }
 import ./views/clock { Clock }
 import ./views/masthead { Masthead }
@@ -16,7 +16,7 @@ import ./views/verdict { Verdict }
 
 const config = site.Config { base: "./" }
 
-// No control, now or later, can make a move that isn't marked, or save a result any other way.
+// Every control makes its move by way of `play_and_record`, and nothing else saves a result.
 claim never uses Sitting.play except [progress.play_and_record, Sitting.of_key]
 claim never uses Storage.set except [progress.play_and_record, sound.toggle]
 

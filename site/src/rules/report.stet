@@ -37,8 +37,9 @@ pub fn Report.record(edit self, sitting: Sitting) {
 // All that can happen to the sitting on the desk.
 type Event = play(Move) | replay | go_to(Int) | fresh_page(Exam) | answer_key(Exam)
 
-// The desk records a pass only after the player's own move. This shows that that's enough: however
-// a graded page was reached, the report has that pass or a better one.
+// The desk records a pass only after the player's own move. This model of it, which the page
+// doesn't call, shows that's enough: however a graded page was reached, the report has that pass or
+// better.
 fn after_events(first: Exam, take report: Report, events: [Event]) -> (Sitting, Report) {
   claim if result.0.earned() is not none { result.1.has_matched(result.0) }
 

@@ -254,7 +254,8 @@ pub proof fn a_pass_needs_sugar(sitting: Sitting, tick: Int) {
   }
 }
 
-// Plays moves by hand on a fresh page. Returns none if one is refused.
+// Plays moves by hand on a fresh page, and returns none if one is refused. It's here for its
+// claims, and the page doesn't call it.
 fn sat(exam: Exam, moves: [Move]) -> Sitting? {
   // What's called a solution, such as a key or a hint's plan, is just what passes when it's played.
   claim (result is some(sitting) and sitting.outcome() == :passed) == exam.paper.is_solved_by(moves)
