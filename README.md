@@ -34,7 +34,10 @@ Where SPEC.md is silent, these were decided here.
 - Sugar can go on any free ant, in a box or not. Each lump takes a tick.
 - Only pinned letters count. Any of the 6,171 listed words passes, whatever the question, and a word
   that's finished on the last tick is in time.
-- Matching or beating the recorded solution earns an A+. It isn't always the fastest there is.
+- Matching or beating the recorded solution earns an A+. It isn't always the fastest there is. The
+  ticks from there to the deadline are shared out in thirds, as A, B and C.
+- A paper has at least one line, and no two lines share a box. Every ant starts free, on a trail
+  that goes through a box.
 
 Once the key has been started:
 
@@ -52,32 +55,74 @@ Once the key has been started:
 
 ## What's proved
 
-These hold for every exam and every series of moves. The claims are in site/src/rules.
+These hold for every exam, set or dreamed, and every series of moves. The claims are in
+site/src/rules, apart from those on saving, which are in app.stet and state/progress.stet. Most say
+nothing about a call that panics or runs out of memory.
+
+**The ants**
 
 - No two ants ever share a square, and each stays on its trail, which is a closed loop.
 - In a tick, each free ant steps on, turns back or waits as described above, going by where the
   earlier ants have moved to and where the later ones still are. No ant jumps or changes its letter.
 - Sugar pins just the ant that it's dropped on, where it stands, and no later tick moves that ant.
+
+**The timeline**
+
 - Rewinding gives back every position, direction and lump of sugar that the page had at that tick,
   and a new move never changes an earlier tick.
+- Replaying spends a tick on the move that was rewound, or on a wait if there's none. Going forward
+  gets to the tick that was asked for, unless the page passes or is collected first, and stops there.
+
+**Passing**
+
+- A line's boxes run to the right from its start, and a square counts as a box exactly when it's
+  one of those.
 - An exam is passed exactly when the pinned ants spell a listed word on every line. No move is made
-  after the deadline.
-- Every exam has a recorded solution, and the plan behind every hint is a solution. Both are
-  checked each time that one is made, by playing the moves. That check itself is only tested.
+  after that, or after the deadline, and no page passes by waiting.
+- Moves count as a solution exactly when playing them on a fresh page passes. So playing an exam's
+  key by hand passes, with an A+, and replaying it ends in a pass.
+- A hint gives the next lump of its plan, with when and where to drop it. If you've left the plan,
+  it says to rewind to just where you did.
+- Once the rules say that no word fits a line, no further moves can put a listed word on it. That's
+  the warning "No word fits now". Showing it beside the right line is only tested.
+
+**Grades**
+
 - A pass earns a grade exactly when none of the key's sugar is on the page. A move of your own while
   there's none makes the sitting yours, and leaves no lump of the key's to replay. No other move,
-  rewind or replay changes whose sitting it is. Putting that grade on the report card is only tested.
-- Finishing sooner never earns a lower grade, and recording a pass never worsens a best result.
+  rewind or replay changes whose sitting it is.
+- The grade is the one that the rules above give for the ticks that the pass took, and finishing
+  sooner never earns a lower one.
+- The report card takes a sitting only if it has earned a grade, and keeps the fewer of its ticks
+  and the best so far. No other exam's result changes.
+- Every move that's made by hand goes through one function, which hands any pass that it earns to
+  the report card. Only that and the mute button save anything. This rests on Stet's experimental
+  model of a page.
+- Rewinding and replaying never turn up a graded pass that the report card has missed. That's proved
+  of a short model of the desk, which calls the real rules. That the desk does as the model does,
+  and that the browser keeps what's saved, is only tested.
+
+## What's checked each time
+
+It's proved that nothing gets past these checks, but not that anything passes them.
+
+- Each paper is checked as it's made: that it has lines, that they don't overlap, that no ant starts
+  pinned, that every trail goes through a box, and that its key is a solution. A set exam that fails
+  stops the build. A dream that fails is drawn again, and after 1,000 tries a set exam takes its place.
+- The plan behind each hint is checked to be a solution. If it isn't, the hint follows the key.
 
 ## What's only tested
 
 - That following the hints passes the exam, and that they keep the player's work where they can. The
   search behind them can miss a way, so a hint may say to rewind when you needn't.
-- The forecast of an ant's steps, the fading of trails, and the warning that no word fits a line.
-  A line can be lost without that warning.
+- The forecast of an ant's steps, and the fading of trails. It's proved that an ant stays on the
+  stretch that's worked out for it, but not that the stretch is no longer than it should be.
+- That the warning that no word fits is ever given. A line can be lost without it.
 - Which controls make a move and which only replay, and what the teacher and the notice say about
   the key. Random sittings on the page are compared with a model that remembers who made each move.
-- That dreams get new questions and ants, which is tested for the first 60.
+- That dreams get new questions and ants, and that a number gives the same dream as it always has.
+  Both are tested for the first 60.
+- That tabs which are open at once keep each other's results.
 - Everything on the screen: the controls, the pointer and touch, the text, the saved grades and the
   phone layout. The tests read the canvas's pixels for the ants, the trails, the forecast, the hint,
   and the teacher's shadow and ticks.
@@ -90,6 +135,7 @@ this game, so it lacks some real words.
 | In site/src | |
 |-|-|
 | rules/ | Trails, ants, lines, exams, rewinding, grades and hints. It has no vars or views. |
+| rules/proofs/ | The lemmas behind an ant's reach and the warning that no word fits. |
 | exams/ | The set exams, and the maker of dreams. |
 | picture/ | What's drawn on the canvas. |
 | state/ | The exam on the desk, the address, the saved grades, the keys and the sounds. |
