@@ -118,6 +118,7 @@ pub fn is_spoiled(line: Line, colony: Colony, shortlisted: [Text]) -> Bool {
 
 // Once a line is called spoiled, no moves can ever put a listed word on it.
 pub proof fn a_spoiled_line_is_lost(sitting: Sitting, line: Line, moves: [Move]) {
+  require moves.size <= Size.max_items()  // That's true of any list that a program can hold.
   claim if is_spoiled(line, sitting.colony(), shortlist(sitting.exam.paper, line)) {
     line.mark(sitting.colony().after_all(moves)) != :word
   }

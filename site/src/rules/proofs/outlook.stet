@@ -109,6 +109,13 @@ proof fn stays_on_stretch(colony: Colony, ant: Int, stretch: [Square], moves: [M
     after = colony.after_all(moves).ants[ant]
     prove after == colony.after_all(earlier).after(last).ants[ant]
     if not before.is_pinned {
+      // The ants that had sugar haven't moved, and this one can't share a square with them.
+      prove every other, pinned in colony.ants {
+        if pinned.is_pinned { pinned.square() != before.square() }
+      } by {
+        prove colony.after_all(earlier).ants[other] == pinned and other != ant
+      }
+
       prove not has_sugar_on(colony, before.square())
       prove stretch.has(beside(colony.ants[ant], before.place, :forward))
       prove stretch.has(beside(colony.ants[ant], before.place, :backward))
@@ -233,8 +240,16 @@ proof fn fitting_word_can_be_spelled(
   }
 }
 
+proof fn gets_where_it_goes(colony: Colony, ant: Int, moves: [Move]) {
+  require 0 <= ant < colony.ants.size, moves.size <= Size.max_items()
+  claim can_get_to(colony.ants[ant], colony, colony.after_all(moves).ants[ant].square())
+
+  unfold can_get_to(colony.ants[ant], colony, colony.after_all(moves).ants[ant].square())
+}
+
 proof fn written_word_fitted(word: [u8], line: Line, colony: Colony, moves: [Move]) {
   require word == line.letters(colony.after_all(moves)), not word.has(blank)
+  require moves.size <= Size.max_items()
   claim fits(word, line, colony)
 
   later = colony.after_all(moves)
@@ -244,7 +259,10 @@ proof fn written_word_fitted(word: [u8], line: Line, colony: Colony, moves: [Mov
     is_offered(letter, written[box], line.box(box), free, colony)
   } by {
     if later.ants.find_where(ant => ant.is_pinned and ant.square() == line.box(box)) is some(ant) {
-      prove can_get_to(colony.ants[ant], colony, line.box(box))
+      // The ant that ends up in the box was either pinned there already, or free to get there.
+      gets_where_it_goes(colony, ant, moves)
+      prove colony.ants[ant].letter == letter
+      prove colony.ants[ant].is_pinned or free.has(colony.ants[ant])
     }
   }
 
