@@ -62,6 +62,13 @@ test "dragging the timeline or running the clock from the start only replays the
   expect passes_on_report_card(tab) == []
 }
 
+test "the arrow keys on the timeline only replay the key" {
+  tab = open_and_watch_key(1)
+  tab.type("Tick", "0")
+  for _ in 0..8 { tab.press_in("Tick", "right") }
+  expect answers(tab) == ["ANT"] and verdict(tab) == called_the_key
+}
+
 test "waiting a tick at the start takes the key off the timeline" {
   tab = open_and_watch_key(2)
   tab.type("Tick", "0")

@@ -68,6 +68,25 @@ test "an arrow key on the timeline moves one tick, and not two" {
   expect time_left(tab) == "23 ticks left"
 }
 
+test "the arrow keys on the timeline replay the sugar that was rewound" {
+  tab = open_tab("/")
+  play(tab, ". . . 0 . 1")
+  tab.click("Back to the start")
+  for _ in 0..5 { tab.press_in("Tick", "right") }
+  expect answers(tab) == ["__T"] and tab.texts(css(".lump")) == ["T", "N"]
+}
+
+test "the timeline keeps the focus when it comes to a pass, so its arrow keys go on replaying" {
+  tab = open_tab("/")
+  play(tab, ". . . 0 . 1 . 2")
+  expect tab.is_focused("Next exam")
+  tab.click("Rewind")
+  tab.press_in("Tick", "end")
+  expect tab.is_focused("Tick")
+  for key in ["left", "right"] { tab.press(key) }
+  expect answers(tab) == ["ANT"]
+}
+
 test "dragging the timeline goes on working as the verdict comes and goes" {
   tab = open_tab("/")
   play(tab, ". . . 0 . 1 . 2")
