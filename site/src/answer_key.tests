@@ -181,6 +181,14 @@ fn Model.drag_to(edit self, tick: Int) {
   }
 }
 
+fn Model.run_a_tick(edit self) {
+  if @is_key_up { @drag_to(@tick + 1) } else { @play_by_hand(:wait) }
+}
+
+fn Model.start_over(edit self) {
+  self = if @is_key_up { Model { best: @best } } else { Model { ..self, tick: 0 } }
+}
+
 type Step = start_key | wait | sugar(Int) | drag(Int) | run_a_tick | start_over | finish(Bool)
 
 // Each round goes to some tick, does a few things there, and then tries to pass.
@@ -209,7 +217,7 @@ fn take_step(tab: BrowserTab, edit model: Model, step: Step) {
     }
     :start_over => {
       if model.tick > 0 or model.is_key_up { tab.click("Back to the start") }
-      model = if model.is_key_up { Model { best: model.best } } else { Model { ..model, tick: 0 } }
+      model.start_over()
     }
     _ if model.is_over() => {}
     :start_key => {
@@ -219,7 +227,7 @@ fn take_step(tab: BrowserTab, edit model: Model, step: Step) {
     }
     :run_a_tick => {
       tab.click("Run the clock")
-      if model.is_key_up { model.drag_to(model.tick + 1) } else { model.play_by_hand(:wait) }
+      model.run_a_tick()
       if not model.is_over() { tab.click("Stop the clock") }
     }
     :wait => play_by_hand(tab, edit model, :wait)
@@ -240,6 +248,26 @@ fn play_by_hand(tab: BrowserTab, edit model: Model, move: Move) {
   model.play_by_hand(move)
 }
 
+fn expect_page_matches(tab: BrowserTab, model: Model) {
+  expect tab.value("Tick") == "{model.tick}"
+  expect tab.count(css(".lump")) == model.timeline.count(entry => entry.move != :wait)
+  expect tab.is_visible("Next exam") == (model.has_passed() and not model.has_key_sugar())
+  expect tab.stored(:local, "crawling-exam-report")
+    == model.best.map(ticks => `{"best":{"Spelling":` + "{ticks}" + "}}")
+
+  is_copied_pass = model.has_passed() and model.has_key_sugar()
+  said = verdict(tab)
+  expect (said == called_the_key) == (is_copied_pass and model.is_on_keys_path())
+  expect (said == called_partly_copied) == (is_copied_pass and not model.is_on_keys_path())
+
+  advice = notice(tab)
+  expect advice.contains("begin your own") == (model.is_key_up and not model.has_key_sugar())
+  if advice.contains("Go back to the start") { expect model.has_key_sugar() }
+  if advice.contains("This is the answer key") {
+    expect model.is_key_up and model.is_on_keys_path()
+  }
+}
+
 test "whatever was watched, a pass counts exactly when the player dropped every lump" {
   seed = each(0..24)
   tab = open_tab("/?exam=1")
@@ -247,22 +275,42 @@ test "whatever was watched, a pass counts exactly when the player dropped every 
   var model = Model {}
   for step in drawn_steps(u64(seed)) {
     take_step(tab, edit model, step)
-    expect tab.value("Tick") == "{model.tick}"
-    expect tab.count(css(".lump")) == model.timeline.count(entry => entry.move != :wait)
-    expect tab.is_visible("Next exam") == (model.has_passed() and not model.has_key_sugar())
-    expect tab.stored(:local, "crawling-exam-report")
-      == model.best.map(ticks => `{"best":{"Spelling":` + "{ticks}" + "}}")
+    expect_page_matches(tab, model)
+  }
+}
 
-    is_copied_pass = model.has_passed() and model.has_key_sugar()
-    said = verdict(tab)
-    expect (said == called_the_key) == (is_copied_pass and model.is_on_keys_path())
-    expect (said == called_partly_copied) == (is_copied_pass and not model.is_on_keys_path())
+fn press_key(tab: BrowserTab, edit model: Model, key: Str, is_on_timeline: Bool) {
+  tab.press(key)
+  match key {
+    "home" => model.start_over()
+    "left" => model.drag_to(max(model.tick - 1, 0))
+    "down" if is_on_timeline => model.drag_to(max(model.tick - 1, 0))
+    "right" | "up" if is_on_timeline => model.drag_to(model.tick + 1)
+    "end" if is_on_timeline => model.drag_to(spelling.paper.deadline)
+    "right" if not model.is_over() => model.play_by_hand(:wait)
+    "up" if not model.is_over() => {
+      model.run_a_tick()
+      tab.press("up")
+    }
+    else => {}
+  }
+}
 
-    advice = notice(tab)
-    expect advice.contains("begin your own") == (model.is_key_up and not model.has_key_sugar())
-    if advice.contains("Go back to the start") { expect model.has_key_sugar() }
-    if advice.contains("This is the answer key") {
-      expect model.is_key_up and model.is_on_keys_path()
+// Each round puts a pass on the timeline, goes back to some tick, and presses keys from there.
+test "each key does what its button does, but on the timeline the arrows drag it" {
+  var dice = random.new(each(0..8)), model = Model {}
+  tab = open_tab("/?exam=1")
+  tab.set_frame_rate(2)
+  keys = "left right right up down home end".words().list()
+  for is_on_timeline in [true, false, true] {
+    take_step(tab, edit model, :start_over)
+    take_step(tab, edit model, if dice.chance(0.5) { :start_key } else { :finish(false) })
+    take_step(tab, edit model, :drag(dice.below(9)))
+    tab.focus(if is_on_timeline { "Tick" } else { "Words" })
+    for _ in 0..6 {
+      press_key(tab, edit model, keys[dice.below(keys.size)], is_on_timeline)
+      expect_page_matches(tab, model)
+      expect tab.is_focused("Tick") == is_on_timeline
     }
   }
 }
