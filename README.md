@@ -14,8 +14,10 @@ It's written in Stet, whose pages are experimental. It has only been tried in Ch
 
 ## How to play
 
-- **Wait a tick** (→) lets the ants march, and **Rewind** (←) takes a tick back. You can also run the
-  clock (↑), or drag the timeline, which replays any moves that you've rewound.
+- **Wait a tick** (→) lets the ants march, and **Rewind** (←) takes a tick back. Running the clock
+  (↑) waits one tick after another.
+- **Drag the timeline** to replay the moves that you've rewound. While it has the focus, the arrow
+  keys count as dragging it. Rewound moves last until you make a different one, and waiting is a move.
 - **Click an ant** to drop sugar on it. Typing its letter works too, while it stands in a box.
 - **Point at an ant,** or rest a finger on it, to see when it will get to each square.
 - **Hint** carries on from where you are if it finds a way, and otherwise says how far to rewind.
@@ -42,7 +44,7 @@ Where SPEC.md is silent, these were decided here.
 Once the key has been started:
 
 - Rewinding, dragging the timeline and running the clock only replay, even from the start, so that
-  the key can be studied. While the timeline has the focus, the arrow keys count as dragging it.
+  the key can be studied.
 - If you wait a tick or drop sugar while none of the key's sugar is on the page, the sitting becomes
   your own. All that was rewound leaves the timeline, the notice about the key goes, and a pass is
   graded and recorded as usual. A refused move changes nothing.

@@ -78,6 +78,17 @@ view RunButton() {
 
 // Each lump of sugar is marked at the tick that it took. One that's been rewound is faint.
 view Timeline() {
+  // Coming to a pass would otherwise send the focus to the verdict, and the arrow keys with it.
+  fn drag_to(tick: Int) {
+    desk.go_to(tick)
+    Window.focus("timeline")
+  }
+
+  // The slider acts on these itself. As the page's shortcuts, they would make moves.
+  fn keep_arrows(event: KeyEvent) {
+    if event.key.starts_with("Arrow") { event.stop_propagation() }
+  }
+
   <div class="timeline" style.--deadline={desk.paper.deadline}>
     <div class="marks" aria-hidden="true">
       for tick, move in desk.sitting.moves key tick {
@@ -89,12 +100,14 @@ view Timeline() {
       <span class="par" style.--tick={desk.sitting.exam.key.size}>"A+"</span>
     </div>
     <input
+      id="timeline"
       type="range"
       aria-label="Tick"
       min="0"
       max={desk.paper.deadline}
       value={desk.sitting.tick}
-      on.input={desk.go_to(value)}
+      on.input={drag_to(value)}
+      on.keydown={keep_arrows(event)}
     />
   </div>
 }
