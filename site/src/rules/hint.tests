@@ -24,6 +24,17 @@ test "a hint carries on with another word, once the teacher's answer is out of r
   expect hint_after("0 . . 3 . 2 . .") == some(Hint.sugar(1, 1, Square { column: 2, row: 1 }))
 }
 
+test "a hint carries on with another word, if the teacher's answers can't be finished in time" {
+  spelling = sitting_after(syllabus.exams[0], samples.moves(". . . . . ."))
+  expect next_step(spelling, plan(spelling, [])) is some(:sugar(_, _, _))
+
+  // This page is two lumps from a pass.
+  moves = ". 8 6 . . 0 3 . . . . . . . . . . . 7 . . . 1 . . . 5 . . . . . . . . . ."
+  art = sitting_after(syllabus.exams[9], samples.moves(moves))
+  expect art.exam.paper.is_solved_by(samples.moves("{moves} . 2 . . 9"))
+  expect next_step(art, plan(art, [])) is some(:sugar(_, _, _))
+}
+
 test "a hint rewinds only as far as the lump that spoiled things" {
   expect hint_after("0 . . 3 1 . .") == some(Hint.rewind(3))
 }
