@@ -1,5 +1,8 @@
+import random
 import ../exams/syllabus
-import ./exam { Exam }
+import ./colony { Colony }
+import ./exam { Exam, Paper }
+import ./line { all_hold_words }
 import ./samples
 
 fn sitting_after(exam: Exam, moves: [Move]) -> Sitting {
@@ -62,4 +65,46 @@ test "following the hints passes the exam, from any muddle" (
   }
 
   expect sitting.outcome() == :passed
+}
+
+// The ways to drop sugar in a box that don't bring on the warning that no word fits.
+fn sound_lumps(paper: Paper, colony: Colony, shortlisted: [Text]) -> List<Move> {
+  paper.free_in_boxes(colony).map(ant => Move.sugar(ant)).filter(move => {
+    not paper.lines.any(line => outlook.is_spoiled(line, colony.after(move), shortlisted))
+  })
+}
+
+// Tries every series of waits and sound lumps that there's time for.
+fn can_pass_in_boxes(sitting: Sitting, shortlisted: [Text]) -> Bool {
+  paper = sitting.exam.paper
+  var colonies = Set.of([sitting.colonies[sitting.tick]])
+  for _ in 0..sitting.ticks_left() {
+    var later = Set<Colony>()
+    for colony in colonies {
+      later.add(colony.after(:wait))
+      for move in sound_lumps(paper, colony, shortlisted) {
+        if all_hold_words(paper.lines, colony.after(move)) { return true }
+        later.add(colony.after(move))
+      }
+    }
+
+    colonies = later
+  }
+
+  false
+}
+
+test "in the first term, a hint never says to rewind a page that sugar in the boxes could pass" {
+  exam = syllabus.exams[each(0..6)]
+  var dice = random.new(each(0..40)), sitting = Sitting(exam)
+  shortlisted = exam.paper.lines.flat_map(line => outlook.shortlist(exam.paper, line))
+  while sitting.outcome() == :writing {
+    if next_step(sitting, plan(sitting, [])) is some(:rewind(_)) {
+      expect not can_pass_in_boxes(sitting, shortlisted)
+      return
+    }
+
+    lump = dice.choice(sound_lumps(exam.paper, sitting.colony(), shortlisted))
+    sitting.play(if dice.chance(0.4) { lump else :wait } else { :wait })
+  }
 }
