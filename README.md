@@ -116,8 +116,10 @@ It's proved that nothing gets past these checks, but not that anything passes th
 
 ## What's only tested
 
-- That following the hints passes the exam, and that they keep the player's work where they can. The
-  search behind them can miss a way, so a hint may say to rewind when you needn't.
+- That following the hints passes the exam, and that they keep the player's work where they can. In
+  the first six exams, they're compared with a search of every way to fill the boxes. A hint may still
+  say to rewind when you needn't: its search drops no sugar outside the boxes, which Athletics needs,
+  and can miss a way on a crowded page.
 - The forecast of an ant's steps, and the fading of trails. It's proved that an ant stays on the
   stretch that's worked out for it, but not that the stretch is no longer than it should be.
 - That the warning that no word fits is ever given. A line can be lost without it.

@@ -6,7 +6,7 @@ import ./sitting { Sitting }
 import ./trail { Square }
 import ./words
 
-// A search takes a noticeable moment, so there's a limit to how many are made for one hint.
+// A search takes a noticeable moment, so there's a limit to how many ticks a hint searches from.
 const most_searches = 3
 
 pub type Hint = rewind(ticks: Int) | sugar(ant: Int, in_ticks: Int, square: Square)
@@ -28,27 +28,35 @@ fn propose(sitting: Sitting, earlier: [Move]) -> List<Move> {
   for tick in reverse 0..=sitting.tick {
     if tick < sitting.tick and sitting.moves[tick] == :wait { continue }
     if tick <= shared_ticks(sitting, sitting.exam.key) or searches == most_searches { break }
-    candidates = words_to_try(sitting, tick) else continue
+    possible = words_left(sitting, tick) else continue
     searches += 1
-    paper = sitting.exam.paper
-    if search.finish(paper, sitting.colonies[tick], paper.deadline - tick, candidates)
-        is some(rest) {
-      return sitting.moves[..tick] + rest
-    }
+    if finish_from(sitting, tick, possible) is some(rest) { return sitting.moves[..tick] + rest }
   }
 
   sitting.exam.key
 }
 
-// That's the teacher's answer on each line where it's still possible, and any word on the others.
-fn words_to_try(sitting: Sitting, tick: Int) -> List<List<Text>>? {
-  paper = sitting.exam.paper
-  candidates = paper.lines.map(line => {
-    possible = outlook.possible_words(line, sitting.colonies[tick], words.listed)
-    if possible.has(line.answer) { [line.answer] } else { possible }
-  })
+// The words that each line might still come to hold. Returns none if some line has none.
+fn words_left(sitting: Sitting, tick: Int) -> List<List<Text>>? {
+  possible = sitting.exam.paper.lines.map(
+    line => outlook.possible_words(line, sitting.colonies[tick], words.listed)
+  )
 
-  if candidates.any(words_left => words_left.is_empty()) { none } else { candidates }
+  if possible.any(on_line => on_line.is_empty()) { none } else { possible }
+}
+
+// Tries for the teacher's answer on each line where it's still possible, and then for any words.
+fn finish_from(sitting: Sitting, tick: Int, possible: [List<Text>]) -> List<Move>? {
+  paper = sitting.exam.paper
+  (colony, ticks) = (sitting.colonies[tick], paper.deadline - tick)
+  var preferred = possible.list()
+  for number, line in paper.lines {
+    if possible[number].has(line.answer) { preferred[number] = [line.answer] }
+  }
+
+  found = search.finish(paper, colony, ticks, preferred)
+  if found is not none or preferred == possible { return found }
+  search.finish(paper, colony, ticks, possible)
 }
 
 // How many of the moves that have been played are the plan's too.
