@@ -88,6 +88,13 @@ test "the largest exam fits a phone, with the clock on the first screen" {
   expect not tab.overflows_horizontally(css("html")) and button.y + button.height <= 740.0
 }
 
+test "the clock's buttons fit a phone that's 320 pixels wide" {
+  tab = open_tab("/")
+  tab.resize(320, 568)
+  button = tab.bounding_box("Run the clock")
+  expect button.x + button.width <= 320.0
+}
+
 test "with reduced motion, an ant is on its new square by the next frame" {
   tab = open_tab("/")
   tab.set_reduced_motion(true)
