@@ -1,4 +1,5 @@
 import test_tabs { css, open_tab, wait }
+import ./exams/syllabus
 import ./player { answers, canvas, click_square, notice, play, point_at_square, time_left }
 
 with test_tabs
@@ -93,6 +94,25 @@ test "the clock's buttons fit a phone that's 320 pixels wide" {
   tab.resize(320, 568)
   button = tab.bounding_box("Run the clock")
   expect button.x + button.width <= 320.0
+}
+
+test "nothing has to be scrolled to sideways, at any width, on the desk or in a handout" {
+  tab = open_tab("/?exam=12")
+  tab.set_frame_rate(2)
+  best = syllabus.exams.map(exam => "\"{exam.paper.title}\":{exam.key.size}").join(",")
+  tab.store(:local, "crawling-exam-report", `{"best":{` + best + "}}")
+  tab.resize(each(320, 340, 360, 390, 600, 864, 865, 1024), 700)
+  expect not tab.overflows_horizontally(css("html"))
+
+  // That spoils two lines, and then brings on the teacher.
+  play(tab, "0 1 2")
+  tab.type("Tick", "48")
+  expect tab.count(css(".mark")) == 2 and not tab.overflows_horizontally(css("html"))
+  for handout in ["How to play", "Words", "Exams"] {
+    tab.click(handout)
+    expect not tab.overflows_horizontally(css("html, dialog, dialog li"))
+    tab.click("Close")
+  }
 }
 
 test "with reduced motion, an ant is on its new square by the next frame" {
