@@ -70,3 +70,7 @@ input::-moz-range-thumb { width: var(--thumb); height: var(--thumb); border: 0; 
   [role=timer] { font-size: 1rem }
   [role=status] { padding-top: 0; font-size: 0.95rem }
 }
+
+@media (max-width: 22rem) {
+  button:not(.icon) { padding-inline: 0.4rem }
+}

@@ -1,6 +1,6 @@
 .subjects {
   display: grid;
-  grid-template-columns: repeat(auto-fill, minmax(min(12rem, 47%), 1fr));
+  grid-template-columns: repeat(auto-fill, minmax(clamp(8.75rem, 47%, 12rem), 1fr));
   gap: 0.5rem;
   margin: 0.8rem 0;
   padding: 0;
@@ -14,6 +14,7 @@ button {
   align-items: center;
   justify-content: space-between;
   width: 100%;
+  margin-inline: 0;
   padding: 0.6rem 0.7rem;
   border: 1px solid #2a244040;
   border-radius: 0.4rem;
