@@ -14,6 +14,15 @@ test "the roster lists the ants in order, and says where each one is" {
   ]
 }
 
+test "the last ant to be pinned isn't still picked out when the exam is sat again" {
+  tab = open_tab("/")
+  play(tab, ". . . 0 . 1 . 2")
+  tab.click("Back to the start")
+  expect tab.texts(css(".studied")) == []
+  tab.hover(css(".roster li:nth-child(2) button"))
+  expect tab.texts(css(".studied")) == ["N"]
+}
+
 test "a hint marks its box, follows the clock, and goes once the sugar is dropped" {
   tab = open_tab("/")
   tab.click("Hint")
