@@ -23,6 +23,26 @@ test "the last ant to be pinned isn't still picked out when the exam is sat agai
   expect tab.texts(css(".studied")) == ["N"]
 }
 
+test "after any verdict, an ant is picked out only by pointing at it again" {
+  tab = open_tab("/")
+  tab.set_frame_rate(2)
+  play(tab, ". . . 0 . 1 .")
+  last_ant = css(".roster li:nth-child(3) button")
+  if each(true, false) { tab.hover(last_ant) } else { tab.focus(last_ant) }
+  expect tab.texts(css(".studied")) == ["A"]
+
+  // The page either passes or is collected.
+  if each(true, false) {
+    tab.press("a")
+  } else {
+    for _ in 7..24 { tab.press("right") }
+  }
+
+  wait(1s)
+  tab.click(each("Rewind", "Sit it again"))
+  expect tab.count(css(".roster")) == 1 and tab.count(css(".studied:not(:hover)")) == 0
+}
+
 test "a hint marks its box, follows the clock, and goes once the sugar is dropped" {
   tab = open_tab("/")
   tab.click("Hint")
