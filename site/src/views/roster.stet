@@ -18,7 +18,8 @@ action offer_answer_key() {
 }
 
 pub view Roster() {
-  <section class="roster light">
+  // A button that the verdict replaced never heard the pointer or the focus leave it.
+  <section class="roster light" on.mount={desk.point_at(none)}>
     <header>
       <h3>"Marching order"</h3>
       <button class="ghost small" on.click={desk.ask_for_hint()}>
