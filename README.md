@@ -71,7 +71,7 @@ nothing about a call that panics or runs out of memory.
 **The timeline**
 
 - Rewinding gives back every position, direction and lump of sugar that the page had at that tick,
-  and a new move never changes an earlier tick.
+  and a new move never changes an earlier tick. Making your own rewound move again keeps the rest.
 - Replaying spends a tick on the move that was rewound, or on a wait if there's none. Going forward
   gets to the tick that was asked for, unless the page passes or is collected first, and stops there.
 
@@ -97,9 +97,10 @@ nothing about a call that panics or runs out of memory.
   sooner never earns a lower one.
 - The report card takes a sitting only if it has earned a grade, and keeps the fewer of its ticks
   and the best so far. No other exam's result changes.
-- Every move that's made by hand goes through one function, which hands any pass that it earns to
-  the report card. Only that and the mute button save anything. This rests on Stet's experimental
-  model of a page.
+- Every move that's made by hand goes through one function, which makes just that move whenever it's
+  allowed, and enters any pass that it earns on a report card. That this is the saved card, with the
+  earlier results on it, is only tested. Only that function and the mute button save anything. This
+  rests on Stet's experimental model of a page.
 - Rewinding and replaying never turn up a graded pass that the report card has missed. That's proved
   of a short model of the desk, which calls the real rules. That the desk does as the model does,
   and that the browser keeps what's saved, is only tested.

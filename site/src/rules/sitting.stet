@@ -122,6 +122,9 @@ pub fn Sitting.play(edit self, move: Move) -> ignorable Bool {
   claim every at in 0..=old @tick { @colonies[at] == (old @colonies)[at] }
   claim @exam == old @exam
 
+  // The player's rewound moves last until they make a different one.
+  claim if not old @is_copied and (old @moves).get(old @tick) == move { @moves == old @moves }
+
   // The player's own move is never held against them, and never clears the key's sugar either.
   claim @has_key_sugar() == (old self).has_key_sugar()
   claim if result { @is_copied == (old self).has_key_sugar() }

@@ -30,6 +30,16 @@ pub fn best_grade(exam: Exam) -> Grade? { grade(exam, try best_ticks(exam)) }
 
 // Makes the player's own move, and saves the pass if that earns one. Returns none if it's refused.
 pub fn play_and_record(take sitting: Sitting, move: Move) -> Sitting? {
+  // It makes just the move that it's given, whenever the rules allow that.
+  spec before = old sitting
+  claim (result is not none) == (before.outcome() == :writing and before.colony().allows(move))
+  claim if result is some(played) {
+    played.exam == before.exam
+      and played.moves[..played.tick] == before.moves[..before.tick] + [move]
+      and played.has_key_sugar() == before.has_key_sugar()
+  }
+
+  // This can't say that it's the saved report, which is left to the tests.
   claim if result is some(played) and played.earned() is not none {
     Report.record(_, played) called
   }
