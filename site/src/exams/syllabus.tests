@@ -4,6 +4,16 @@ import ../rules/sitting { Sitting }
 
 expect Set.of(exams.map(exam => exam.paper.title)).size == 12
 
+// A pass is saved as a title and its ticks, and an address has the exam's number. So a new title
+// would lose players their passes, and a new key or deadline would change their grades.
+test "each set exam keeps its number, its title and the ticks that it's graded by" {
+  expect exams.map(exam => "{exam.paper.title} {exam.key.size}/{exam.paper.deadline}") == [
+    "Spelling 8/24", "Biology 10/24", "Geography 12/28", "Arithmetic 15/34", "Athletics 12/18",
+    "Astronomy 17/38", "Music 20/44", "Chemistry 21/46", "History 22/48", "Art 23/48",
+    "Literature 25/48", "Philosophy 26/48",
+  ]
+}
+
 test "each key spells the teacher's answers, with time to spare" {
   for exam in exams {
     var sitting = Sitting(exam)
