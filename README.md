@@ -12,14 +12,35 @@ It's written in Stet, whose pages are experimental. It has only been tried in Ch
     stet prove
     stet release        # writes the site to site/dist
 
+## Open questions
+
+SPEC.md doesn't settle these. Each says what the page does now.
+
+- **Should a half-finished exam be kept?** A reload, the browser's Back or choosing another exam
+  drops its moves without asking. They could be saved for each exam.
+- **Should running the clock replay your own rewound sugar,** as it does the key's? It waits, which
+  wipes that sugar off the timeline.
+- **Should hints try sugar outside the boxes?** They don't, so in Athletics they often say to rewind a
+  page that could still pass. Trying it would slow them on crowded pages.
+- **Should a hint say when the page can't earn a grade?** It covers the notice about the key, so
+  following hints on top of the key's sugar ends in no grade.
+- **Should a lost page always be called lost?** "No word fits now" ignores the time that's left, the
+  order of the ants and the other lines, so most lost pages get no warning.
+- **Should "Next exam" skip the exams that are passed?** It goes to the next number, and only looks
+  for a skipped exam after the twelfth.
+- **Should the report card list dreams?** Their grades are saved, but only used to offer the next.
+- **Should the word list be longer?** It was written for this game, and lacks some real words, such
+  as SOT and TAM.
+
 ## How to play
 
 - **Wait a tick** (→) lets the ants march, and **Rewind** (←) takes a tick back. Running the clock
   (↑) waits one tick after another.
 - **Drag the timeline** to replay the moves that you've rewound. While it has the focus, the arrow
-  keys count as dragging it. Rewound moves last until you make a different one, and waiting is a move.
+  keys count as dragging it. Rewound moves last until you make a different one, even a wait.
 - **Click an ant** to drop sugar on it. Typing its letter works too, while it stands in a box.
-- **Point at an ant,** or rest a finger on it, to see when it will get to each square.
+- **Point at an ant,** or rest a finger on it, to see where it will go in the next twelve ticks.
+  Giving its button in the marching order the focus does the same.
 - **Hint** carries on from where you are if it finds a way, and otherwise says how far to rewind.
   **Key** plays the recorded solution, for no grade. **Words** shows what the ants could spell.
 
@@ -125,16 +146,16 @@ It's proved that nothing gets past these checks, but not that anything passes th
   stretch that's worked out for it, but not that the stretch is no longer than it should be.
 - That the warning that no word fits is ever given. A line can be lost without it.
 - Which controls make a move and which only replay, and what the teacher and the notice say about
-  the key. Random sittings on the page are compared with a model that remembers who made each move.
+  the key. Random clicks and key presses are compared with a model that remembers who made each move.
 - That dreams get new questions and ants, and that a number gives the same dream as it always has.
   Both are tested for the first 60.
+- That each set exam keeps the title that its grade is saved under.
 - That tabs which are open at once keep each other's results.
 - Everything on the screen: the controls, the pointer and touch, the text, the saved grades and the
   phone layout. The tests read the canvas's pixels for the ants, the trails, the forecast, the hint,
   and the teacher's shadow and ticks.
 
-The sounds, and the grade and the stamp on the canvas, aren't tested. The word list was written for
-this game, so it lacks some real words.
+The sounds, and the grade and the stamp on the canvas, aren't tested.
 
 ## The code
 

@@ -27,7 +27,7 @@ pub view RulesSheet(on.close) {
       </li>
       <li>
         <b>"It's only a dream. "</b>
-        "Rewind as often as you like. Point at an ant, or rest a finger on it, to see how many ticks it needs to get to each square."
+        "Rewind as often as you like. Point at an ant, or rest a finger on it, to see where it will go in the next twelve ticks."
       </li>
     </ol>
     <div class="keys">
