@@ -133,7 +133,7 @@ It's proved that nothing gets past these checks, but not that anything passes th
 - Each paper is checked as it's made: that it has lines, that they don't overlap, that no ant starts
   pinned, that every trail goes through a box, and that its key is a solution. A set exam that fails
   stops the build. A dream that fails is drawn again, and after 1,000 tries a set exam takes
-  its place.
+  its place. That happens to four of the 999,999 dreams, such as 390037.
 - The plan behind each hint is checked to be a solution. If it isn't, the hint follows the key.
 
 ## What's only tested
