@@ -1,4 +1,4 @@
-import test_tabs { css, open_tab, wait }
+import test_tabs { becomes_true, css, open_tab, wait }
 import ../player { answers, notice, play, time_left }
 
 with test_tabs
@@ -42,6 +42,45 @@ test "the clock runs until it's stopped, sugar is dropped, or time is up" {
   tab.click("Run the clock")
   wait(20s)
   expect time_left(tab) == "0 ticks left" and tab.is_disabled("Run the clock")
+}
+
+test "the clock replays the sugar that was rewound, and then waits" {
+  tab = open_tab("/")
+  tab.set_frame_rate(4)
+  play(tab, ". . . 0 . 1")
+  tab.click("Back to the start")
+  tab.click("Run the clock")
+  expect becomes_true(10s, () => tab.value("Tick") == "6")
+  expect answers(tab) == ["_NT"]
+  wait(20s)
+  expect tab.value("Tick") == "24" and tab.is_visible("Pencils down. Hand it over.")
+  expect answers(tab) == ["_NT"] and tab.texts(css(".lump")) == ["T", "N"]
+}
+
+test "the clock replays the player's own pass, and stops there with its grade" {
+  tab = open_tab("/")
+  tab.set_frame_rate(4)
+  play(tab, ". . . 0 . 1 . 2")
+  tab.click("Sit it again")
+  tab.click("Run the clock")
+  wait(10s)
+  expect tab.value("Tick") == "8" and answers(tab) == ["ANT"] and tab.is_disabled("Run the clock")
+  expect tab.is_visible("A+. Flawless. I shall be checking your sleeves.")
+  tab.click("Exams")
+  expect tab.texts(css(".subjects li"))[0] == "1. Spelling Passed in 8 ticks A+"
+}
+
+test "waiting a tick in place of rewound sugar leaves the clock none to replay" {
+  tab = open_tab("/")
+  tab.set_frame_rate(4)
+  play(tab, ". . . 0 . 1")
+  for _ in 0..3 { tab.click("Rewind") }
+  expect tab.texts(css(".lump")) == ["T", "N"]
+  play(tab, ".")
+  expect tab.texts(css(".lump")) == []
+  tab.click("Run the clock")
+  wait(20s)
+  expect answers(tab) == ["___"] and tab.is_visible("Pencils down. Hand it over.")
 }
 
 test "the clock doesn't run while the tab is hidden" {
