@@ -181,9 +181,7 @@ fn Model.drag_to(edit self, tick: Int) {
   }
 }
 
-fn Model.run_a_tick(edit self) {
-  if @is_key_up { @drag_to(@tick + 1) } else { @play_by_hand(:wait) }
-}
+fn Model.run_a_tick(edit self) { @drag_to(@tick + 1) }
 
 fn Model.start_over(edit self) {
   self = if @is_key_up { Model { best: @best } } else { Model { ..self, tick: 0 } }
@@ -277,6 +275,28 @@ test "whatever was watched, a pass counts exactly when the player dropped every 
     take_step(tab, edit model, step)
     expect_page_matches(tab, model)
   }
+}
+
+// The lumps are the player's, the key's, or the player's on top of the key's.
+test "from any tick, the clock runs through every lump on the timeline, whoever dropped it" {
+  (key_ticks, seed) = (each(0, 4, 8), each(0..2))
+  var dice = random.new(key_ticks + seed), model = Model {}
+  tab = open_tab("/?exam=1")
+  tab.set_frame_rate(2)
+  if key_ticks > 0 { take_step(tab, edit model, :start_key) }
+  take_step(tab, edit model, :drag(key_ticks))
+  for ant in dice.sample([0, 1, 2], 3) {
+    take_step(tab, edit model, :drag(model.tick + dice.below(3)))
+    take_step(tab, edit model, :sugar(ant))
+  }
+
+  lumps = tab.texts(css(".lump"))
+  take_step(tab, edit model, :drag(dice.below(model.tick)))
+  tab.click("Run the clock")
+  wait(30s)
+  model.drag_to(spelling.paper.deadline)
+  expect lumps.size == 3 and tab.texts(css(".lump")) == lumps
+  expect_page_matches(tab, model)
 }
 
 fn press_key(tab: BrowserTab, edit model: Model, key: Str, is_on_timeline: Bool) {

@@ -104,6 +104,9 @@ pub fn run_or_stop() {
 task run_clock {
   run while @is_running
 
+  // Only a move of the player's can take a lump off the timeline, or change whose sitting it is.
+  claim never uses Sitting.play
+
   while run_a_tick() and @is_writing {
     await sleep(running_tick)
 
