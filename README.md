@@ -18,8 +18,6 @@ SPEC.md doesn't settle these. Each says what the page does now.
 
 - **Should a half-finished exam be kept?** A reload, the browser's Back or choosing another exam
   drops its moves without asking. They could be saved for each exam.
-- **Should running the clock replay your own rewound sugar,** as it does the key's? It waits, which
-  wipes that sugar off the timeline.
 - **Should hints try sugar outside the boxes?** They don't, so in Athletics they often say to rewind a
   page that could still pass. Trying it would slow them on crowded pages.
 - **Should a hint say when the page can't earn a grade?** It covers the notice about the key, so
@@ -34,10 +32,11 @@ SPEC.md doesn't settle these. Each says what the page does now.
 
 ## How to play
 
-- **Wait a tick** (→) lets the ants march, and **Rewind** (←) takes a tick back. Running the clock
-  (↑) waits one tick after another.
-- **Drag the timeline** to replay the moves that you've rewound. While it has the focus, the arrow
-  keys count as dragging it. Rewound moves last until you make a different one, even a wait.
+- **Wait a tick** (→) lets the ants march, and **Rewind** (←) takes a tick back.
+- **Run the clock** (↑) to replay whatever was rewound, whoever played it, and then wait one tick
+  after another.
+- **Drag the timeline** to do the same at your own pace. While it has the focus, the arrow keys count
+  as dragging it. Rewound moves last until you take a different way, by Wait a tick or by sugar.
 - **Click an ant** to drop sugar on it. Typing its letter works too, while it stands in a box.
 - **Point at an ant,** or rest a finger on it, to see where it will go in the next twelve ticks.
   Giving its button in the marching order the focus does the same.
@@ -79,8 +78,8 @@ Once the key has been started:
 ## What's proved
 
 These hold for every exam, set or dreamed, and every series of moves. The claims are in
-site/src/rules, apart from those on saving, which are in app.stet and state/progress.stet. Most say
-nothing about a call that panics or runs out of memory.
+site/src/rules, apart from those on what the page does, which are beside the code that does it. Most
+say nothing about a call that panics or runs out of memory.
 
 **The ants**
 
@@ -95,6 +94,8 @@ nothing about a call that panics or runs out of memory.
   and a new move never changes an earlier tick. Making your own rewound move again keeps the rest.
 - Replaying spends a tick on the move that was rewound, or on a wait if there's none. Going forward
   gets to the tick that was asked for, unless the page passes or is collected first, and stops there.
+- Replaying removes and changes no lump on the timeline, and running the clock never makes a move of
+  yours. That it replays, a tick at a time, is only tested.
 
 **Passing**
 

@@ -13,7 +13,7 @@ pub var sitting = Sitting(timetable.exam)
 pub var is_running = false
 var pointed_at: Int? = none
 
-// A hint follows the clock, and stays up until the next lump of sugar.
+// A hint follows the clock, and stays up until the player next drops sugar.
 var plan = List<Move>()
 var is_hint_up = false
 
@@ -117,9 +117,9 @@ task run_clock {
   @is_running = false
 }
 
-// The clock replays the key, so that it can be studied without the sitting becoming the player's.
+// The clock replays whatever was rewound, and then waits. A pass of the player's that it comes to
+// was recorded when they played it.
 fn run_a_tick() -> Bool {
-  if not @sitting.is_copied { return make(:wait) }
   move = @sitting.replay() else return false
   sound.play(cue_for(move))
   true
