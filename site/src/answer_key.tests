@@ -24,6 +24,8 @@ fn open_and_watch_key(exam: Int) -> BrowserTab {
 
 fn verdict(tab: BrowserTab) -> Text { tab.texts(css(".verdict h3")).join("") }
 
+fn says_no_grade(tab: BrowserTab) -> Bool { tab.has_text(css("main"), "will earn no grade") }
+
 fn passes_on_report_card(tab: BrowserTab) -> List<Text> {
   tab.click("Exams")
   subjects = tab.texts(css(".subjects li"))
@@ -90,6 +92,19 @@ test "the notice says how to begin from the start, and to go back once the key's
 
   tab.type("Tick", "4")
   expect notice(tab) == "This is the answer key. Go back to the start to sit the exam yourself."
+}
+
+test "following a hint on top of the key's sugar never hides that there's no grade" {
+  tab = open_and_watch_key(1)
+  tab.type("Tick", "4")
+  tab.click("Hint")
+  expect notice(tab)
+    == "Your neighbor whispers: “Wait 1 tick, then pin N (ant 2) in box 2 of line 1.”"
+  expect says_no_grade(tab)
+  play(tab, ". 1")
+  expect notice(tab) == "N is pinned in box 2 of line 1." and says_no_grade(tab)
+  tab.type("Tick", "2")
+  expect not says_no_grade(tab)
 }
 
 test "a refused move at the start leaves the key on the timeline" {
