@@ -1,6 +1,6 @@
 // What the page makes of a sitting, once the answer key has been started.
 import random
-import test_tabs { BrowserTab, css, open_tab, wait }
+import test_tabs { BrowserTab, css, open_tab, role, wait }
 import ./exams/syllabus
 import ./player { answers, notice, play, time_left }
 import ./rules/colony { Colony, Move }
@@ -24,7 +24,9 @@ fn open_and_watch_key(exam: Int) -> BrowserTab {
 
 fn verdict(tab: BrowserTab) -> Text { tab.texts(css(".verdict h3")).join("") }
 
-fn says_no_grade(tab: BrowserTab) -> Bool { tab.has_text(css("main"), "will earn no grade") }
+const warning = css("main p", showing: "will earn no grade")
+
+fn says_no_grade(tab: BrowserTab) -> Bool { tab.count(warning) > 0 }
 
 fn passes_on_report_card(tab: BrowserTab) -> List<Text> {
   tab.click("Exams")
@@ -105,6 +107,38 @@ test "following a hint on top of the key's sugar never hides that there's no gra
   expect notice(tab) == "N is pinned in box 2 of line 1." and says_no_grade(tab)
   tab.type("Tick", "2")
   expect not says_no_grade(tab)
+}
+
+// The foot of the page comes last, since that's where the hint or the message is.
+fn expect_warning_beside(tab: BrowserTab, message: Str, window_height: Int) {
+  expect notice(tab).contains(message)
+  for scroll in [-2000.0, 2000.0] {
+    tab.scroll_by(css("main"), 0.0, scroll)
+    box = tab.bounding_box(warning)
+    expect box.y >= 0.0 and box.y + box.height <= F64(window_height) + 0.5
+  }
+
+  expect not tab.bounding_box(warning).overlaps(tab.bounding_box(role(:status)))
+  expect not tab.overflows_horizontally(css("html"))
+}
+
+test "the warning is on the screen beside every kind of message, however the page is scrolled" {
+  (width, height) = each((320, 568), (390, 664), (932, 430), (1280, 720))
+  tab = open_and_watch_key(12)
+  tab.resize(width, height)
+  tab.type("Tick", "4")
+  expect_warning_beside(tab, "", height)
+  tab.click("Hint")
+  expect_warning_beside(tab, "Wait 2 ticks, then pin", height)
+  tab.press("q")
+  expect_warning_beside(tab, "No free Q", height)
+  play(tab, "10")
+  expect_warning_beside(tab, "K has its sugar already", height)
+  play(tab, "11")
+  expect_warning_beside(tab, "Z is pinned", height)
+  tab.type("Tick", "48")
+  tab.click("Hint")
+  expect_warning_beside(tab, "I'd rewind", height)
 }
 
 test "a refused move at the start leaves the key on the timeline" {
@@ -273,8 +307,10 @@ fn expect_page_matches(tab: BrowserTab, model: Model) {
   expect (said == called_the_key) == (is_copied_pass and model.is_on_keys_path())
   expect (said == called_partly_copied) == (is_copied_pass and not model.is_on_keys_path())
 
-  advice = notice(tab)
+  expect says_no_grade(tab) == (model.has_key_sugar() and not model.has_passed())
+  advice = notice(tab) + tab.texts(warning).join("")
   expect advice.contains("begin your own") == (model.is_key_up and not model.has_key_sugar())
+  if says_no_grade(tab) { expect tab.has_text(warning, "Go back to the start") }
   if advice.contains("Go back to the start") { expect model.has_key_sugar() }
   if advice.contains("This is the answer key") {
     expect model.is_key_up and model.is_on_keys_path()
