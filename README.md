@@ -20,8 +20,6 @@ SPEC.md doesn't settle these. Each says what the page does now.
   drops its moves without asking. They could be saved for each exam.
 - **Should hints try sugar outside the boxes?** They don't, so in Athletics they often say to rewind a
   page that could still pass. Trying it would slow them on crowded pages.
-- **Should a hint say when the page can't earn a grade?** It covers the notice about the key, so
-  following hints on top of the key's sugar ends in no grade.
 - **Should a lost page always be called lost?** "No word fits now" ignores the time that's left, the
   order of the ants and the other lines, so most lost pages get no warning.
 - **Should "Next exam" skip the exams that are passed?** It goes to the next number, and only looks
@@ -71,8 +69,10 @@ Once the key has been started:
 - A page that passes with any of the key's sugar on it earns no grade, and leaves the report card
   alone. The teacher calls it her key if its moves are exactly the key's, and otherwise says that it
   was partly copied. One that runs out of time is collected like any other.
-- Until the key's first lump, the notice says how to begin your own sitting, and after that it says
-  to go back to the start.
+- Until the key's first lump, the notice says how to begin your own sitting.
+- While any of the key's sugar is on a page that hasn't passed, a warning says that it will earn no
+  grade, and to go back to the start. That includes a collected page, which still offers hints. The
+  warning has a line of its own, above any hint or message, and stays on the screen as you scroll.
 - Until the sitting is your own, **Back to the start** and **Sit it yourself** hand you a fresh page.
 
 ## What's proved
@@ -146,8 +146,9 @@ It's proved that nothing gets past these checks, but not that anything passes th
 - The forecast of an ant's steps, and the fading of trails. It's proved that an ant stays on the
   stretch that's worked out for it, but not that the stretch is no longer than it should be.
 - That the warning that no word fits is ever given. A line can be lost without it.
-- Which controls make a move and which only replay, and what the teacher and the notice say about
-  the key. Random clicks and key presses are compared with a model that remembers who made each move.
+- Which controls make a move and which only replay, and what the teacher, the notice and the warning
+  say about the key. Random clicks and key presses are compared with a model that remembers who made
+  each move.
 - That dreams get new questions and ants, and that a number gives the same dream as it always has.
   Both are tested for the first 60.
 - That each set exam keeps the title that its grade is saved under.

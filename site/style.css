@@ -36,7 +36,9 @@ main {
   grid-template:
     "questions board" 1fr
     "roster board" auto
-    "clock clock" auto / var(--left-page) var(--right-page);
+    "clock clock" auto
+    "warning warning" auto
+    "status status" auto / var(--left-page) var(--right-page);
 }
 
 .questions { grid-area: questions; padding: 1.4rem 1.6rem 0; border-radius: 0.5rem 0 0 }
@@ -66,7 +68,7 @@ dialog.confirm { background: #2c2348 }
 
 @media (max-width: 54rem) {
   .dream { grid-template-columns: minmax(0, 40rem); padding-inline: 0.5rem }
-  main { grid-template: "questions" "board" "clock" "roster" / minmax(0, 1fr) }
+  main { display: flex; flex-direction: column }
   .questions, .roster, .verdict { padding: 0.7rem 0.9rem; background: var(--paper) }
   .questions { border-radius: 0.5rem 0.5rem 0 0 }
   .board { border-radius: 0 0 0.5rem 0.5rem }

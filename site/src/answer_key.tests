@@ -93,6 +93,12 @@ test "the notice says how to begin from the start, and to go back once the key's
   }
 
   tab.type("Tick", "4")
+  expect notice(tab) == ""
+    and tab.texts(warning) == [
+      "This is the answer key, so it will earn no grade. Go back to the start to sit the exam yourself.",
+    ]
+
+  tab.type("Tick", "8")
   expect notice(tab) == "This is the answer key. Go back to the start to sit the exam yourself."
 }
 
@@ -174,8 +180,9 @@ test "another word on top of the key's sugar is partly copied, until it's all do
   expect answers(tab) == ["MAKE"] and tab.value("Tick") == "20"
   expect verdict(tab) == called_partly_copied and passes_on_report_card(tab) == []
   tab.click("Rewind")
-  expect notice(tab)
-    == "This page has sugar from the answer key. Go back to the start to sit the exam yourself."
+  expect tab.texts(warning) == [
+    "This page has sugar from the answer key, so it will earn no grade. Go back to the start to sit the exam yourself.",
+  ]
 
   tab.type("Tick", "0")
   play(tab, ". . . . 0 . . . . 2 . . . . . . . . 1 4")
