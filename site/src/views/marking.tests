@@ -1,0 +1,65 @@
+// What the teacher's red pen puts on the canvas, once the exam is over.
+import test_tabs { BrowserTab, open_tab, wait }
+import ../exams/syllabus
+import ../picture/layout { Layout }
+import ../player { answers, canvas, play }
+import ../rules/exam { Paper }
+
+with test_tabs
+
+// Reduced motion brings the marking to its end by the next frame.
+fn open_calmly(address: Str) -> BrowserTab {
+  tab = open_tab(address)
+  tab.set_frame_rate(2)
+  tab.set_reduced_motion(true)
+  expect tab.bounding_box(canvas).width == layout.width
+  tab
+}
+
+fn is_red(tab: BrowserTab, x: Int, y: Int) -> Bool {
+  color = tab.color_at(canvas, F64(x), F64(y))
+  (color.r, color.g, color.b) == (0xc6, 0x28, 0x32)
+}
+
+// Nothing else is red down the middle of an unpassed page.
+fn has_stamp(tab: BrowserTab) -> Bool {
+  wait(1s)
+  for y in 0..600 by 3 {
+    if is_red(tab, 360, y) { return true }
+  }
+
+  false
+}
+
+// The stamp is wider than a box, so it can't cover one without making some of its dark outline pale
+// or red. The points miss the middle of each side, where a trail crosses, and each line's number.
+fn covered_boxes(tab: BrowserTab, paper: Paper) -> List<Text> {
+  wait(1s)
+  placed = Layout.of(paper)
+  outline = [
+    (0.5, -0.5), (0.5, 0.5), (-0.5, 0.5), (-0.25, -0.5), (0.25, 0.5), (-0.5, -0.25), (0.5, 0.25),
+  ]
+  var covered = List<Text>()
+  for number, line in paper.lines {
+    for box in 0..line.size() {
+      at = placed.center(line.box(box))
+      is_covered = outline.any(((across, down)) => {
+        tab.color_at(canvas, at.x + across * placed.cell, at.y + down * placed.cell).r > 150
+      })
+
+      if is_covered { covered.push("box {box + 1} of line {number + 1}") }
+    }
+  }
+
+  covered
+}
+
+test "a collected page is stamped clear of its answer, until it's rewound" {
+  tab = open_calmly("/?exam=4")
+  play(tab, ". . . . 2 . 4")
+  tab.type("Tick", "34")
+  expect has_stamp(tab) and answers(tab) == ["_EN", "___"]
+  expect covered_boxes(tab, syllabus.exams[3].paper) == []
+  tab.click("Rewind")
+  expect not has_stamp(tab)
+}
