@@ -1,5 +1,6 @@
 // What the teacher's red pen puts on the canvas, once the exam is over.
 import test_tabs { BrowserTab, open_tab, wait }
+import ../exams/dreams
 import ../exams/syllabus
 import ../picture/layout { Layout }
 import ../player { answers, canvas, play }
@@ -62,4 +63,20 @@ test "a collected page is stamped clear of its answer, until it's rewound" {
   expect covered_boxes(tab, syllabus.exams[3].paper) == []
   tab.click("Rewind")
   expect not has_stamp(tab)
+}
+
+test "every set exam is stamped, and the stamp covers none of its boxes" {
+  number = each(1..=syllabus.exams.size)
+  paper = syllabus.exams[number - 1].paper
+  tab = open_calmly("/?exam={number}")
+  tab.type("Tick", "{paper.deadline}")
+  expect has_stamp(tab) and covered_boxes(tab, paper) == []
+}
+
+test "a dream is stamped, and the stamp covers none of its boxes" {
+  number = each(1, 42, 390_037, dreams.last)
+  paper = dreams.dream(number).paper
+  tab = open_calmly("/?dream={number}")
+  tab.type("Tick", "{paper.deadline}")
+  expect has_stamp(tab) and covered_boxes(tab, paper) == []
 }
