@@ -56,6 +56,8 @@ Where SPEC.md is silent, these were decided here.
   that's finished on the last tick is in time.
 - Matching or beating the recorded solution earns an A+. It isn't always the fastest there is. The
   ticks from there to the deadline are shared out in thirds, as A, B and C.
+- A collected page is stamped PENCILS DOWN in the tallest strip that has no answer box, and the stamp
+  shrinks to fit it. Once it has landed it covers no box, but it may cover trails and the ants on them.
 - A paper has at least one line, and no two lines share a box. Every ant starts free, on a trail
   that goes through a box.
 
@@ -155,9 +157,11 @@ It's proved that nothing gets past these checks, but not that anything passes th
 - That tabs which are open at once keep each other's results.
 - Everything on the screen: the controls, the pointer and touch, the text, the saved grades and the
   phone layout. The tests read the canvas's pixels for the ants, the trails, the forecast, the hint,
-  and the teacher's shadow and ticks.
+  and the teacher's shadow, ticks and stamp.
+- That the stamp covers no box. That's read from the canvas for every set exam and four dreams, and
+  the first 60 dreams are checked to have their boxes where a set exam has.
 
-The sounds, and the grade and the stamp on the canvas, aren't tested.
+The sounds, and the grade on the canvas, aren't tested.
 
 ## The code
 

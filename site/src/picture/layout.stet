@@ -1,5 +1,6 @@
 // Where the squares of an exam fall on the canvas.
 import ../rules/exam { Paper }
+import ../rules/line { Line }
 import ../rules/trail { Square }
 
 // The picture is drawn in these units, whatever its size on the screen.
@@ -46,4 +47,16 @@ pub fn Layout.center(self, square: Square) -> Point {
     x: @corner.x + (F64(square.column) + 0.5) * @cell,
     y: @corner.y + (F64(square.row) + 0.5) * @cell,
   }
+}
+
+// The top and bottom of the tallest strip across the canvas that has no answer box in it.
+pub fn Layout.clear_strip(self, lines: [Line]) -> (F64, F64) {
+  var tallest = (0.0, 0.0), top = 0.0
+  for line in lines.sorted_by(line => line.start.row) {
+    bottom = @center(line.start).y - @cell / 2.0
+    if bottom - top > tallest.1 - tallest.0 { tallest = (top, bottom) }
+    top = bottom + @cell
+  }
+
+  if height - top > tallest.1 - tallest.0 { (top, height) } else { tallest }
 }

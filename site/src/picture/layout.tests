@@ -1,5 +1,6 @@
 import ../exams/dreams
 import ../exams/syllabus
+import ../rules/line { Line }
 
 test "each exam's trails are centered on the canvas, and fit inside it" {
   for exam in syllabus.exams {
@@ -21,4 +22,18 @@ fn boxes_on_canvas(paper: Paper) -> (F64, List<(Point, Int)>) {
 test "a dream has its boxes just where one of the set exams has" {
   boxes = boxes_on_canvas(dreams.dream(each(1..=60)).paper)
   expect syllabus.exams.any(exam => boxes_on_canvas(exam.paper) == boxes)
+}
+
+type Row = Int where 0 <= it < 10
+
+test "the clear strip is the longest run of rows with no line, in any order" (rows: List<Row>) {
+  layout = Layout { cell: 60.0, corner: Point { x: 0.0, y: 0.0 } }
+  lines = rows.map(row => Line { start: Square { column: 0, row }, answer: "ANT", question: "" })
+  (top, bottom) = layout.clear_strip(lines)
+  picture = List.filled_by(10, row => if rows.has(row) { "#" } else { "." }).join("")
+  longest = picture.split('#').list().map(run => run.size).max() else 0
+  expect 0.0 <= top and bottom <= height and bottom - top == 60.0 * F64(longest)
+  for row in rows {
+    expect 60.0 * F64(row + 1) <= top or 60.0 * F64(row) >= bottom
+  }
 }

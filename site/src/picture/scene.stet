@@ -61,7 +61,7 @@ fn draw_marking(pen: Pen, sitting: Sitting, scene: Scene) {
 
   match sitting.outcome() {
     :passed => teacher.draw_grade(pen, sitting.earned()?.letter else "?!", scene.marking)
-    :collected => teacher.draw_stamp(pen, scene.marking)
+    :collected => teacher.draw_stamp(pen, scene.layout, sitting.exam.paper.lines, scene.marking)
     :writing => {}
   }
 }

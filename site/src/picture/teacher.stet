@@ -96,13 +96,19 @@ pub fn draw_grade(pen: Pen, grade: Str, progress: F64) {
   pen.restore()
 }
 
-// Brings a rubber stamp down on the page as `progress` goes from 0 to 1.
-pub fn draw_stamp(pen: Pen, progress: F64) {
+// The tilted stamp is 132 units tall at its full size, and this leaves some paper around it.
+const room_for_stamp = 160.0
+
+// Brings a rubber stamp down on the page as `progress` goes from 0 to 1. It lands clear of the
+// answer boxes, and shrinks if it has to.
+pub fn draw_stamp(pen: Pen, layout: Layout, lines: [Line], progress: F64) {
+  (top, bottom) = layout.clear_strip(lines)
   landing = min(1.0, progress * 3.0)
+  scale = min(1.0, (bottom - top) / room_for_stamp) * (2.0 - landing)
   pen.save()
-  pen.translate(width / 2.0, 90.0)
+  pen.translate(width / 2.0, (top + bottom) / 2.0)
   pen.rotate(-0.09)
-  pen.scale(2.0 - landing, 2.0 - landing)
+  pen.scale(scale, scale)
   pen.global_alpha = landing
   pen.begin_path()
   pen.round_rect(-230, -42, 460, 84, 10)

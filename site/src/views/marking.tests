@@ -33,12 +33,13 @@ fn has_stamp(tab: BrowserTab) -> Bool {
 }
 
 // The stamp is wider than a box, so it can't cover one without making some of its dark outline pale
-// or red. The points miss the middle of each side, where a trail crosses, and each line's number.
+// or red. The points miss the rounded corners, each line's number, and the middle of each side,
+// where a trail crosses.
 fn covered_boxes(tab: BrowserTab, paper: Paper) -> List<Text> {
   wait(1s)
   placed = Layout.of(paper)
   outline = [
-    (0.5, -0.5), (0.5, 0.5), (-0.5, 0.5), (-0.25, -0.5), (0.25, 0.5), (-0.5, -0.25), (0.5, 0.25),
+    (0.45, -0.5), (0.45, 0.5), (-0.45, 0.5), (-0.25, -0.5), (0.25, 0.5), (-0.5, -0.25), (0.5, 0.25),
   ]
   var covered = List<Text>()
   for number, line in paper.lines {
