@@ -115,3 +115,17 @@ test "a dream can be opened by its address, and passing it leads to the next" {
   tab.click(css(".recurring"))
   expect tab.address() == "/?dream=2"
 }
+
+test "a dream that falls back on History says that nothing has changed" {
+  number = each(88_972, 390_037, 522_806, 784_139)
+  tab = open_tab("/?dream={number}")
+  expect title(tab) == "Dream {number}" and time_left(tab) == "48 ticks left"
+  expect tab.texts(css(".questions li p"))
+    == ["What a monarch loses, just before the head", "A castle's wettest defense"]
+  expect tab.texts(css(".advice"))
+    == ["You have been in this room before, and nothing has changed."]
+
+  tab.visit("/?dream=1")
+  expect tab.texts(css(".advice"))
+    == ["You have been in this room before, but the questions have changed."]
+}
