@@ -34,7 +34,7 @@ pub fn title(number: Int) -> Text { "Dream {number}" }
 
 // Most ways to letter the ants have no solution, so this works backward. It pins unlettered ants at
 // random until the boxes are full, and then gives each the letter of the box that it ended up in.
-pub fn dream(number: Int) -> Exam {
+pub fn dream(number: Int, tries: Int = most_tries) -> Exam {
   var rng = random.new(number)
   pattern = Draft {
     ..patterns[rng.below(patterns.size)],
@@ -43,7 +43,7 @@ pub fn dream(number: Int) -> Exam {
   }
 
   lines = new_lines(pattern, edit rng)
-  for _ in 0..most_tries {
+  for _ in 0..tries {
     ants = scattered(pattern, edit rng) else continue
     if try_lettering(Draft { ..pattern, lines, ants }, edit rng) is some(exam) { return exam }
   }

@@ -1,6 +1,7 @@
 import crc
 import ../rules/sitting { Sitting }
 import ../rules/words
+import ./syllabus
 
 test "every question's answer is a listed word" {
   for (answer, _) in questions { expect words.listed.has(answer) }
@@ -17,6 +18,34 @@ test "a dream has new questions, and a key that answers them with time to spare"
   for move in exam.key { expect sitting.play(move) }
   expect sitting.outcome() == :passed and sitting.ticks_left() >= 10
   for line in exam.paper.lines { expect line.letters(sitting.colony()) == line.answer.bytes }
+}
+
+// Hardly any dream runs out of tries, so this allows it fewer.
+test "a dream says that its questions have changed only if they all have" {
+  (number, tries) = (each(1..=30), each(0, 3, most_tries))
+  exam = dream(number, tries: tries)
+  asked = syllabus.exams.flat_map(set => set.paper.lines.map(line => line.question))
+  if exam.paper.lines.any(line => asked.has(line.question)) {
+    expect exam.paper.advice == "You have been in this room before, and nothing has changed."
+    expect syllabus.exams.any(set => is_same_puzzle(set, exam))
+  } else {
+    expect exam.paper.advice == "You have been in this room before, but the questions have changed."
+  }
+
+  expect exam.paper.title == "Dream {number}"
+}
+
+test "no dream's question is one that a set exam asks" {
+  for exam in syllabus.exams {
+    for line in exam.paper.lines { expect questions.all(it => it.1 != line.question) }
+  }
+}
+
+fn is_same_puzzle(one: Exam, other: Exam) -> Bool {
+  one.paper.lines == other.paper.lines
+    and one.paper.start == other.paper.start
+    and one.key == other.key
+    and one.paper.deadline == other.paper.deadline
 }
 
 test "every trail of a dream goes through an answer box, and no box is on two lines" {
@@ -41,6 +70,10 @@ fn summary(exam: Exam) -> Text {
 test "a dream's number gives the same exam as it always has" {
   expect summary(dream(42))
     == "ICE FOX | E3,0f F2,5b X2,1b O6,1b C1,5b I3,4b | . 1 . . . . . . . 4 . 5 . . . . 3 2 . . . . . 0 | 48"
+
+  for number in [88_972, 390_037, 522_806, 784_139] {
+    expect is_same_puzzle(dream(number), syllabus.exams[8])
+  }
 
   var checksum: u32 = 0
   for number in 1..=60 { checksum = crc.crc32(checksum, summary(dream(number))) }
