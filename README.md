@@ -136,7 +136,8 @@ It's proved that nothing gets past these checks, but not that anything passes th
 - Each paper is checked as it's made: that it has lines, that they don't overlap, that no ant starts
   pinned, that every trail goes through a box, and that its key is a solution. A set exam that fails
   stops the build. A dream that fails is drawn again, and after 1,000 tries a set exam takes
-  its place. That happens to four of the 999,999 dreams, such as 390037.
+  its place, saying "You have been in this room before, and nothing has changed." That happens to four
+  of the 999,999 dreams, such as 390037.
 - The plan behind each hint is checked to be a solution. If it isn't, the hint follows the key.
 
 ## What's only tested
@@ -152,7 +153,8 @@ It's proved that nothing gets past these checks, but not that anything passes th
   say about the key. Random clicks and key presses are compared with a model that remembers who made
   each move.
 - That dreams get new questions and ants, and that a number gives the same dream as it always has.
-  Both are tested for the first 60.
+  Both are tested for the first 60. The four that fall back on History are tested too, and so is that
+  a dream says its questions have changed only when they have.
 - That each set exam keeps the title that its grade is saved under.
 - That tabs which are open at once keep each other's results.
 - Everything on the screen: the controls, the pointer and touch, the text, the saved grades and the

@@ -36,7 +36,7 @@ pub fn title(number: Int) -> Text { "Dream {number}" }
 // random until the boxes are full, and then gives each the letter of the box that it ended up in.
 pub fn dream(number: Int, tries: Int = most_tries) -> Exam {
   var rng = random.new(number)
-  pattern = Draft {
+  var pattern = Draft {
     ..patterns[rng.below(patterns.size)],
     title: title(number),
     advice: "You have been in this room before, but the questions have changed.",
@@ -49,6 +49,7 @@ pub fn dream(number: Int, tries: Int = most_tries) -> Exam {
   }
 
   // Failing that, the set exam itself recurs.
+  pattern.advice = "You have been in this room before, and nothing has changed."
   pattern.exam() else panic("a set exam has no solution")
 }
 
