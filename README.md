@@ -128,6 +128,9 @@ say nothing about a call that panics or runs out of memory.
 - Rewinding and replaying never turn up a graded pass that the report card has missed. That's proved
   of a short model of the desk, which calls the real rules. That the desk does as the model does,
   and that the browser keeps what's saved, is only tested.
+- Each frame writes a grade exactly when the page has passed: the one that was earned, or "?!" if the
+  key's sugar is on it. It draws the stamp exactly when the page has been collected. That they come out
+  on the canvas is only tested.
 
 ## What's checked each time
 
@@ -159,11 +162,11 @@ It's proved that nothing gets past these checks, but not that anything passes th
 - That tabs which are open at once keep each other's results.
 - Everything on the screen: the controls, the pointer and touch, the text, the saved grades and the
   phone layout. The tests read the canvas's pixels for the ants, the trails, the forecast, the hint,
-  and the teacher's shadow, ticks and stamp.
+  and the teacher's shadow, ticks, grade and stamp.
 - That the stamp covers no box. That's read from the canvas for every set exam and four dreams, and
   the first 60 dreams are checked to have their boxes where a set exam has.
 
-The sounds, and the grade on the canvas, aren't tested.
+The sounds aren't tested.
 
 ## The code
 

@@ -1,5 +1,6 @@
 // Draws one frame of the exam page.
 import browser
+import ../rules/grade { grade }
 import ../rules/hint { Hint }
 import ../rules/sitting { Sitting }
 import ./ants { Portrait, draw_ant }
@@ -25,6 +26,15 @@ pub data Scene {
 }
 
 pub fn draw(pen: Pen, sitting: Sitting, scene: Scene) {
+  // A page is graded exactly when it has passed, and stamped exactly when it has been collected.
+  claim (teacher.draw_grade called) == (sitting.outcome() == :passed)
+  claim (teacher.draw_stamp called) == (sitting.outcome() == :collected)
+
+  // The grade is the one that the pass's ticks are worth, unless it was copied.
+  claim before teacher.draw_grade(_, written, _) {
+    written == if sitting.has_key_sugar() { "?!" } else { grade(sitting.exam, sitting.tick).letter }
+  }
+
   pen.line_cap = :round
   pen.line_join = :round
   sheet.draw_paper(pen, scene.layout)

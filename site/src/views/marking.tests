@@ -17,8 +17,8 @@ fn open_calmly(address: Str) -> BrowserTab {
   tab
 }
 
-fn is_red(tab: BrowserTab, x: Int, y: Int) -> Bool {
-  color = tab.color_at(canvas, F64(x), F64(y))
+fn is_red(tab: BrowserTab, x: F64, y: F64) -> Bool {
+  color = tab.color_at(canvas, x, y)
   (color.r, color.g, color.b) == (0xc6, 0x28, 0x32)
 }
 
@@ -26,7 +26,7 @@ fn is_red(tab: BrowserTab, x: Int, y: Int) -> Bool {
 fn has_stamp(tab: BrowserTab) -> Bool {
   wait(1s)
   for y in 0..600 by 3 {
-    if is_red(tab, 360, y) { return true }
+    if is_red(tab, 360.0, F64(y)) { return true }
   }
 
   false
@@ -80,4 +80,47 @@ test "a dream is stamped, and the stamp covers none of its boxes" {
   tab = open_calmly("/?dream={number}")
   tab.type("Tick", "{paper.deadline}")
   expect has_stamp(tab) and covered_boxes(tab, paper) == []
+}
+
+// Tells three grades apart by their shapes. The rows lean as the writing does, and run from near
+// the top of a capital to its foot.
+fn written_grade(tab: BrowserTab) -> Text {
+  wait(1s)
+  (sine, cosine) = ((-0.16).sin(), (-0.16).cos())
+  columns = List.filled_by(21, index => 5.0 * F64(index) - 50.0)
+  rows = List.filled_by(20, index => 2.0 * F64(index) - 16.0).map(down => {
+    columns.filter(across => {
+      is_red(tab, 628.0 + across * cosine - down * sine, 76.0 + across * sine + down * cosine)
+    })
+  })
+
+  if rows.all(row => row.is_empty()) { return "nothing" }
+  has_gap_above_dots = rows.any(row => row.is_empty())
+  is_wide = rows.any(row => row.any(across => across.abs() >= 35.0))
+  has_upright = columns.any(across => rows.all(row => row.has(across)))
+  if has_gap_above_dots {
+    "?!"
+  } else if is_wide {
+    "A+"
+  } else if has_upright {
+    "B"
+  } else {
+    "another"
+  }
+}
+
+test "the grade on the canvas is the one that was earned, and a copied page gets none" {
+  set_time_limit(2m)
+  tab = open_calmly("/?exam=1")
+  play(tab, ". . . 0 . . . 2 . . . . . 1")
+  expect written_grade(tab) == "B"
+  tab.click("Sit it again")
+  expect written_grade(tab) == "nothing"
+  tab.click("Answer key")
+  tab.click("Watch it")
+  wait(10s)
+  expect written_grade(tab) == "?!"
+  tab.click("Sit it yourself")
+  play(tab, ". . . 0 . 1 . 2")
+  expect written_grade(tab) == "A+"
 }
