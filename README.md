@@ -132,6 +132,11 @@ say nothing about a call that panics or runs out of memory.
   key's sugar is on it. It draws the stamp exactly when the page has been collected. That they come out
   on the canvas is only tested.
 
+**Sound**
+
+- Every note for the speaker goes through one function, which sends it exactly when the sound is on.
+  That the button turns it off and on is only tested.
+
 ## What's checked each time
 
 It's proved that nothing gets past these checks, but not that anything passes them.
@@ -165,8 +170,8 @@ It's proved that nothing gets past these checks, but not that anything passes th
   and the teacher's shadow, ticks, grade and stamp.
 - That the stamp covers no box. That's read from the canvas for every set exam and four dreams, and
   the first 60 dreams are checked to have their boxes where a set exam has.
-
-The sounds aren't tested.
+- Which notes each move plays. The tests listen at a fake speaker, so none checks what the browser
+  makes of them.
 
 ## The code
 

@@ -6,7 +6,7 @@ import ./rules/sitting { Sitting }
 import ./state/desk
 import ./state/keys
 import ./state/progress
-import ./state/sound
+import ./state/sound { BrowserSpeaker, Speaker }
 import ./views/board { Board }
 import ./views/clock { Clock }
 import ./views/masthead { Masthead }
@@ -16,9 +16,14 @@ import ./views/verdict { Verdict }
 
 const config = site.Config { base: "./" }
 
+with Speaker = BrowserSpeaker {}
+
 // Every control makes its move by way of `play_and_record`, and nothing else saves a result.
 claim never uses Sitting.play except [progress.play_and_record, Sitting.of_key]
 claim never uses Storage.set except [progress.play_and_record, sound.toggle]
+
+// Every note goes by way of `sound.play`, which heeds the mute button.
+claim never uses Speaker except [sound.play]
 
 view Page() {
   <div class="dream dark" on.keydown={keys.press(event)}>

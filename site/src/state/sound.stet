@@ -13,20 +13,34 @@ var audio: AudioContext? = none
 pub fn toggle() { @saved_muting.set(not @is_muted) }
 
 pub fn play(cue: Cue) {
-  if @is_muted or not window.supports("AudioContext") { return }
-  context = @audio else AudioContext()
-  @audio = context
+  claim (Speaker.ring called) == not old @is_muted
+
+  if @is_muted { return }
   match cue {
-    :tick => ring(context, [880.0], length: 0.04)
-    :tock => ring(context, [660.0], length: 0.04)
-    :sugar => ring(context, [1568.0, 2093.0], gap: 0.07, length: 0.2)
-    :passed => ring(context, [523.0, 659.0, 784.0, 1047.0, 1319.0], gap: 0.1, length: 0.7)
-    :collected => ring(context, [233.0, 220.0, 147.0], gap: 0.2, length: 0.8)
+    :tick => Speaker.ring([880.0], gap: 0.0, length: 0.04)
+    :tock => Speaker.ring([660.0], gap: 0.0, length: 0.04)
+    :sugar => Speaker.ring([1568.0, 2093.0], gap: 0.07, length: 0.2)
+    :passed => Speaker.ring([523.0, 659.0, 784.0, 1047.0, 1319.0], gap: 0.1, length: 0.7)
+    :collected => Speaker.ring([233.0, 220.0, 147.0], gap: 0.2, length: 0.8)
   }
 }
 
-// Plays notes one after another. The times are in seconds.
-fn ring(context: AudioContext, pitches: [F64], gap: F64 = 0.0, length: F64 = 0.1) {
+// A test can't hear the browser, so it listens at this port.
+pub port Speaker {
+  // Plays notes one after another. The times are in seconds.
+  ring(pitches: [F64], gap: F64, length: F64)
+}
+
+pub data BrowserSpeaker {}
+
+pub BrowserSpeaker is Speaker {
+  fn ring(self, pitches: [F64], gap: F64, length: F64) { ring_in_browser(pitches, gap, length) }
+}
+
+fn ring_in_browser(pitches: [F64], gap: F64, length: F64) {
+  if not window.supports("AudioContext") { return }
+  context = @audio else AudioContext()
+  @audio = context
   for index, pitch in pitches {
     start = context.current_time + F64(index) * gap
     tone = OscillatorNode(context, frequency: pitch, type: :triangle)
