@@ -12,22 +12,6 @@ It's written in Stet, whose pages are experimental. It has only been tried in Ch
     stet prove
     stet release        # writes the site to site/dist
 
-## Open questions
-
-SPEC.md doesn't settle these. Each says what the page does now.
-
-- **Should a half-finished exam be kept?** A reload, the browser's Back or choosing another exam
-  drops its moves without asking. They could be saved for each exam.
-- **Should hints try sugar outside the boxes?** They don't, so in Athletics they often say to rewind a
-  page that could still pass. Trying it would slow them on crowded pages.
-- **Should a lost page always be called lost?** "No word fits now" ignores the time that's left, the
-  order of the ants and the other lines, so most lost pages get no warning.
-- **Should "Next exam" skip the exams that are passed?** It goes to the next number, and only looks
-  for a skipped exam after the twelfth.
-- **Should the report card list dreams?** Their grades are saved, but only used to offer the next.
-- **Should the word list be longer?** It was written for this game, and lacks some real words, such
-  as SOT and TAM.
-
 ## How to play
 
 - **Wait a tick** (→) lets the ants march, and **Rewind** (←) takes a tick back.
@@ -41,8 +25,8 @@ SPEC.md doesn't settle these. Each says what the page does now.
 - **Hint** carries on from where you are if it finds a way, and otherwise says how far to rewind.
   **Key** plays the recorded solution, for no grade. **Words** shows what the ants could spell.
 
-Your best grades are kept in the browser, but a half-finished exam isn't. An address such as
-`?exam=5` or `?dream=42` opens the same exam for anyone.
+Your best grades are kept in the browser. An address such as `?exam=5` or `?dream=42` opens the same
+exam for anyone.
 
 ## The rules
 
@@ -56,6 +40,8 @@ Where SPEC.md is silent, these were decided here.
   that's finished on the last tick is in time.
 - Matching or beating the recorded solution earns an A+. It isn't always the fastest there is. The
   ticks from there to the deadline are shared out in thirds, as A, B and C.
+- **Next exam** goes by number, even to an exam that you've passed. It only looks for a skipped one
+  after the twelfth.
 - A collected page is stamped PENCILS DOWN in the tallest strip that has no answer box, and the stamp
   shrinks to fit it. Once it has landed it covers no box, but it may cover trails and the ants on them.
 - A paper has at least one line, and no two lines share a box. Every ant starts free, on a trail
@@ -76,6 +62,17 @@ Once the key has been started:
   grade, and to go back to the start. That includes a collected page, which still offers hints. The
   warning has a line of its own, above any hint or message, and stays on the screen as you scroll.
 - Until the sitting is your own, **Back to the start** and **Sit it yourself** hand you a fresh page.
+
+## Limits
+
+- Hints drop no sugar outside the boxes, apart from the key's own. So in Athletics they often say to
+  rewind a page that could still pass.
+- "No word fits now" is only about words. It ignores the time that's left, the order of the ants and
+  the other lines, so most lost pages don't get it.
+- The word list was written for this game, and lacks some real words, such as SOT and TAM.
+- For now, a half-finished exam isn't kept. A reload, the browser's Back or choosing another exam
+  drops its moves without asking.
+- For now, the report card lists no dreams. Their grades are saved, but only used to offer the next.
 
 ## What's proved
 
@@ -189,4 +186,5 @@ have fitted:
 
 - extra/undo, since the timeline jumps to any tick, and rewinding is proved on the game's own history.
 - extra/data_table, since the report card is a set of buttons, with nothing to sort or filter.
-- toasts, since a hint has to stay up and follow the clock, so notices share its line.
+- toasts, since a hint has to stay up and follow the clock, so notices share its line. The
+  warning about the key's sugar has to stay up too.
