@@ -24,9 +24,12 @@ It's written in Stet, whose pages are experimental. It has only been tried in Ch
   Giving its button in the marching order the focus does the same.
 - **Hint** carries on from where you are if it finds a way, and otherwise says how far to rewind.
   **Key** plays the recorded solution, for no grade. **Words** shows what the ants could spell.
+- **Exams** opens the report card, which has your grades, your papers in progress and your dreams.
+  **Watch my best** there runs the clock through the moves that earned a grade.
+- **Back to my paper** leaves the key or your best pass, and **Clean sheet** empties your paper.
 
-Your best grades are kept in the browser. An address such as `?exam=5` or `?dream=42` opens the same
-exam for anyone.
+Your papers, grades and best passes are kept in the browser. An address such as `?exam=5` or
+`?dream=42` opens the same exam for anyone.
 
 ## The rules
 
@@ -47,6 +50,34 @@ Where SPEC.md is silent, these were decided here.
 - A paper has at least one line, and no two lines share a box. Every ant starts free, on a trail
   that goes through a box.
 
+Your paper:
+
+- Each exam and dream keeps your timeline, rewound moves included, and the tick that you're at. It's
+  saved whenever either changes, and opens silently, with the clock stopped and no hint.
+- It's *in progress* if its timeline has a lump and doesn't end in a pass, so a collected one can be.
+- An address that names no exam opens the paper that you last changed, if that's in progress, and
+  otherwise the first unpassed exam. Rewinding and Clean sheet are changes, and opening or watching
+  isn't. That's settled as the page loads, so the browser's Back returns to the exam that was there.
+- **Clean sheet** asks first, and keeps the grade and the best pass. It isn't offered while the paper
+  is set aside.
+
+Your best pass, and the report card:
+
+- A grade keeps the moves that earned it, and only a quicker pass replaces them. A grade that has no
+  moves gets them when you match or beat it.
+- Below the set exams, the card offers the first unpassed dream, and then lists by number every dream
+  that's passed or in progress. Choosing the exam that's on the desk leaves the desk as it is.
+
+Watching the key or your best sets your paper aside:
+
+- **Back to my paper**, a reload, or leaving and returning gives it back at the tick that you left.
+- Rewinding, dragging and running the clock save nothing, and nor do moves on top of the key's sugar.
+  Any other move makes what's on the desk your paper. If the old one is in progress, a warning says
+  so for as long as that could happen.
+- On your best, going back to the start only rewinds it.
+- The warnings and Back to my paper share a strip, which no hint or message replaces, and which stays
+  on the screen as you scroll. On a phone it's above the questions, and the exam's advice makes way.
+
 Once the key has been started:
 
 - Rewinding, dragging the timeline and running the clock only replay, even from the start, so that
@@ -59,9 +90,18 @@ Once the key has been started:
   was partly copied. One that runs out of time is collected like any other.
 - Until the key's first lump, the notice says how to begin your own sitting.
 - While any of the key's sugar is on a page that hasn't passed, a warning says that it will earn no
-  grade, and to go back to the start. That includes a collected page, which still offers hints. The
-  warning has a line of its own, above any hint or message, and stays on the screen as you scroll.
-- Until the sitting is your own, **Back to the start** and **Sit it yourself** hand you a fresh page.
+  grade, and to go back to the start. That includes a collected page, which still offers hints.
+- Until the sitting is your own, **Back to the start** and **Sit it yourself** hand you your paper
+  at tick 0, with its lumps on the timeline.
+
+When there's trouble:
+
+- Tabs keep each other's papers and best passes. If two have the same exam, the last change is kept,
+  and neither desk changes. So Back to my paper gives the paper that this tab set aside.
+- A saved paper or best pass that's unreadable, or that the rules don't allow, is dropped alone. A
+  best pass is dropped too if it doesn't take the ticks on the report card. The grade stays.
+- If the report card has missed a pass that's saved, it takes it when that exam is opened.
+- If the browser can't save, the page says so, and keeps your papers until it's closed or reloaded.
 
 ## Limits
 
@@ -70,9 +110,6 @@ Once the key has been started:
 - "No word fits now" is only about words. It ignores the time that's left, the order of the ants and
   the other lines, so most lost pages don't get it.
 - The word list was written for this game, and lacks some real words, such as SOT and TAM.
-- For now, a half-finished exam isn't kept. A reload, the browser's Back or choosing another exam
-  drops its moves without asking.
-- For now, the report card lists no dreams. Their grades are saved, but only used to offer the next.
 
 ## What's proved
 
