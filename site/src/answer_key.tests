@@ -15,10 +15,7 @@ const called_partly_copied = "That was partly copied."
 
 fn open_and_watch_key(exam: Int) -> BrowserTab {
   tab = open_tab("/?exam={exam}")
-  tab.set_frame_rate(2)
-  tab.click("Answer key")
-  tab.click("Watch it")
-  expect test_tabs.becomes_true(30s, () => tab.is_visible(called_the_key))
+  player.watch_key(tab)
   tab
 }
 
@@ -194,7 +191,15 @@ const spelling = syllabus.exams[0]
 
 // A plain model of the Spelling exam, which remembers who made each move.
 data Entry { move: Move, is_keys: Bool }
-data Model { timeline: List<Entry> = [], tick: Int = 0, is_key_up: Bool = false, best: Int? = none }
+
+data Model {
+  timeline: List<Entry> = [],
+  tick: Int = 0,
+  is_key_up: Bool = false,
+  best: Int? = none,
+  // The player's own timeline and tick, while something else is on the desk.
+  set_aside: (List<Entry>, Int)? = none,
+}
 
 fn Model.page(self) -> List<Entry> { @timeline[..@tick].list() }
 
@@ -219,6 +224,7 @@ fn Model.play_by_hand(edit self, move: Move) {
     @timeline.truncate(@tick)
   }
 
+  if not @has_key_sugar() { @set_aside = none }
   if @timeline.get(@tick)?.move == move {
     @timeline[@tick].is_keys = false
   } else {
@@ -239,11 +245,43 @@ fn Model.drag_to(edit self, tick: Int) {
 
 fn Model.run_a_tick(edit self) { @drag_to(@tick + 1) }
 
-fn Model.start_over(edit self) {
-  self = if @is_key_up { Model { best: @best } } else { Model { ..self, tick: 0 } }
+fn Model.my_paper(self) -> Model {
+  (timeline, tick) = @set_aside else (@timeline, @tick)
+  Model { timeline, tick, best: @best }
 }
 
-type Step = start_key | wait | sugar(Int) | drag(Int) | run_a_tick | start_over | finish(Bool)
+fn Model.is_in_progress(self) -> Bool {
+  @timeline.any(entry => entry.move != :wait)
+    and not Model { ..self, tick: @timeline.size }.has_passed()
+}
+
+// The clock has run its first tick by the time that it can be stopped.
+fn Model.watch(edit self, moves: [Move], is_keys: Bool) {
+  mine = @my_paper()
+  timeline = moves.map(move => Entry { move, is_keys })
+  self = Model {
+    ..mine,
+    timeline,
+    tick: 1,
+    is_key_up: is_keys,
+    set_aside: (mine.timeline, mine.tick),
+  }
+}
+
+fn Model.start_over(edit self) {
+  if @is_key_up { self = @my_paper() }
+  @tick = 0
+}
+
+type Step =
+  | start_key
+  | wait
+  | sugar(Int)
+  | drag(Int)
+  | run_a_tick
+  | start_over
+  | finish(Bool)
+  | back_to_my_paper
 
 // Each round goes to some tick, does a few things there, and then tries to pass.
 fn drawn_steps(seed: u64) -> List<Step> {
@@ -273,11 +311,14 @@ fn take_step(tab: BrowserTab, edit model: Model, step: Step) {
       if model.tick > 0 or model.is_key_up { tab.click("Back to the start") }
       model.start_over()
     }
+    :back_to_my_paper => {
+      if model.set_aside is not none { tab.click("Back to my paper") }
+      model = model.my_paper()
+    }
     _ if model.is_over() => {}
     :start_key => {
       for label in ["Answer key", "Watch it", "Stop the clock"] { tab.click(label) }
-      timeline = spelling.key.map(move => Entry { move, is_keys: true })
-      model = Model { timeline, tick: 1, is_key_up: true, best: model.best }
+      model.watch(spelling.key, true)
     }
     :run_a_tick => {
       tab.click("Run the clock")
@@ -308,6 +349,11 @@ fn expect_page_matches(tab: BrowserTab, model: Model) {
   expect tab.is_visible("Next exam") == (model.has_passed() and not model.has_key_sugar())
   expect tab.stored(:local, "crawling-exam-report")
     == model.best.map(ticks => `{"best":{"Spelling":` + "{ticks}" + "}}")
+
+  is_set_aside = model.set_aside is not none
+  expect tab.is_visible("Back to my paper") == is_set_aside
+  expect player.warns_of_replacing(tab)
+    == (is_set_aside and model.my_paper().is_in_progress() and not model.has_key_sugar())
 
   is_copied_pass = model.has_passed() and model.has_key_sugar()
   said = verdict(tab)

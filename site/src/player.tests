@@ -42,3 +42,23 @@ pub fn time_left(tab: BrowserTab) -> Text { tab.texts(role(:timer)).join("") }
 pub fn notice(tab: BrowserTab) -> Text { tab.texts(css("main > [role=status]")).join("") }
 
 pub fn title(tab: BrowserTab) -> Text { tab.texts(css(".questions h2")).join("") }
+
+pub fn lumps(tab: BrowserTab) -> List<Text> { tab.texts(css(".lump")) }
+
+// The tick, and then what each line reads.
+pub fn position(tab: BrowserTab) -> Text { "{tab.value("Tick")} {answers(tab).join(" ")}" }
+
+pub fn start_key(tab: BrowserTab) {
+  tab.click("Answer key")
+  tab.click("Watch it")
+}
+
+pub fn watch_key(tab: BrowserTab) {
+  tab.set_frame_rate(2)
+  start_key(tab)
+  expect test_tabs.becomes_true(30s, () => tab.is_visible("That is my own answer key."))
+}
+
+pub fn warns_of_replacing(tab: BrowserTab) -> Bool {
+  tab.is_visible("A move here will replace your paper, which is in progress.")
+}

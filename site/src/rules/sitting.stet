@@ -75,6 +75,12 @@ pub spec fn Sitting.ends_in_pass(self) -> Bool {
   all_hold_words(@exam.paper.lines, @colonies[@moves.size])
 }
 
+pub fn Sitting.is_in_progress(self) -> Bool {
+  claim result == ((any move in @moves { move is :sugar(_) }) and not @ends_in_pass())
+
+  has_sugar(@moves) and not all_hold_words(@exam.paper.lines, @colonies[@moves.size])
+}
+
 // Sugar that has been rewound is on the timeline, but not on the page.
 pub fn Sitting.has_key_sugar(self) -> Bool {
   claim result == (@is_copied and any at in 0..@tick { @moves[at] is :sugar(_) })

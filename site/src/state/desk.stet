@@ -1,6 +1,7 @@
 // The exam that's on the desk, and what the player does to it.
 import ../rules/colony { Move }
 import ../rules/hint as hints { Hint }
+import ../rules/papers { Papers }
 import ../rules/sitting { Sitting }
 import ./progress
 import ./sound { Cue }
@@ -9,7 +10,7 @@ import ./wording
 
 const running_tick = 600ms
 
-pub var sitting = Sitting(timetable.exam)
+pub var papers = Papers(Sitting(timetable.exam))
 pub var is_running = false
 var pointed_at: Int? = none
 
@@ -20,11 +21,13 @@ var is_hint_up = false
 // What came of the last thing that the player tried, if that needs saying.
 pub var notice = ""
 
+pub live sitting = @papers.on_desk
 pub live paper = @sitting.exam.paper
 pub live colony = @sitting.colony()
 pub live outcome = @sitting.outcome()
 pub live is_writing = @outcome == :writing
 pub live earned = @sitting.earned()
+pub live warns_of_no_grade = @sitting.has_key_sugar() and @outcome != :passed
 
 pub live hint: Hint? = if @is_hint_up and @outcome != :passed {
   hints.next_step(@sitting, @plan)
@@ -41,15 +44,16 @@ pub live studied: Int? = match @pointed_at {
 task hand_out {
   restart on timetable.chosen
 
-  take_fresh_page()
+  clear_desk()
+  @papers = Papers(Sitting(timetable.exam))
 }
 
-fn take_fresh_page() {
+// Nothing carries over from one page to the next.
+fn clear_desk() {
   interrupt()
   @pointed_at = none
   @plan = []
   @is_hint_up = false
-  @sitting = Sitting(timetable.exam)
 }
 
 pub fn point_at(ant: Int?) { @pointed_at = ant }
@@ -62,7 +66,7 @@ fn interrupt() {
 
 // Returns false if the move is refused.
 fn make(move: Move) -> ignorable Bool {
-  @sitting = progress.play_and_record(@sitting, move) else return false
+  @papers = progress.play_and_record(@papers, move) else return false
   sound.play(cue_for(move))
   true
 }
@@ -83,14 +87,19 @@ pub fn wait() {
 
 pub fn go_to(tick: Int) {
   interrupt()
-  @sitting.go_to(tick)
+  @papers.go_to(tick)
 }
 
 pub fn rewind() { go_to(@sitting.tick - 1) }
 
-// The player's own moves stay on the timeline, but the answer key's don't.
 pub fn start_over() {
-  if @sitting.is_copied { take_fresh_page() } else { go_to(0) }
+  if @sitting.is_copied { clear_desk() } else { interrupt() }
+  @papers.start_over()
+}
+
+pub fn back_to_my_paper() {
+  clear_desk()
+  @papers.take_back()
 }
 
 pub fn stop() { @is_running = false }
@@ -120,7 +129,7 @@ task run_clock {
 // The clock replays whatever was rewound, and then waits. A pass of the player's that it comes to
 // was recorded when they played it.
 fn run_a_tick() -> Bool {
-  move = @sitting.replay() else return false
+  move = @papers.replay() else return false
   sound.play(cue_for(move))
   true
 }
@@ -159,7 +168,7 @@ pub fn ask_for_hint() {
 }
 
 pub fn play_answer_key() {
-  take_fresh_page()
-  @sitting = Sitting.of_key(timetable.exam)
+  clear_desk()
+  @papers.watch_key()
   @is_running = true
 }

@@ -5,8 +5,8 @@ import ../exams/syllabus
 import ../rules/colony { Move }
 import ../rules/exam { Exam }
 import ../rules/grade { Grade, grade }
+import ../rules/papers { Papers }
 import ../rules/report { Report }
-import ../rules/sitting { Sitting }
 
 live saved = storage.slot("crawling-exam-report", Report())
 
@@ -29,22 +29,23 @@ pub fn best_ticks(exam: Exam) -> Int? { Int(try @saved.value.best.get(exam.paper
 pub fn best_grade(exam: Exam) -> Grade? { grade(exam, try best_ticks(exam)) }
 
 // Makes the player's own move, and saves the pass if that earns one. Returns none if it's refused.
-pub fn play_and_record(take sitting: Sitting, move: Move) -> Sitting? {
+pub fn play_and_record(take papers: Papers, move: Move) -> Papers? {
   // It makes just the move that it's given, whenever the rules allow that.
-  spec before = old sitting
+  spec before = (old papers).on_desk
   claim (result is not none) == (before.outcome() == :writing and before.colony().allows(move))
-  claim if result is some(played) {
+  claim if result?.on_desk is some(played) {
     played.exam == before.exam
       and played.moves[..played.tick] == before.moves[..before.tick] + [move]
       and played.has_key_sugar() == before.has_key_sugar()
   }
 
   // This can't say that it's the saved report, which is left to the tests.
-  claim if result is some(played) and played.earned() is not none {
+  claim if result?.on_desk is some(played) and played.earned() is not none {
     Report.record(_, played) called
   }
 
-  if not sitting.play(move) { return none }
+  if not papers.play(move) { return none }
+  sitting = papers.on_desk
   if sitting.earned() is not none { @saved.change(it => it.record(sitting)) }
-  sitting
+  papers
 }

@@ -3,6 +3,7 @@ import ../rules/ant { Ant }
 import ../rules/exam { Paper }
 import ../rules/hint { Hint }
 import ../rules/line { Line }
+import ../rules/sitting { Sitting }
 import ../rules/trail { Square }
 
 pub fn whereabouts(square: Square, lines: [Line]) -> Text {
@@ -32,4 +33,19 @@ pub fn whisper(given: Hint, paper: Paper) -> Text {
   }
 
   "Your neighbor whispers: “{advice}.”"
+}
+
+pub fn about_the_key(sitting: Sitting) -> Text {
+  if not sitting.has_key_sugar() {
+    return "This is the answer key. Wait a tick or drop sugar to begin your own sitting."
+  }
+
+  source = if sitting.follows_key() {
+    "This is the answer key"
+  } else {
+    "This page has sugar from the answer key"
+  }
+
+  cost = if sitting.outcome() == :passed { "" } else { ", so it will earn no grade" }
+  "{source}{cost}. Go back to the start to sit the exam yourself."
 }

@@ -16,20 +16,6 @@ button.primary { flex: 1 }
 [role=timer] { grid-area: timer; color: var(--paper); font: 1.15rem var(--font-heading); text-align: end }
 [role=timer].urgent { color: #ff9b9b; font-weight: bold }
 
-/* The warning about the key's sugar stays on the screen, however the page is scrolled. */
-[role=alert] {
-  grid-area: warning;
-  position: sticky;
-  inset-block: 0;
-  margin-bottom: 0.2rem;
-  padding: 0.2rem 0.5rem;
-  border-radius: 0.4rem;
-  background: var(--red-pen);
-  color: white;
-  font: 1rem/1.3 var(--font-heading);
-  text-align: center;
-}
-
 [role=status] {
   grid-area: status;
   min-height: 2.8rem;
@@ -82,7 +68,6 @@ input::-moz-range-thumb { width: var(--thumb); height: var(--thumb); border: 0; 
   .clock { grid-template: "buttons buttons" auto "timeline timer" auto / 1fr 5.8rem; padding-top: 0.5rem }
   .buttons { padding: 0 0 0.4rem }
   [role=timer] { font-size: 1rem }
-  [role=alert] { font-size: 0.9rem }
   [role=status] { padding-top: 0; font-size: 0.95rem }
 }
 

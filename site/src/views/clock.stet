@@ -1,32 +1,15 @@
 // The controls that move time.
 import icons { Icon }
-import ../rules/sitting { Sitting }
 import ../state/desk
 import ../state/wording
-
-// The warning has a line of its own, so that no hint or message can take its place.
-live warns_of_no_grade = desk.sitting.has_key_sugar() and desk.outcome != :passed
+import ./set_aside { SetAside }
 
 live status: Text = match desk.hint {
   _ if not desk.notice.is_empty() => desk.notice
   some(hint) => wording.whisper(hint, desk.paper)
-  none if desk.sitting.is_copied and not @warns_of_no_grade => about_the_key(desk.sitting)
+  none if desk.sitting.is_copied and not desk.warns_of_no_grade =>
+    wording.about_the_key(desk.sitting)
   none => ""
-}
-
-fn about_the_key(sitting: Sitting) -> Text {
-  if not sitting.has_key_sugar() {
-    return "This is the answer key. Wait a tick or drop sugar to begin your own sitting."
-  }
-
-  source = if sitting.follows_key() {
-    "This is the answer key"
-  } else {
-    "This page has sugar from the answer key"
-  }
-
-  cost = if sitting.outcome() == :passed { "" } else { ", so it will earn no grade" }
-  "{source}{cost}. Go back to the start to sit the exam yourself."
 }
 
 pub view Clock() {
@@ -66,7 +49,7 @@ pub view Clock() {
       "{desk.sitting.ticks_left().with_noun("tick", "ticks")} left"
     </p>
   </section>
-  if @warns_of_no_grade { <p role="alert">{about_the_key(desk.sitting)}</p> }
+  if desk.papers.set_aside is not none { <SetAside/> }
   <p role="status">{@status}</p>
 }
 

@@ -11,7 +11,7 @@ action offer_answer_key() {
   desk.stop()
   is_wanted = await dialog.confirm(
     "Watch the answer key?",
-    detail: "It replaces the moves that you've made on this page, and earns no grade.",
+    detail: "It earns no grade. Your paper is set aside, and you can go back to it.",
     accept: "Watch it",
   )
   if is_wanted { desk.play_answer_key() }

@@ -91,7 +91,7 @@ test "the answer key plays itself, and earns no grade even if the player finishe
   expect tab.stored(:local, "crawling-exam-report") is none
 
   tab.click("Sit it yourself")
-  expect tab.count(css(".lump")) == 0
+  expect player.lumps(tab) == ["T"] and time_left(tab) == "24 ticks left"
   play(tab, ". . . 0 . 1 . 2")
   expect tab.stored(:local, "crawling-exam-report") is not none
 }

@@ -1,0 +1,90 @@
+// What's on the desk for one exam: the player's own paper, or something that it's been set aside
+// for.
+import ./colony { Move }
+import ./sitting { Sitting }
+
+pub type Papers { pub readonly on_desk: Sitting, pub readonly set_aside: Sitting? = none }
+  // Wherever the player's paper is, it isn't the key's, and it's for the exam that's on the desk.
+  claim not (@set_aside else @on_desk).is_copied
+  claim if @set_aside is some(paper) { paper.exam == @on_desk.exam }
+
+pub fn Papers.new(take paper: Sitting) -> Papers {
+  proved require not paper.is_copied
+  claim result.on_desk == old paper and result.set_aside is none
+
+  Papers { on_desk: paper }
+}
+
+// The player's own paper.
+pub fn Papers.mine(self) -> read Sitting {
+  claim result == (@set_aside else @on_desk) and not result.is_copied
+
+  if @set_aside is some(paper) { paper } else { @on_desk }
+}
+
+pub fn Papers.watch_key(edit self) {
+  claim @set_aside == (old self).mine()
+  claim @on_desk.is_copied and @on_desk.moves == @on_desk.exam.key and @on_desk.tick == 0
+
+  self = Papers { on_desk: Sitting.of_key(@on_desk.exam), set_aside: @mine() }
+}
+
+pub fn Papers.take_back(edit self) {
+  claim @on_desk == (old self).mine() and @set_aside is none
+
+  self = Papers(@mine())
+}
+
+// Whether the next move would put what's on the desk in the place of a paper that's in progress.
+pub fn Papers.is_at_stake(self) -> Bool {
+  @set_aside is some(paper) and paper.is_in_progress() and not @on_desk.has_key_sugar()
+}
+
+// Returns false if the move is refused.
+pub fn Papers.play(edit self, move: Move) -> Bool {
+  spec before = (old self).on_desk
+  claim result == (before.outcome() == :writing and before.colony().allows(move))
+  claim if not result { self == old self }
+  claim if result {
+    @on_desk.moves[..@on_desk.tick] == before.moves[..before.tick] + [move]
+  }
+
+  // A move makes what's on the desk the player's paper, unless it's on top of the key's sugar.
+  claim if result {
+    @set_aside == if before.has_key_sugar() { old @set_aside } else { none }
+  }
+
+  // Work in progress is never replaced without a warning.
+  claim if old @set_aside is some(paper) and paper.is_in_progress() and @mine() != paper {
+    (old self).is_at_stake()
+  }
+
+  if not @on_desk.play(move) { return false }
+  if not @on_desk.is_copied { @set_aside = none }
+  true
+}
+
+pub fn Papers.replay(edit self) -> Move? {
+  claim @set_aside == old @set_aside
+
+  @on_desk.replay()
+}
+
+pub fn Papers.go_to(edit self, tick: Int) {
+  claim @set_aside == old @set_aside
+
+  @on_desk.go_to(tick)
+}
+
+// From the key, this hands the player their own paper. Anything else is only rewound.
+pub fn Papers.start_over(edit self) {
+  claim @on_desk.tick == 0 and @mine().moves == (old self).mine().moves
+  claim if (old self).on_desk.is_copied {
+    @set_aside is none
+  } else {
+    @set_aside == old @set_aside and @on_desk.moves == (old self).on_desk.moves
+  }
+
+  if @on_desk.is_copied { @take_back() }
+  @go_to(0)
+}

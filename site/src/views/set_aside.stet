@@ -1,0 +1,21 @@
+// The strip that's up while the player's paper is set aside. The warnings are here so that no hint
+// or message can take their place.
+import ../state/desk
+import ../state/wording
+
+pub view SetAside() {
+  <div
+    class="set-aside"
+    class.no-grade={desk.warns_of_no_grade}
+    class.at-stake={desk.papers.is_at_stake()}
+  >
+    if desk.warns_of_no_grade {
+      <p role="alert">{wording.about_the_key(desk.sitting)}</p>
+    } else if desk.papers.is_at_stake() {
+      <p role="alert">"A move here will replace your paper, which is in progress."</p>
+    } else {
+      <p>"Your paper is set aside."</p>
+    }
+    <button on.click={desk.back_to_my_paper()}>"Back to my paper"</button>
+  </div>
+}
