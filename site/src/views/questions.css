@@ -34,6 +34,7 @@ li::marker { font-weight: bold }
 @media (max-width: 54rem) {
   h2 { font-size: 1.35rem }
   .advice { margin: 0.4rem 0; font-size: 0.9rem }
+  .advice.makes-way { display: none }
   ol { gap: 0.3rem; margin-top: 0.4rem; font-size: 0.95rem }
   .answer { margin: 0 }
   .letters span { width: 1.1rem; font-size: 1rem }

@@ -8,7 +8,7 @@ import ../state/timetable
 pub view Questions() {
   <section class="questions light">
     <header><h2>{desk.paper.title}</h2><small>{timetable.heading}</small></header>
-    <p class="advice">{desk.paper.advice}</p>
+    <p class="advice" class.makes-way={desk.papers.set_aside is not none}>{desk.paper.advice}</p>
     <ol>
       for i, line in desk.paper.lines key i { <Question line={line}/> }
     </ol>

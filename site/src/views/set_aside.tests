@@ -46,3 +46,30 @@ test "the warning that a move will replace my paper stays up beside a hint or a 
   tab.type("Tick", "4")
   expect not warns_of_replacing(tab)
 }
+
+test "on a phone that's scrolled to the top, the warnings are in view and clear of the clock" {
+  tab = open_tab(
+    "/?{each("exam=1", "exam=2", "exam=4", "exam=7", "exam=11", "exam=12", "dream=1")}"
+  )
+  tab.set_frame_rate(2)
+  tab.resize(390, 664)
+  play(tab, "0")
+  start_key(tab)
+  var clock_tops = Set<Text>()
+  for (tick, warning) in [(0, "replace your paper"), (7, "will earn no grade")] {
+    tab.type("Tick", "{tick}")
+    tab.scroll_by(css("main"), 0.0, -2000.0)
+    expect tab.has_text(css(".set-aside [role=alert]"), warning)
+    strip = tab.bounding_box(css(".set-aside"))
+    expect strip.y >= 0.0 and strip.y + strip.height <= 664.0
+    for part in [".clock", "canvas", ".questions"] {
+      expect not strip.overlaps(tab.bounding_box(css(part)))
+    }
+
+    button = tab.bounding_box("Wait a tick")
+    expect button.y + button.height <= 664.0
+    clock_tops.add(button.y.to_fixed(0))
+  }
+
+  expect clock_tops.size == 1
+}
