@@ -1,9 +1,11 @@
 // All the ants on a page, and what a tick of the clock does to them.
+import json { Json }
 import ./ant { Ant }
 import ./trail { Square }
 
 // What the player does with a tick. An ant is named by its place in the marching order.
 pub type Move = wait | sugar(ant: Int)
+pub Move is Json
 
 // The ants are listed in their marching order.
 pub type Colony { pub readonly ants: List<Ant> }

@@ -78,6 +78,11 @@ pub spec fn Paper.accepts(self, colony: Colony, move: Move) -> Bool {
   colony.allows(move) and not all_hold_words(@lines, colony)
 }
 
+// Whether the moves could all be made, one after another, on a fresh page.
+pub spec fn Paper.allows_all(self, moves: [Move]) -> Bool {
+  moves.size <= @deadline and every at, move in moves { @accepts(@start.after_all(moves[..at]), move) }
+}
+
 pub fn Paper.letters(self) -> List<u8> { @start.ants.map(ant => ant.letter) }
 
 // The ants that would fill a box if they were given sugar now.

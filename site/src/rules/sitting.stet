@@ -263,13 +263,13 @@ pub proof fn a_pass_needs_sugar(sitting: Sitting, tick: Int) {
   }
 }
 
-// Plays moves by hand on a fresh page, and returns none if one is refused. It's here for its
-// claims, and the page doesn't call it.
-fn sat(exam: Exam, moves: [Move]) -> Sitting? {
+// Plays moves by hand on a fresh page, and returns none if one is refused.
+pub fn sat(exam: Exam, moves: [Move]) -> Sitting? {
   // What's called a solution, such as a key or a hint's plan, is just what passes when it's played.
   claim (result is some(sitting) and sitting.outcome() == :passed) == exam.paper.is_solved_by(moves)
+  claim (result is not none) == exam.paper.allows_all(moves)
   claim if result is some(sitting) {
-    sitting.exam == exam and sitting.tick == moves.size and not sitting.is_copied
+    sitting.exam == exam and sitting.moves == moves and sitting.tick == moves.size and not sitting.is_copied
   }
 
   claim never panics
@@ -277,6 +277,7 @@ fn sat(exam: Exam, moves: [Move]) -> Sitting? {
   var sitting = Sitting(exam)
   for done, move in moves {
     invariant sitting.exam == exam and sitting.tick == done and not sitting.is_copied
+    invariant sitting.moves == moves[..done]
     invariant sitting.colony() == exam.paper.start.after_all(moves[..done])
     invariant every at in 0..done {
       exam.paper.accepts(exam.paper.start.after_all(moves[..at]), moves[at])
