@@ -10,6 +10,7 @@ import ./state/sound { BrowserSpeaker, Speaker }
 import ./views/board { Board }
 import ./views/clock { Clock }
 import ./views/masthead { Masthead }
+import ./views/my_paper { MyPaper }
 import ./views/questions { Questions }
 import ./views/roster { Roster }
 import ./views/verdict { Verdict }
@@ -18,9 +19,15 @@ const config = site.Config { base: "./" }
 
 with Speaker = BrowserSpeaker {}
 
-// Every control makes its move by way of `play_and_record`, and nothing else saves a result.
+// Every control makes its move by way of `play_and_record`, and only these functions save anything.
 claim never uses Sitting.play except [progress.play_and_record, Sitting.of_key]
-claim never uses Storage.set except [progress.play_and_record, sound.toggle]
+
+claim never uses Storage.set except [
+  progress.play_and_record,
+  progress.record_if_missed,
+  progress.keep_paper,
+  sound.toggle,
+]
 
 // Every note goes by way of `sound.play`, which heeds the mute button.
 claim never uses Speaker except [sound.play]
@@ -33,6 +40,7 @@ view Page() {
       <Board/>
       <Clock/>
       if desk.is_writing { <Roster/> } else { <Verdict/> }
+      <MyPaper/>
     </main>
     <dialog.ConfirmDialog/>
     <tooltips.Tooltips/>

@@ -62,3 +62,16 @@ pub fn watch_key(tab: BrowserTab) {
 pub fn warns_of_replacing(tab: BrowserTab) -> Bool {
   tab.is_visible("A move here will replace your paper, which is in progress.")
 }
+
+// Counting from 1, as the report card does.
+pub fn choose_exam(tab: BrowserTab, number: Int) {
+  tab.click("Exams")
+  tab.click(css(".subjects li:nth-child({number}) > button:first-child"))
+}
+
+pub fn subject(tab: BrowserTab, number: Int) -> Text {
+  tab.click("Exams")
+  row = tab.texts(css(".subjects li"))[number - 1]
+  tab.click("Close")
+  row
+}

@@ -80,7 +80,8 @@ pub spec fn Paper.accepts(self, colony: Colony, move: Move) -> Bool {
 
 // Whether the moves could all be made, one after another, on a fresh page.
 pub spec fn Paper.allows_all(self, moves: [Move]) -> Bool {
-  moves.size <= @deadline and every at, move in moves { @accepts(@start.after_all(moves[..at]), move) }
+  moves.size <= @deadline
+    and every at, move in moves { @accepts(@start.after_all(moves[..at]), move) }
 }
 
 pub fn Paper.letters(self) -> List<u8> { @start.ants.map(ant => ant.letter) }

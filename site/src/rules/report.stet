@@ -34,6 +34,14 @@ pub fn Report.record(edit self, sitting: Sitting) {
   @best[sitting.exam.paper.title] = min(ticks, @best.get(sitting.exam.paper.title) else ticks)
 }
 
+// Whether the timeline ends in a pass that's quicker than any on the report.
+pub fn Report.has_missed(self, sitting: Sitting) -> Bool {
+  claim result == (sitting.ends_in_pass() and not @has_matched(sitting))
+
+  sitting.at_end().outcome() == :passed
+    and not (@best.get(sitting.exam.paper.title) is some(kept) and kept <= sitting.moves.size)
+}
+
 // All that can happen to the sitting on the desk.
 type Event = play(Move) | replay | go_to(Int) | fresh_page(Exam) | answer_key(Exam)
 

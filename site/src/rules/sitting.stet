@@ -57,6 +57,36 @@ pub fn Sitting.of_key(exam: Exam) -> Sitting {
   sitting
 }
 
+// Puts back a timeline of the player's own. Returns none if the rules don't allow it.
+pub fn Sitting.restored(exam: Exam, moves: [Move], tick: Int) -> Sitting? {
+  claim (result is not none) == (0 <= tick <= moves.size and exam.paper.allows_all(moves))
+  claim if result is some(sitting) {
+    sitting.exam == exam
+      and sitting.moves == moves
+      and sitting.tick == tick
+      and not sitting.is_copied
+  }
+
+  claim never panics
+
+  if tick < 0 or tick > moves.size { return none }
+  var sitting = Sitting(exam)
+  for done, move in moves {
+    invariant sitting.exam == exam and sitting.tick == done and not sitting.is_copied
+    invariant sitting.moves == moves[..done]
+    invariant sitting.colony() == exam.paper.start.after_all(moves[..done])
+    invariant every at in 0..done {
+      exam.paper.accepts(exam.paper.start.after_all(moves[..at]), moves[at])
+    }
+
+    if not sitting.allows(move) { return none }
+    sitting.advance(move)
+  }
+
+  sitting.rewind_to(tick)
+  sitting
+}
+
 pub fn Sitting.colony(self) -> read Colony { @colonies[@tick] }
 
 pub fn Sitting.ticks_left(self) -> Int { @exam.paper.deadline - @tick }
@@ -243,6 +273,9 @@ pub fn Sitting.go_to(edit self, tick: Int) {
   }
 }
 
+// The same sitting, with all that's been rewound replayed.
+pub fn Sitting.at_end(self) -> Sitting { Sitting { ..self, tick: @moves.size } }
+
 // However a page was reached, it's as if only the moves before it had ever been made.
 pub proof fn page_follows_from_moves(sitting: Sitting, tick: Int) {
   require 0 <= tick <= sitting.moves.size
@@ -263,13 +296,13 @@ pub proof fn a_pass_needs_sugar(sitting: Sitting, tick: Int) {
   }
 }
 
-// Plays moves by hand on a fresh page, and returns none if one is refused.
-pub fn sat(exam: Exam, moves: [Move]) -> Sitting? {
+// Plays moves by hand on a fresh page, and returns none if one is refused. It's here for its
+// claims, and the page doesn't call it.
+fn sat(exam: Exam, moves: [Move]) -> Sitting? {
   // What's called a solution, such as a key or a hint's plan, is just what passes when it's played.
   claim (result is some(sitting) and sitting.outcome() == :passed) == exam.paper.is_solved_by(moves)
-  claim (result is not none) == exam.paper.allows_all(moves)
   claim if result is some(sitting) {
-    sitting.exam == exam and sitting.moves == moves and sitting.tick == moves.size and not sitting.is_copied
+    sitting.exam == exam and sitting.tick == moves.size and not sitting.is_copied
   }
 
   claim never panics
@@ -277,7 +310,6 @@ pub fn sat(exam: Exam, moves: [Move]) -> Sitting? {
   var sitting = Sitting(exam)
   for done, move in moves {
     invariant sitting.exam == exam and sitting.tick == done and not sitting.is_copied
-    invariant sitting.moves == moves[..done]
     invariant sitting.colony() == exam.paper.start.after_all(moves[..done])
     invariant every at in 0..done {
       exam.paper.accepts(exam.paper.start.after_all(moves[..at]), moves[at])

@@ -2,7 +2,7 @@
 import json { Json }
 import ./colony { Move }
 import ./exam { Exam }
-import ./sitting { Sitting, page_follows_from_moves, sat }
+import ./sitting { Sitting, page_follows_from_moves }
 
 data Transcript { moves: List<Move>, tick: Int }
 Transcript is Json { is_saved = true }
@@ -20,10 +20,7 @@ pub fn restore(exam: Exam, text: Str) -> Sitting? {
   claim if result is some(sitting) { sitting.exam == exam and not sitting.is_copied }
 
   saved = try json.try_decode<Transcript>(text)
-  if saved.tick < 0 or saved.tick > saved.moves.size { return none }
-  var sitting = try sat(exam, saved.moves)
-  sitting.rewind_to(saved.tick)
-  sitting
+  Sitting.restored(exam, saved.moves, saved.tick)
 }
 
 // That's every position, direction and lump at every tick, and the tick that it was left at.

@@ -13,7 +13,8 @@ test "a paper is saved as its moves and its tick, which later versions have to r
 
 test "a paper comes back at any tick, even if it's passed or collected" {
   moves = each("", ". 0 . 3", samples.top.key, "0" + " .".repeat(15))
-  var paper = sat(samples.exam(), samples.moves(moves)) else panic("those are fair moves")
+  var paper = Sitting(samples.exam())
+  for move in samples.moves(moves) { expect paper.play(move) }
   paper.go_to(each(0, 2, 16))
   expect restore(samples.exam(), write(paper)) == paper
 }

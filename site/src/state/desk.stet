@@ -1,4 +1,5 @@
 // The exam that's on the desk, and what the player does to it.
+import browser
 import ../rules/colony { Move }
 import ../rules/hint as hints { Hint }
 import ../rules/papers { Papers }
@@ -10,7 +11,7 @@ import ./wording
 
 const running_tick = 600ms
 
-pub var papers = Papers(Sitting(timetable.exam))
+pub var papers = Papers(progress.saved_paper(timetable.exam))
 pub var is_running = false
 var pointed_at: Int? = none
 
@@ -44,8 +45,27 @@ pub live studied: Int? = match @pointed_at {
 task hand_out {
   restart on timetable.chosen
 
+  open_paper()
+}
+
+// Coming back from another site, the browser may show the page just as it was, without loading it.
+task welcome_back {
+  window.on_pageshow(event => if event.persisted { open_paper() })
+}
+
+fn open_paper() {
   clear_desk()
-  @papers = Papers(Sitting(timetable.exam))
+  @papers = Papers(progress.saved_paper(timetable.exam))
+  progress.record_if_missed(@sitting)
+}
+
+// Saves the player's paper only if it's changed, so that nothing else undoes another tab's work.
+fn change_papers<R: Owned>(change: fn(edit Papers) -> R) -> R {
+  var changed = copy @papers
+  answer = change(edit changed)
+  if changed.mine() != @papers.mine() { progress.keep_paper(changed) }
+  @papers = changed
+  answer
 }
 
 // Nothing carries over from one page to the next.
@@ -66,7 +86,8 @@ fn interrupt() {
 
 // Returns false if the move is refused.
 fn make(move: Move) -> ignorable Bool {
-  @papers = progress.play_and_record(@papers, move) else return false
+  played = progress.play_and_record(@papers, move) else return false
+  change_papers(it => it = played)
   sound.play(cue_for(move))
   true
 }
@@ -87,14 +108,14 @@ pub fn wait() {
 
 pub fn go_to(tick: Int) {
   interrupt()
-  @papers.go_to(tick)
+  change_papers(it => it.go_to(tick))
 }
 
 pub fn rewind() { go_to(@sitting.tick - 1) }
 
 pub fn start_over() {
   if @sitting.is_copied { clear_desk() } else { interrupt() }
-  @papers.start_over()
+  change_papers(it => it.start_over())
 }
 
 pub fn back_to_my_paper() {
@@ -129,7 +150,7 @@ task run_clock {
 // The clock replays whatever was rewound, and then waits. A pass of the player's that it comes to
 // was recorded when they played it.
 fn run_a_tick() -> Bool {
-  move = @papers.replay() else return false
+  move = change_papers(it => it.replay()) else return false
   sound.play(cue_for(move))
   true
 }

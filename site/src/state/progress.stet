@@ -1,4 +1,4 @@
-// The report card, which is kept in the browser.
+// The player's papers and report card, which are kept in the browser.
 import storage
 import ../exams/dreams
 import ../exams/syllabus
@@ -7,6 +7,12 @@ import ../rules/exam { Exam }
 import ../rules/grade { Grade, grade }
 import ../rules/papers { Papers }
 import ../rules/report { Report }
+import ../rules/sitting { Sitting }
+import ../rules/transcript
+import ./locker
+
+// An exam's title follows this.
+const paper_key = "crawling-exam-paper/"
 
 live saved = storage.slot("crawling-exam-report", Report())
 
@@ -27,6 +33,22 @@ fn first_unpassed_dream() -> Int {
 pub fn best_ticks(exam: Exam) -> Int? { Int(try @saved.value.best.get(exam.paper.title)) }
 
 pub fn best_grade(exam: Exam) -> Grade? { grade(exam, try best_ticks(exam)) }
+
+// The paper as it was left, or else a fresh one.
+pub fn saved_paper(exam: Exam) -> Sitting {
+  claim result.exam == exam and not result.is_copied
+
+  transcript.restore(exam, locker.get(paper_key + exam.paper.title) else "") else Sitting(exam)
+}
+
+pub fn keep_paper(papers: Papers) {
+  locker.set(paper_key + papers.mine().exam.paper.title, transcript.write(papers.mine()))
+}
+
+// A paper may have been saved when its grade wasn't.
+pub fn record_if_missed(sitting: Sitting) {
+  if @saved.value.has_missed(sitting) { @saved.change(it => it.record(sitting.at_end())) }
+}
 
 // Makes the player's own move, and saves the pass if that earns one. Returns none if it's refused.
 pub fn play_and_record(take papers: Papers, move: Move) -> Papers? {

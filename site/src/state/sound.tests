@@ -35,3 +35,13 @@ test "ticks, sugar and the teacher are heard unless the sound is off, by hand or
   notes = Speaker.heard.map(pitches => pitches.size)
   expect notes == if is_off { [] } else { [1, 1, 2, 2] + List.filled(20, 1) + [3] }
 }
+
+test "a paper opens silently, even if it's passed" {
+  tab = open_tab("/?exam=1")
+  player.play(tab, ". . . 0 . 1 . 2")
+  tab.reload()
+  tab.click("Next exam")
+  tab.back()
+  wait(1s)
+  expect tab.is_visible("Next exam") and Speaker.heard.size == 8
+}

@@ -15,7 +15,7 @@ data Press { ant: Int, at: Point, time_stamp: F64 }
 live page_layout = Layout.of(desk.paper)
 
 pub view Board() {
-  var shown_time = 0.0
+  var shown_time = F64(desk.sitting.tick)
   var marking = 0.0
   var press: Press? = none
 

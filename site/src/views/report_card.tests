@@ -53,7 +53,7 @@ test "tabs that pass at the same time keep each other's results, and the quicker
   expect slow.stored(:local, "crawling-exam-report") == `{"best":{"Spelling":8,"Biology":10}}`
 }
 
-test "choosing an exam starts it afresh, and Back returns to the one before" {
+test "choosing an exam stops the clock, and Back returns to the one before, as it was left" {
   tab = open_tab("/")
   play(tab, ". 0")
   tab.click("Run the clock")
@@ -63,7 +63,7 @@ test "choosing an exam starts it afresh, and Back returns to the one before" {
   expect title(tab) == "Arithmetic" and answers(tab) == ["___", "___"]
   expect time_left(tab) == "34 ticks left" and tab.address() == "/?exam=4"
   tab.back()
-  expect title(tab) == "Spelling" and time_left(tab) == "24 ticks left"
+  expect title(tab) == "Spelling" and time_left(tab) == "21 ticks left" and answers(tab) == ["T__"]
 }
 
 test "choosing the exam that's on the desk leaves it as it is" {

@@ -1,0 +1,172 @@
+// What the browser keeps of the player's papers. In Spelling the ants are T, N and A, and in
+// Biology they're B, A, T and R.
+import test_tabs { BrowserTab, css, open_blank_tab, open_tab, wait }
+import ./player { choose_exam, lumps, notice, play, position, start_key, subject, title, watch_key }
+
+with test_tabs
+
+const spelling_key = "crawling-exam-paper/Spelling"
+const cannot_save = "This browser can't save your paper, so a reload will lose it."
+
+fn open_slowly(address: Str) -> BrowserTab {
+  tab = open_tab(address)
+  tab.set_frame_rate(2)
+  tab
+}
+
+test "a paper keeps its tick and its rewound moves, through a reload and another exam" {
+  tab = open_slowly("/?exam=4")
+  play(tab, ". . . . 2 . 4")
+  for _ in 0..2 { tab.click("Rewind") }
+  tab.reload()
+  expect position(tab) == "5 _E_ ___" and lumps(tab) == ["E", "N"]
+  expect tab.texts(css(".lump.rewound")) == ["N"]
+  tab.type("Tick", "7")
+  expect position(tab) == "7 _EN ___"
+  choose_exam(tab, 1)
+  expect position(tab) == "0 ___" and lumps(tab) == []
+  tab.back()
+  expect title(tab) == "Arithmetic" and position(tab) == "7 _EN ___"
+}
+
+test "a paper that's passed or collected comes back with its verdict" {
+  (moves, verdict) = each(
+    (". . . 0 . 1 . 2", "A+. Flawless. I shall be checking your sleeves."),
+    (". . . 0", "Pencils down. Hand it over."),
+  )
+  tab = open_slowly("/?exam=1")
+  play(tab, moves)
+  tab.type("Tick", "24")
+  before = position(tab)
+  tab.reload()
+  expect position(tab) == before and tab.is_visible(verdict)
+}
+
+test "the running clock is saved as it goes, and the paper opens stopped, with no hint" {
+  tab = open_slowly("/?exam=1")
+  tab.click("Hint")
+  tab.click("Run the clock")
+  expect test_tabs.becomes_true(10s, () => tab.value("Tick") == "3")
+  if each(true, false) {
+    tab.reload()
+  } else {
+    choose_exam(tab, 2)
+    tab.back()
+  }
+
+  wait(3s)
+  expect position(tab) == "3 ___" and notice(tab) == "" and tab.is_visible("Run the clock")
+}
+
+test "nothing of the key's is saved, and a reload or another exam gives my paper back" {
+  tab = open_slowly("/?exam=1")
+  play(tab, ". . . 0 . . . 2")
+  watch_key(tab)
+  tab.click("Back to my paper")
+  expect position(tab) == "8 A_T"
+  watch_key(tab)
+  tab.type("Tick", "4")
+  play(tab, ". 1")
+  if each(true, false) {
+    tab.reload()
+  } else {
+    choose_exam(tab, 2)
+    choose_exam(tab, 1)
+  }
+
+  expect position(tab) == "8 A_T" and tab.count(css(".set-aside")) == 0
+  expect not subject(tab, 1).contains("Passed")
+  play(tab, ". . . . . 1")
+  expect subject(tab, 1) == "1. Spelling Passed in 14 ticks B"
+}
+
+test "a move before the key's first lump replaces my paper, as the page said that it would" {
+  tab = open_slowly("/?exam=1")
+  play(tab, ". . . 0 . . . 2")
+  watch_key(tab)
+  tab.click("Sit it yourself")
+  if each(true, false) { tab.reload() }
+  expect position(tab) == "0 ___" and lumps(tab) == ["T", "A"]
+  watch_key(tab)
+  tab.type("Tick", "2")
+  expect player.warns_of_replacing(tab)
+  play(tab, ".")
+  tab.reload()
+  expect position(tab) == "3 ___" and lumps(tab) == []
+  expect subject(tab, 1) == "1. Spelling 3 ants"
+}
+
+test "tabs keep each other's papers, and one that's damaged is dropped alone" {
+  (first, second) = (open_slowly("/?exam=1"), open_slowly("/?exam=2"))
+  play(first, ". . . 0")
+  play(second, ". . 3")
+  play(first, ". 1")
+  third = open_slowly("/?exam=1")
+  expect position(third) == "6 _NT"
+  choose_exam(third, 2)
+  expect position(third) == "3 __R"
+
+  saved = third.stored(:local, spelling_key) else ""
+  for tab in [first, second, third] { tab.close() }
+  later = open_blank_tab()
+  later.store(:local, spelling_key, each(saved.replace(`"sugar":1`, `"sugar":0`), saved[..20]))
+  later.visit("/?exam=1")
+  expect position(later) == "0 ___" and lumps(later) == []
+  choose_exam(later, 2)
+  expect position(later) == "3 __R"
+}
+
+test "of two tabs with one exam, the last to change it is kept, and neither desk changes" {
+  (first, second) = (open_slowly("/?exam=1"), open_slowly("/?exam=1"))
+  play(first, ". . . 0")
+  play(second, ". 0")
+  expect position(first) == "4 __T" and position(second) == "2 T__"
+
+  // None of this changes the first tab's paper.
+  first.press("q")
+  play(first, "0")
+  start_key(first)
+  first.click("Back to my paper")
+  expect position(first) == "4 __T" and position(open_slowly("/?exam=1")) == "2 T__"
+
+  first.click("Rewind")
+  expect position(second) == "2 T__" and position(open_slowly("/?exam=1")) == "3 ___"
+}
+
+test "if the browser can't save, papers last as long as the page, and are saved once it can" {
+  tab = open_slowly("/?exam=1")
+  tab.set_storage_full(true)
+  play(tab, ". . . 0")
+  expect tab.is_visible(cannot_save)
+  choose_exam(tab, 2)
+  play(tab, ". . 3")
+  tab.back()
+  expect position(tab) == "4 __T"
+
+  tab.set_storage_full(false)
+  play(tab, ".")
+  expect not tab.is_visible(cannot_save)
+  tab.visit("/?exam=2")
+  expect position(tab) == "3 __R"
+}
+
+test "a paper that couldn't be saved never takes the place of another tab's later one" {
+  tab = open_slowly("/?exam=1")
+  tab.set_storage_full(true)
+  play(tab, ". . . 0")
+  tab.set_storage_full(false)
+  play(open_slowly("/?exam=1"), ". 0")
+  choose_exam(tab, 2)
+  if each(true, false) { play(tab, ".") }
+  tab.back()
+  expect position(tab) == "2 T__"
+}
+
+test "a saved pass that the report card missed is entered when its exam is opened" {
+  tab = open_slowly("/?exam=1")
+  play(tab, ". . . 0 . 1 . 2")
+  tab.click("Sit it again")
+  tab.store(:local, "crawling-exam-report", each(`{"best":{}}`, `{"best":{"Spelling":14}}`))
+  tab.reload()
+  expect position(tab) == "0 ___" and subject(tab, 1) == "1. Spelling Passed in 8 ticks A+"
+}
