@@ -123,6 +123,13 @@ pub fn back_to_my_paper() {
   @papers.take_back()
 }
 
+// This saves even if the desk was empty already, since another tab may have written on the paper.
+pub fn clean_sheet() {
+  clear_desk()
+  @papers = Papers(Sitting(@sitting.exam))
+  progress.keep_paper(@papers)
+}
+
 pub fn stop() { @is_running = false }
 
 pub fn run_or_stop() {

@@ -19,7 +19,7 @@ button.primary { flex: 1 }
 [role=status] {
   grid-area: status;
   min-height: 2.8rem;
-  padding-top: 0.6rem;
+  padding: 0.6rem 8rem 0;
   color: var(--paper);
   font: italic 1.1rem/1.3 var(--font-heading);
   text-align: center;
@@ -68,7 +68,7 @@ input::-moz-range-thumb { width: var(--thumb); height: var(--thumb); border: 0; 
   .clock { grid-template: "buttons buttons" auto "timeline timer" auto / 1fr 5.8rem; padding-top: 0.5rem }
   .buttons { padding: 0 0 0.4rem }
   [role=timer] { font-size: 1rem }
-  [role=status] { padding-top: 0; font-size: 0.95rem }
+  [role=status] { padding: 0; font-size: 0.95rem }
 }
 
 @media (max-width: 22rem) {

@@ -1,10 +1,29 @@
-// The foot of the player's paper.
+// What can be done with the player's own paper, and whether it's being saved.
+import icons { Icon }
+import widgets/dialog
+import ../state/desk
 import ../state/locker
 
+action offer_clean_sheet() {
+  skip if running
+
+  desk.stop()
+  is_wanted = await dialog.confirm(
+    "Start {desk.paper.title} on a clean sheet?",
+    detail: "This empties your paper. Its grade and your best pass are kept.",
+    accept: "Empty it",
+    is_destructive: true,
+  )
+  if is_wanted { desk.clean_sheet() }
+}
+
 pub view MyPaper() {
+  if desk.papers.set_aside is none {
+    <button class="ghost small" on.click={offer_clean_sheet()}>
+      <Icon name={icons.eraser}/>"Clean sheet"
+    </button>
+  }
   if locker.has_failed {
-    <p class="unsaved" role="alert">
-      "This browser can't save your paper, so a reload will lose it."
-    </p>
+    <p role="alert">"This browser can't save your paper, so a reload will lose it."</p>
   }
 }
