@@ -27,6 +27,8 @@ test "a paper keeps its tick and its rewound moves, through a reload and another
   expect position(tab) == "0 ___" and lumps(tab) == []
   tab.back()
   expect title(tab) == "Arithmetic" and position(tab) == "7 _EN ___"
+  tab.visit("/")
+  expect title(tab) == "Arithmetic" and position(tab) == "7 _EN ___"
 }
 
 test "a paper that's passed or collected comes back with its verdict" {
@@ -78,6 +80,35 @@ test "nothing of the key's is saved, and a reload or another exam gives my paper
   expect not subject(tab, 1).contains("Passed")
   play(tab, ". . . . . 1")
   expect subject(tab, 1) == "1. Spelling Passed in 14 ticks B"
+  tab.visit("/")
+  expect title(tab) == "Biology"
+}
+
+test "an address with no exam opens the paper that was last changed, only if that's in progress" {
+  tab = open_slowly("/?exam=3")
+  play(tab, "0")
+  tab.visit("/?dream=2")
+  play(tab, "0")
+
+  // Opening a paper and watching its key aren't changes, but a rewind is.
+  tab.visit("/?exam=3")
+  start_key(tab)
+  tab.click("Back to my paper")
+  expect title(open_slowly("/")) == "Dream 2" and title(open_slowly("/?exam=99")) == "Dream 2"
+  tab.click("Rewind")
+  expect title(open_slowly("/")) == "Geography"
+
+  // That takes the lump off the timeline. Dream 2 is still in progress, but wasn't changed last.
+  play(tab, ".")
+  expect title(open_slowly("/")) == "Spelling"
+}
+
+test "an address with no exam passes over a paper that's damaged" {
+  tab = open_slowly("/?exam=3")
+  play(tab, "0")
+  tab.store(:local, each("crawling-exam-paper/Geography", "crawling-exam-last-changed"), "Dream 0")
+  tab.visit("/")
+  expect title(tab) == "Spelling"
 }
 
 test "a move before the key's first lump replaces my paper, as the page said that it would" {

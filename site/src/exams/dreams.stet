@@ -32,6 +32,12 @@ const patterns = (first_term.drafts + second_term.drafts).filter(draft => {
 
 pub fn title(number: Int) -> Text { "Dream {number}" }
 
+// Returns none if it isn't a dream's title.
+pub fn number_of(name: Str) -> Int? {
+  number = try (try name.strip_prefix("Dream ")).to_int()
+  if 1 <= number <= last and title(number) == name { number } else { none }
+}
+
 // Most ways to letter the ants have no solution, so this works backward. It pins unlettered ants at
 // random until the boxes are full, and then gives each the letter of the box that it ended up in.
 pub fn dream(number: Int, tries: Int = most_tries) -> Exam {

@@ -79,3 +79,10 @@ test "a dream's number gives the same exam as it always has" {
   for number in 1..=60 { checksum = crc.crc32(checksum, summary(dream(number))) }
   expect checksum == 3_960_894_428
 }
+
+test "a dream's number is found from its title, and from nothing else" {
+  expect number_of(title(1)) == 1 and number_of(title(last)) == last
+  for name in ["Spelling", "Dream ", "Dream 0", "Dream 07", "Dream +7", "Dream 1000000"] {
+    expect number_of(name) is none
+  }
+}

@@ -14,6 +14,8 @@ import ./locker
 // An exam's title follows this.
 const paper_key = "crawling-exam-paper/"
 
+const last_changed_key = "crawling-exam-last-changed"
+
 live saved = storage.slot("crawling-exam-report", Report())
 
 pub live passed_count = syllabus.exams.count(exam => best_ticks(exam) is not none)
@@ -42,8 +44,12 @@ pub fn saved_paper(exam: Exam) -> Sitting {
 }
 
 pub fn keep_paper(papers: Papers) {
-  locker.set(paper_key + papers.mine().exam.paper.title, transcript.write(papers.mine()))
+  paper = papers.mine()
+  locker.set(paper_key + paper.exam.paper.title, transcript.write(paper))
+  locker.set(last_changed_key, paper.exam.paper.title)
 }
+
+pub fn last_changed_title() -> Text? { locker.get(last_changed_key) }
 
 // A paper may have been saved when its grade wasn't.
 pub fn record_if_missed(sitting: Sitting) {

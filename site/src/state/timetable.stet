@@ -9,14 +9,11 @@ import ./progress
 pub type Choice = set(number: Int) | dream(number: Int)
 
 // This is settled when the page loads, so that passing an exam doesn't whisk it away.
-var resumed = first_unpassed()
+var resumed = left_in_progress() else first_unpassed()
 
 pub live chosen: Choice = asked_for() else @resumed
 
-pub live exam: Exam = match @chosen {
-  :set(number) => syllabus.exams[number - 1]
-  :dream(number) => dreams.dream(number)
-}
+pub live exam: Exam = exam_for(@chosen)
 
 pub live heading: Text = match @chosen {
   :set(number) => "Paper {number} of {syllabus.exams.size}"
@@ -28,6 +25,24 @@ pub live next: Choice = match @chosen {
   :set(number) if number < syllabus.exams.size => :set(number + 1)
   :dream(number) if number < dreams.last => :dream(number + 1)
   else => first_unpassed()
+}
+
+fn exam_for(choice: Choice) -> Exam {
+  match choice {
+    :set(number) => syllabus.exams[number - 1]
+    :dream(number) => dreams.dream(number)
+  }
+}
+
+// The paper that was last changed, if it's in progress.
+fn left_in_progress() -> Choice? {
+  title = try progress.last_changed_title()
+  choice: Choice = match syllabus.exams.find_where(exam => exam.paper.title == title) {
+    some(index) => :set(index + 1)
+    none => :dream(try dreams.number_of(title))
+  }
+
+  if progress.saved_paper(exam_for(choice)).is_in_progress() { choice } else { none }
 }
 
 fn first_unpassed() -> Choice {
