@@ -37,7 +37,7 @@ test "a pass after rewinding the key to the start is graded and recorded" {
   for _ in 0..10 { tab.click("Rewind") }
   play(tab, ". . 3 . . . . . 1 0")
   expect answers(tab) == ["BAR"] and verdict(tab) == top_grade
-  expect passes_on_report_card(tab) == ["2. Biology Passed in 10 ticks A+"]
+  expect passes_on_report_card(tab) == ["2. Biology Passed in 10 ticks A+ Watch my best"]
 }
 
 test "sugar that's dropped before the key's first lump begins the player's own sitting" {
@@ -45,7 +45,7 @@ test "sugar that's dropped before the key's first lump begins the player's own s
   tab.type("Tick", "2")
   play(tab, "3 . . . . . 1 0")
   expect answers(tab) == ["BAR"] and verdict(tab) == top_grade
-  expect passes_on_report_card(tab) == ["2. Biology Passed in 10 ticks A+"]
+  expect passes_on_report_card(tab) == ["2. Biology Passed in 10 ticks A+ Watch my best"]
 }
 
 test "dragging the timeline or running the clock from the start only replays the key" {
@@ -166,7 +166,7 @@ test "the key's moves are graded and recorded if they're all made by hand" {
   tab.type("Tick", "0")
   play(tab, ". . . 0 . 1 . 2")
   expect verdict(tab) == top_grade
-  expect passes_on_report_card(tab) == ["1. Spelling Passed in 8 ticks A+"]
+  expect passes_on_report_card(tab) == ["1. Spelling Passed in 8 ticks A+ Watch my best"]
 }
 
 test "another word on top of the key's sugar is partly copied, until it's all done by hand" {
@@ -184,7 +184,7 @@ test "another word on top of the key's sugar is partly copied, until it's all do
   tab.type("Tick", "0")
   play(tab, ". . . . 0 . . . . 2 . . . . . . . . 1 4")
   expect answers(tab) == ["MAKE"] and verdict(tab) == "B. Adequate. The ants did most of the work."
-  expect passes_on_report_card(tab) == ["3. Geography Passed in 20 ticks B"]
+  expect passes_on_report_card(tab) == ["3. Geography Passed in 20 ticks B Watch my best"]
 }
 
 const spelling = syllabus.exams[0]

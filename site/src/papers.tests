@@ -1,18 +1,14 @@
 // What the browser keeps of the player's papers. In Spelling the ants are T, N and A, and in
 // Biology they're B, A, T and R.
-import test_tabs { BrowserTab, css, open_blank_tab, open_tab, wait }
-import ./player { choose_exam, lumps, notice, play, position, start_key, subject, title, watch_key }
+import test_tabs { css, open_blank_tab, wait }
+import ./player {
+  choose_exam, lumps, notice, open_slowly, play, position, start_key, subject, title, watch_key,
+}
 
 with test_tabs
 
 const spelling_key = "crawling-exam-paper/Spelling"
 const cannot_save = "This browser can't save your paper, so a reload will lose it."
-
-fn open_slowly(address: Str) -> BrowserTab {
-  tab = open_tab(address)
-  tab.set_frame_rate(2)
-  tab
-}
 
 test "a paper keeps its tick and its rewound moves, through a reload and another exam" {
   tab = open_slowly("/?exam=4")
@@ -27,6 +23,8 @@ test "a paper keeps its tick and its rewound moves, through a reload and another
   expect position(tab) == "0 ___" and lumps(tab) == []
   tab.back()
   expect title(tab) == "Arithmetic" and position(tab) == "7 _EN ___"
+  tab.click("Exams")
+  expect tab.texts(css("dialog li", showing: "In progress")) == ["4. Arithmetic 6 ants In progress"]
   tab.visit("/")
   expect title(tab) == "Arithmetic" and position(tab) == "7 _EN ___"
 }
@@ -77,9 +75,9 @@ test "nothing of the key's is saved, and a reload or another exam gives my paper
   }
 
   expect position(tab) == "8 A_T" and tab.count(css(".set-aside")) == 0
-  expect not subject(tab, 1).contains("Passed")
+  expect subject(tab, 1) == "1. Spelling 3 ants In progress"
   play(tab, ". . . . . 1")
-  expect subject(tab, 1) == "1. Spelling Passed in 14 ticks B"
+  expect subject(tab, 1) == "1. Spelling Passed in 14 ticks B Watch my best"
   tab.visit("/")
   expect title(tab) == "Biology"
 }
@@ -199,5 +197,6 @@ test "a saved pass that the report card missed is entered when its exam is opene
   tab.click("Sit it again")
   tab.store(:local, "crawling-exam-report", each(`{"best":{}}`, `{"best":{"Spelling":14}}`))
   tab.reload()
-  expect position(tab) == "0 ___" and subject(tab, 1) == "1. Spelling Passed in 8 ticks A+"
+  expect position(tab) == "0 ___"
+    and subject(tab, 1) == "1. Spelling Passed in 8 ticks A+ Watch my best"
 }

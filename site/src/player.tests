@@ -75,3 +75,17 @@ pub fn subject(tab: BrowserTab, number: Int) -> Text {
   tab.click("Close")
   row
 }
+
+pub fn open_slowly(address: Str) -> BrowserTab {
+  tab = test_tabs.open_tab(address)
+  tab.set_frame_rate(2)
+  tab
+}
+
+// There has to be just one best pass on the report card.
+pub fn watch_best(tab: BrowserTab) {
+  tab.click("Exams")
+  tab.click("Watch my best")
+  expect tab.value("Tick") == "1"
+  expect test_tabs.becomes_true(60s, () => tab.count(css(".verdict")) == 1)
+}

@@ -29,6 +29,17 @@ pub fn Papers.watch_key(edit self) {
   self = Papers { on_desk: Sitting.of_key(@on_desk.exam), set_aside: @mine() }
 }
 
+pub fn Papers.watch_best(edit self, take best: Sitting) {
+  require best.exam == @on_desk.exam
+  claim @set_aside == (old self).mine()
+  claim @on_desk.moves == old best.moves
+    and @on_desk.tick == 0
+    and @on_desk.is_copied == old best.is_copied
+
+  best.rewind_to(0)
+  self = Papers { on_desk: best, set_aside: @mine() }
+}
+
 pub fn Papers.take_back(edit self) {
   claim @on_desk == (old self).mine() and @set_aside is none
 

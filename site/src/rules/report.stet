@@ -42,6 +42,39 @@ pub fn Report.has_missed(self, sitting: Sitting) -> Bool {
     and not (@best.get(sitting.exam.paper.title) is some(kept) and kept <= sitting.moves.size)
 }
 
+// Whether a saved sitting is a pass of the player's own, in just the ticks that are on the report.
+pub fn Report.is_best(self, kept: Sitting) -> Bool {
+  claim result
+    == (kept.earned() is not none
+      and @best.get(kept.exam.paper.title) is some(ticks)
+      and ticks == kept.moves.size)
+
+  // So it can always be watched to that pass.
+  claim if result {
+    not kept.is_copied and kept.exam.paper.is_solved_by(kept.moves)
+  }
+
+  kept.earned() is not none
+    and @best.get(kept.exam.paper.title) is some(ticks)
+    and ticks == kept.tick
+}
+
+// Whether a pass that's just been recorded should take the place of the moves that are kept.
+pub fn Report.takes_moves(self, sitting: Sitting, kept: Sitting?) -> Bool {
+  claim if result { @is_best(sitting) }
+
+  // Only a quicker pass replaces one, and a grade that has no moves gets them when it's matched.
+  claim if kept is some(earlier) and earlier.earned() is not none {
+    result == (@is_best(sitting) and sitting.moves.size < earlier.moves.size)
+  } else {
+    result == @is_best(sitting)
+  }
+
+  is_matched =
+    kept is some(earlier) and earlier.earned() is not none and earlier.tick <= sitting.tick
+  @is_best(sitting) and not is_matched
+}
+
 // All that can happen to the sitting on the desk.
 type Event = play(Move) | replay | go_to(Int) | fresh_page(Exam) | answer_key(Exam)
 

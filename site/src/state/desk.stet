@@ -6,12 +6,13 @@ import ../rules/papers { Papers }
 import ../rules/sitting { Sitting }
 import ./progress
 import ./sound { Cue }
-import ./timetable
+import ./timetable { Choice }
 import ./wording
 
 const running_tick = 600ms
 
 pub var papers = Papers(progress.saved_paper(timetable.exam))
+var handed_out: Choice? = none
 pub var is_running = false
 var pointed_at: Int? = none
 
@@ -45,7 +46,11 @@ pub live studied: Int? = match @pointed_at {
 task hand_out {
   restart on timetable.chosen
 
-  open_paper()
+  follow_address()
+}
+
+fn follow_address() {
+  if @handed_out != timetable.chosen { open_paper() }
 }
 
 // Coming back from another site, the browser may show the page just as it was, without loading it.
@@ -55,6 +60,7 @@ task welcome_back {
 
 fn open_paper() {
   clear_desk()
+  @handed_out = timetable.chosen
   @papers = Papers(progress.saved_paper(timetable.exam))
   progress.record_if_missed(@sitting)
 }
@@ -198,5 +204,14 @@ pub fn ask_for_hint() {
 pub fn play_answer_key() {
   clear_desk()
   @papers.watch_key()
+  @is_running = true
+}
+
+pub fn play_best(choice: Choice) {
+  timetable.open(choice)
+  follow_address()
+  best = progress.best_pass(@sitting.exam) else return
+  clear_desk()
+  @papers.watch_best(best)
   @is_running = true
 }

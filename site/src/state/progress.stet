@@ -1,4 +1,4 @@
-// The player's papers and report card, which are kept in the browser.
+// The player's papers, best passes and report card, which are kept in the browser.
 import storage
 import ../exams/dreams
 import ../exams/syllabus
@@ -11,8 +11,9 @@ import ../rules/sitting { Sitting }
 import ../rules/transcript
 import ./locker
 
-// An exam's title follows this.
+// An exam's title follows each of these.
 const paper_key = "crawling-exam-paper/"
+const best_key = "crawling-exam-best/"
 
 const last_changed_key = "crawling-exam-last-changed"
 
@@ -32,15 +33,38 @@ fn first_unpassed_dream() -> Int {
   number
 }
 
-pub fn best_ticks(exam: Exam) -> Int? { Int(try @saved.value.best.get(exam.paper.title)) }
+fn best_ticks(exam: Exam) -> Int? { Int(try @saved.value.best.get(exam.paper.title)) }
 
-pub fn best_grade(exam: Exam) -> Grade? { grade(exam, try best_ticks(exam)) }
+// What the report card says about an exam.
+pub data Standing { ticks: Int?, grade: Grade?, has_best: Bool, is_in_progress: Bool }
+
+pub fn standing(exam: Exam) -> Standing {
+  ticks = best_ticks(exam)
+  Standing {
+    ticks,
+    grade: ticks.map(it => grade(exam, it)),
+    has_best: best_pass(exam) is not none,
+    is_in_progress: saved_paper(exam).is_in_progress(),
+  }
+}
+
+fn restore(key: Str, exam: Exam) -> Sitting? {
+  transcript.restore(exam, try locker.get(key + exam.paper.title))
+}
 
 // The paper as it was left, or else a fresh one.
 pub fn saved_paper(exam: Exam) -> Sitting {
   claim result.exam == exam and not result.is_copied
 
-  transcript.restore(exam, locker.get(paper_key + exam.paper.title) else "") else Sitting(exam)
+  restore(paper_key, exam) else Sitting(exam)
+}
+
+// The moves that earned the exam's grade, if they're kept.
+pub fn best_pass(exam: Exam) -> Sitting? {
+  claim if result is some(best) { best.exam == exam and @saved.value.is_best(best) }
+
+  best = try restore(best_key, exam)
+  if @saved.value.is_best(best) { best } else { none }
 }
 
 pub fn keep_paper(papers: Papers) {
@@ -51,9 +75,20 @@ pub fn keep_paper(papers: Papers) {
 
 pub fn last_changed_title() -> Text? { locker.get(last_changed_key) }
 
-// A paper may have been saved when its grade wasn't.
-pub fn record_if_missed(sitting: Sitting) {
-  if @saved.value.has_missed(sitting) { @saved.change(it => it.record(sitting.at_end())) }
+// A pass may have been saved when its grade wasn't.
+pub fn record_if_missed(paper: Sitting) {
+  for sitting in [restore(best_key, paper.exam) else paper, paper] {
+    if @saved.value.has_missed(sitting) { record(sitting.at_end()) }
+  }
+}
+
+fn record(sitting: Sitting) {
+  claim Report.record(_, sitting) called
+
+  @saved.change(it => it.record(sitting))
+  if @saved.value.takes_moves(sitting, restore(best_key, sitting.exam)) {
+    locker.set(best_key + sitting.exam.paper.title, transcript.write(sitting))
+  }
 }
 
 // Makes the player's own move, and saves the pass if that earns one. Returns none if it's refused.
@@ -73,7 +108,6 @@ pub fn play_and_record(take papers: Papers, move: Move) -> Papers? {
   }
 
   if not papers.play(move) { return none }
-  sitting = papers.on_desk
-  if sitting.earned() is not none { @saved.change(it => it.record(sitting)) }
+  if papers.on_desk.earned() is not none { record(papers.on_desk) }
   papers
 }

@@ -9,6 +9,8 @@ live status: Text = match desk.hint {
   some(hint) => wording.whisper(hint, desk.paper)
   none if desk.sitting.is_copied and not desk.warns_of_no_grade =>
     wording.about_the_key(desk.sitting)
+  none if desk.papers.set_aside is not none and not desk.sitting.is_copied =>
+    "This is your best pass. You can rewind, and carry on differently."
   none => ""
 }
 

@@ -67,7 +67,7 @@ test "the clock replays the player's own pass, and stops there with its grade" {
   expect tab.value("Tick") == "8" and answers(tab) == ["ANT"] and tab.is_disabled("Run the clock")
   expect tab.is_visible("A+. Flawless. I shall be checking your sleeves.")
   tab.click("Exams")
-  expect tab.texts(css(".subjects li"))[0] == "1. Spelling Passed in 8 ticks A+"
+  expect tab.texts(css(".subjects li"))[0] == "1. Spelling Passed in 8 ticks A+ Watch my best"
 }
 
 test "waiting a tick in place of rewound sugar leaves the clock none to replay" {

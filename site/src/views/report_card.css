@@ -7,7 +7,7 @@
   list-style: none;
 }
 
-li { display: grid; margin: 0 }
+li { display: grid; grid-template-rows: 1fr; margin: 0 }
 
 button {
   display: flex;
@@ -26,8 +26,23 @@ button {
 button:hover { border-color: var(--ink) }
 button[aria-current=true] { border-color: var(--ink); background: #fff3c2 }
 
+button:has(+ .watch) { border-end-start-radius: 0; border-end-end-radius: 0 }
+
+button.watch {
+  justify-content: start;
+  gap: 0.3rem;
+  margin-top: -1px;
+  padding-block: 0.45rem;
+  border-start-start-radius: 0;
+  border-start-end-radius: 0;
+  font-size: 0.9rem;
+}
+
+button.watch:hover { z-index: 1 }
+
 b, small { display: block }
 small { color: var(--faint-ink) }
+.in-progress { color: #8a5200; font-style: italic; font-weight: bold }
 .grade { color: var(--red-pen); font-size: 1.5rem; font-weight: bold; rotate: -8deg }
 
 button.recurring { background: var(--ink); color: var(--paper) }

@@ -1,11 +1,21 @@
 // The list of exams, with the best grade for each.
+import icons { Icon }
+import page
+import storage
 import ../exams/syllabus
-import ../rules/exam { Exam }
-import ../state/progress
+import ../state/desk
+import ../state/progress { Standing }
 import ../state/timetable { Choice }
 import ./handout { Handout }
 
 pub view ReportCard(on.close) {
+  var standings = syllabus.exams.map(exam => progress.standing(exam))
+  live other_tabs = storage.watch("crawling-exam-", on.outside_change: read_again())
+
+  fn read_again() {
+    @standings = syllabus.exams.map(exam => progress.standing(exam))
+  }
+
   fn choose(choice: Choice) {
     timetable.open(choice)
     on.close()
@@ -17,15 +27,13 @@ pub view ReportCard(on.close) {
     </p>
     <ol class="subjects">
       for i, exam in syllabus.exams key i {
-        <li>
-          <button
-            class="plain"
-            aria-current={timetable.chosen == :set(i + 1)}
-            on.click={choose(:set(i + 1))}
-          >
-            <Subject exam={exam} number={i + 1}/>
-          </button>
-        </li>
+        <Subject
+          choice={:set(i + 1)}
+          name="{i + 1}. {exam.paper.title}"
+          until_passed="{exam.paper.start.ants.size} ants"
+          standing={@standings[i]}
+          on.close={on.close()}
+        />
       }
     </ol>
     <button class="plain recurring" on.click={choose(:dream(progress.next_dream))}>
@@ -37,15 +45,38 @@ pub view ReportCard(on.close) {
   </Handout>
 }
 
-view Subject(exam: Exam, number: Int) {
-  <span>
-    <b>"{number}. {exam.paper.title}"</b>
-    <small>
-      match progress.best_ticks(exam) {
-        some(ticks) => "Passed in {ticks} ticks"
-        none => "{exam.paper.start.ants.size} ants"
+view Subject(choice: Choice, name: Str, until_passed: Str, standing: Standing, on.close) {
+  var id = page.uuid()
+
+  <li>
+    <button
+      class="plain"
+      aria-current={timetable.chosen == choice}
+      on.click={
+        timetable.open(choice)
+        on.close()
       }
-    </small>
-  </span>
-  if progress.best_grade(exam) is some(best) { <span class="grade">{best.letter}</span> }
+    >
+      <span>
+        <b id="subject-{@id}">{name}</b>
+        <small>
+          if standing.ticks is some(ticks) { "Passed in {ticks} ticks" } else { {until_passed} }
+        </small>
+        if standing.is_in_progress { <small class="in-progress">"In progress"</small> }
+      </span>
+      if standing.grade is some(best) { <span class="grade">{best.letter}</span> }
+    </button>
+    if standing.has_best {
+      <button
+        class="plain watch"
+        aria-describedby="subject-{@id}"
+        on.click={
+          desk.play_best(choice)
+          on.close()
+        }
+      >
+        <Icon name={icons.play}/>"Watch my best"
+      </button>
+    }
+  </li>
 }

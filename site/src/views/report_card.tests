@@ -30,7 +30,7 @@ test "the report card keeps the best pass, through a reload" {
   tab = open_tab("/")
   expect first_subject(tab) == "1. Spelling 3 ants"
   play(tab, slow_pass)
-  expect first_subject(tab) == "1. Spelling Passed in 14 ticks B"
+  expect first_subject(tab) == "1. Spelling Passed in 14 ticks B Watch my best"
   for moves in [quick_pass, slow_pass] {
     tab.click("Sit it again")
     play(tab, moves)
@@ -38,7 +38,8 @@ test "the report card keeps the best pass, through a reload" {
 
   expect title(tab) == "Spelling"
   tab.reload()
-  expect first_subject(tab) == "1. Spelling Passed in 8 ticks A+" and title(tab) == "Biology"
+  expect first_subject(tab) == "1. Spelling Passed in 8 ticks A+ Watch my best"
+    and title(tab) == "Biology"
 }
 
 test "tabs that pass at the same time keep each other's results, and the quicker of two" {
