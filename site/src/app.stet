@@ -4,6 +4,7 @@ import widgets/dialog
 import widgets/tooltips
 import ./rules/sitting { Sitting }
 import ./state/desk
+import ./state/diary
 import ./state/keys
 import ./state/progress
 import ./state/sound { BrowserSpeaker, Speaker }
@@ -26,6 +27,7 @@ claim never uses Storage.set except [
   progress.play_and_record,
   progress.record_if_missed,
   progress.keep_paper,
+  diary.note,
   sound.toggle,
 ]
 

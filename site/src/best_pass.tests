@@ -87,7 +87,8 @@ test "a grade from before moves were kept gets them when it's matched" {
   tab.visit("/?exam=1")
   tab.set_frame_rate(2)
   tab.click("Exams")
-  expect tab.texts(css("dialog li", showing: "Passed")) == ["1. Spelling Passed in 9 ticks A"]
+  expect tab.texts(css("dialog li", showing: "Passed"))
+    == ["1. Spelling Passed in 9 ticks A", "Dream 3 Passed in 34 ticks B"]
   tab.click("Close")
   play(tab, slow_pass)
   expect subject(tab, 1) == "1. Spelling Passed in 9 ticks A"

@@ -1,5 +1,6 @@
 // What a player does, for the page tests.
 import test_tabs { BrowserTab, css, role, wait }
+import ./rules/exam { Exam }
 
 pub const canvas = css("canvas")
 
@@ -88,4 +89,14 @@ pub fn watch_best(tab: BrowserTab) {
   tab.click("Watch my best")
   expect tab.value("Tick") == "1"
   expect test_tabs.becomes_true(60s, () => tab.count(css(".verdict")) == 1)
+}
+
+// This drags the timeline over each run of waits, which is quicker than clicking through them.
+pub fn play_key(tab: BrowserTab, exam: Exam) {
+  for tick, move in exam.key {
+    :sugar(ant) = move else continue
+    if tick > 0 and exam.key[tick - 1] == :wait { tab.type("Tick", "{tick}") }
+    play(tab, "{ant}")
+    expect not tab.texts(css(".mark")).has("No word fits now.")
+  }
 }

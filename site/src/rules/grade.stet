@@ -1,4 +1,5 @@
 // What a pass is worth.
+import json { Json }
 import ./exam { Exam }
 
 pub table Grade | letter: Str {
@@ -7,6 +8,8 @@ pub table Grade | letter: Str {
   a             | "A"
   top           | "A+"
 }
+
+pub Grade is Json
 
 // Matching the key earns an A+. The ticks between that and the deadline are shared out in thirds.
 pub fn grade(exam: Exam, ticks: Int) -> Grade {

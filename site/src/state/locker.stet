@@ -27,3 +27,6 @@ pub fn set(key: Str, text: Str) {
     if is_stale or Storage.set(:local, other, waiting.text) { _ = @unsaved.swap_remove(other) }
   }
 }
+
+// A key may come twice.
+pub fn keys() -> List<Text> { Storage.keys(:local) + @unsaved.keys() }

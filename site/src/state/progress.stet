@@ -1,4 +1,5 @@
 // The player's papers, best passes and report card, which are kept in the browser.
+import json { Json }
 import storage
 import ../exams/dreams
 import ../exams/syllabus
@@ -19,11 +20,11 @@ const last_changed_key = "crawling-exam-last-changed"
 
 live saved = storage.slot("crawling-exam-report", Report())
 
-pub live passed_count = syllabus.exams.count(exam => best_ticks(exam) is not none)
+pub live passed_count = syllabus.exams.count(exam => best_ticks(exam.paper.title) is not none)
 
 // The number of the first set exam that's still to be passed.
 pub live first_unpassed: Int? =
-  syllabus.exams.find_where(exam => best_ticks(exam) is none).map(index => index + 1)
+  syllabus.exams.find_where(exam => best_ticks(exam.paper.title) is none).map(index => index + 1)
 
 pub live next_dream = first_unpassed_dream()
 
@@ -33,19 +34,33 @@ fn first_unpassed_dream() -> Int {
   number
 }
 
-fn best_ticks(exam: Exam) -> Int? { Int(try @saved.value.best.get(exam.paper.title)) }
+pub fn best_ticks(title: Str) -> Int? { Int(try @saved.value.best.get(title)) }
 
 // What the report card says about an exam.
 pub data Standing { ticks: Int?, grade: Grade?, has_best: Bool, is_in_progress: Bool }
+pub Standing is Json
 
 pub fn standing(exam: Exam) -> Standing {
-  ticks = best_ticks(exam)
+  ticks = best_ticks(exam.paper.title)
   Standing {
     ticks,
     grade: ticks.map(it => grade(exam, it)),
     has_best: best_pass(exam) is not none,
     is_in_progress: saved_paper(exam).is_in_progress(),
   }
+}
+
+// The exams that have a grade or a saved paper.
+pub fn titles_on_file() -> Set<Text> {
+  Set.of(
+    @saved.value.best.keys()
+      + locker.keys().filter_map(key => Text(try key.strip_prefix(paper_key)))
+  )
+}
+
+// All that an exam's standing is worked out from, apart from the exam itself.
+pub fn on_file(title: Str) -> Text {
+  json.encode((best_ticks(title), locker.get(paper_key + title), locker.get(best_key + title)))
 }
 
 fn restore(key: Str, exam: Exam) -> Sitting? {

@@ -1,4 +1,4 @@
-.subjects {
+.subjects, .dreams {
   display: grid;
   grid-template-columns: repeat(auto-fill, minmax(clamp(8.75rem, 47%, 12rem), 1fr));
   gap: 0.5rem;

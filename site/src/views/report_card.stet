@@ -2,18 +2,33 @@
 import icons { Icon }
 import page
 import storage
+import ../exams/dreams
 import ../exams/syllabus
 import ../state/desk
+import ../state/diary
 import ../state/progress { Standing }
 import ../state/timetable { Choice }
 import ./handout { Handout }
 
 pub view ReportCard(on.close) {
   var standings = syllabus.exams.map(exam => progress.standing(exam))
+  var entries = diary.entries()
+  live listed = @entries.filter(entry => entry.is_listed())
   live other_tabs = storage.watch("crawling-exam-", on.outside_change: read_again())
 
   fn read_again() {
     @standings = syllabus.exams.map(exam => progress.standing(exam))
+    @entries = diary.entries()
+  }
+
+  // One at a time, so that the card can be read and used meanwhile.
+  task judge_dreams {
+    loop {
+      await until @entries.any(entry => not entry.is_judged)
+      at = @entries.find_where(entry => not entry.is_judged) else continue
+      @entries[at] = diary.judge(@entries[at].number)
+      await sleep(1ms)
+    }
   }
 
   fn choose(choice: Choice) {
@@ -42,10 +57,22 @@ pub view ReportCard(on.close) {
         <small>"The dream recurs, with new questions and new ants each time."</small>
       </span>
     </button>
+    if not @listed.is_empty() {
+      <ol class="dreams" aria-label="Your dreams">
+        for entry in @listed {
+          <Subject
+            choice={:dream(entry.number)}
+            name={dreams.title(entry.number)}
+            standing={entry.standing}
+            on.close={on.close()}
+          />
+        }
+      </ol>
+    }
   </Handout>
 }
 
-view Subject(choice: Choice, name: Str, until_passed: Str, standing: Standing, on.close) {
+view Subject(choice: Choice, name: Str, standing: Standing, until_passed: Str = "", on.close) {
   var id = page.uuid()
 
   <li>

@@ -1,8 +1,7 @@
 import test_tabs { BrowserTab, css, open_tab, wait }
 import ../exams/dreams
 import ../exams/syllabus
-import ../player { answers, play, time_left, title }
-import ../rules/exam { Exam }
+import ../player { answers, play, play_key, time_left, title }
 
 with test_tabs
 
@@ -14,16 +13,6 @@ fn first_subject(tab: BrowserTab) -> Text {
   subject = tab.texts(css(".subjects li"))[0]
   tab.click("Close")
   subject
-}
-
-// This drags the timeline over each run of waits, which is quicker than clicking through them.
-fn play_key(tab: BrowserTab, exam: Exam) {
-  for tick, move in exam.key {
-    :sugar(ant) = move else continue
-    if tick > 0 and exam.key[tick - 1] == :wait { tab.type("Tick", "{tick}") }
-    play(tab, "{ant}")
-    expect not tab.texts(css(".mark")).has("No word fits now.")
-  }
 }
 
 test "the report card keeps the best pass, through a reload" {
