@@ -31,9 +31,6 @@ claim never uses Storage.set except [
   sound.toggle,
 ]
 
-// A paper is emptied only after a yes.
-claim before desk.clean_sheet() { dialog.confirm returned true }
-
 // Every note goes by way of `sound.play`, which heeds the mute button.
 claim never uses Speaker except [sound.play]
 

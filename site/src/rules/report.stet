@@ -2,6 +2,7 @@
 import json { Json }
 import ./colony { Move }
 import ./exam { Exam }
+import ./papers { Papers }
 import ./sitting { Sitting }
 
 // Each passed exam's title, with the fewest ticks that it has taken. Only `record` adds to it.
@@ -75,29 +76,55 @@ pub fn Report.takes_moves(self, sitting: Sitting, kept: Sitting?) -> Bool {
   @is_best(sitting) and not is_matched
 }
 
-// All that can happen to the sitting on the desk.
-type Event = play(Move) | replay | go_to(Int) | fresh_page(Exam) | answer_key(Exam)
+// All that can happen to the papers on the desk. What's opened may be anything that was saved.
+type Event =
+  | play(Move)
+  | replay
+  | go_to(Int)
+  | start_over
+  | fresh_page(Exam)
+  | open(Exam, List<Move>, Int)
+  | answer_key
+  | best(List<Move>)
+  | back_to_my_paper
 
-// The desk records a pass only after the player's own move. This model of it, which the page
-// doesn't call, shows that's enough: however a graded page was reached, the report has that pass or
-// better.
+// The desk records a pass only after the player's own move, or as a paper is opened. This model of
+// it, which the page doesn't call, shows that's enough: however a graded page was reached, the
+// report has that pass or better.
 fn after_events(first: Exam, take report: Report, events: [Event]) -> (Sitting, Report) {
   claim if result.0.earned() is not none { result.1.has_matched(result.0) }
 
-  var sitting = Sitting(first)
+  var papers = Papers(Sitting(first))
   for event in events {
-    invariant if sitting.ends_in_pass() and not sitting.is_copied { report.has_matched(sitting) }
+    invariant if papers.on_desk.ends_in_pass() and not papers.on_desk.is_copied {
+      report.has_matched(papers.on_desk)
+    }
+
+    invariant if papers.set_aside is some(paper) and paper.ends_in_pass() {
+      report.has_matched(paper)
+    }
 
     match event {
-      :play(move) => if sitting.play(move) { report.record(sitting) }
-      :replay => _ = sitting.replay()
-      :go_to(tick) => sitting.go_to(tick)
-      :fresh_page(exam) => sitting = Sitting(exam)
-      :answer_key(exam) => sitting = Sitting.of_key(exam)
+      :play(move) => if papers.play(move) { report.record(papers.on_desk) }
+      :replay => _ = papers.replay()
+      :go_to(tick) => papers.go_to(tick)
+      :start_over => papers.start_over()
+      :fresh_page(exam) => papers = Papers(Sitting(exam))
+      :open(exam, moves, tick) => {
+        paper = Sitting.restored(exam, moves, tick) else Sitting(exam)
+        if report.has_missed(paper) { report.record(paper.at_end()) }
+        papers = Papers(paper)
+      }
+      :answer_key => papers.watch_key()
+      :best(moves) => {
+        best = Sitting.restored(papers.on_desk.exam, moves, moves.size) else continue
+        if report.is_best(best) { papers.watch_best(best) }
+      }
+      :back_to_my_paper => papers.take_back()
     }
   }
 
-  (sitting, report)
+  (papers.on_desk, report)
 }
 
 // Whether the report has a pass that's as quick as the sitting's whole timeline.

@@ -16,10 +16,20 @@ test "only the quickest pass is kept, whichever came first" {
 }
 
 test "a page that's unfinished, collected or copied isn't recorded" {
-  key: List<Event> = [:answer_key(samples.exam())]
+  key: List<Event> = [:answer_key]
   expect best_after(plays(". 0 . . . 2")) is none
   expect best_after(plays(". 0 . . . 2") + [:go_to(15)] + plays(".")) is none
   expect best_after(key + [:go_to(8), :replay, :replay]) is none
   expect best_after(key + [:go_to(9)] + plays("1")) is none
   expect best_after(key + [:go_to(1)] + plays("0 . . . 2 . . . 1")) == 10
+}
+
+test "opening a paper records the pass that it ends in, even if that's rewound" {
+  expect best_after([:open(samples.exam(), samples.moves(slow_pass), 3)]) == 14
+  expect best_after([:open(samples.exam(), samples.moves(". 0 . . . 2"), 3)]) is none
+}
+
+test "carrying on from the best pass can better it" {
+  watching: List<Event> = [:best(samples.moves(slow_pass)), :go_to(9)]
+  expect best_after(plays(slow_pass) + [:start_over] + plays("3") + watching + plays("1")) == 10
 }

@@ -284,6 +284,23 @@ pub proof fn page_follows_from_moves(sitting: Sitting, tick: Int) {
   if tick > 0 { page_follows_from_moves(sitting, tick - 1) }
 }
 
+pub proof fn restoring_loses_nothing(paper: Sitting) {
+  require not paper.is_copied
+  claim Sitting.restored(paper.exam, paper.moves, paper.tick) == paper
+
+  prove every at in 0..=paper.moves.size {
+    paper.colonies[at] == paper.exam.paper.start.after_all(paper.moves[..at])
+  } by {
+    page_follows_from_moves(paper, at)
+  }
+
+  if Sitting.restored(paper.exam, paper.moves, paper.tick) is some(back) {
+    prove every at in 0..=back.moves.size { back.colonies[at] == paper.colonies[at] } by {
+      page_follows_from_moves(back, at)
+    }
+  }
+}
+
 pub proof fn a_pass_needs_sugar(sitting: Sitting, tick: Int) {
   require 0 <= tick <= sitting.moves.size
   claim if all_hold_words(sitting.exam.paper.lines, sitting.colonies[tick]) {

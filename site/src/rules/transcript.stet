@@ -2,7 +2,7 @@
 import json { Json }
 import ./colony { Move }
 import ./exam { Exam }
-import ./sitting { Sitting, page_follows_from_moves }
+import ./sitting { Sitting, restoring_loses_nothing }
 
 data Transcript { moves: List<Move>, tick: Int }
 Transcript is Json { is_saved = true }
@@ -28,15 +28,5 @@ pub proof fn a_paper_comes_back_exactly(paper: Sitting) {
   require not paper.is_copied
   claim restore(paper.exam, write(paper)) == paper
 
-  prove every at in 0..=paper.moves.size {
-    paper.colonies[at] == paper.exam.paper.start.after_all(paper.moves[..at])
-  } by {
-    page_follows_from_moves(paper, at)
-  }
-
-  if restore(paper.exam, write(paper)) is some(back) {
-    prove every at in 0..=back.moves.size { back.colonies[at] == paper.colonies[at] } by {
-      page_follows_from_moves(back, at)
-    }
-  }
+  restoring_loses_nothing(paper)
 }
