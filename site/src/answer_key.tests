@@ -6,6 +6,8 @@ import ./player { answers, notice, play, time_left }
 import ./rules/colony { Colony, Move }
 import ./rules/line { all_hold_words }
 import ./rules/samples
+import ./rules/sitting { Sitting }
+import ./rules/transcript
 
 with test_tabs
 
@@ -196,7 +198,7 @@ data Model {
   timeline: List<Entry> = [],
   tick: Int = 0,
   is_key_up: Bool = false,
-  best: Int? = none,
+  best: List<Move>? = none,
   // The player's own timeline and tick, while something else is on the desk.
   set_aside: (List<Entry>, Int)? = none,
 }
@@ -232,7 +234,10 @@ fn Model.play_by_hand(edit self, move: Move) {
   }
 
   @tick += 1
-  if @has_passed() and not @has_key_sugar() { @best = min(@tick, @best else @tick) }
+  is_quickest = @best is none or @tick < (@best else []).size
+  if @has_passed() and not @has_key_sugar() and is_quickest {
+    @best = @page().map(entry => entry.move)
+  }
 }
 
 fn Model.drag_to(edit self, tick: Int) {
@@ -282,6 +287,10 @@ type Step =
   | start_over
   | finish(Bool)
   | back_to_my_paper
+  | start_best
+  | reload
+  | leave_and_return
+  | clean_sheet
 
 // Each round goes to some tick, does a few things there, and then tries to pass.
 fn drawn_steps(seed: u64) -> List<Step> {
@@ -314,6 +323,24 @@ fn take_step(tab: BrowserTab, edit model: Model, step: Step) {
     :back_to_my_paper => {
       if model.set_aside is not none { tab.click("Back to my paper") }
       model = model.my_paper()
+    }
+    :reload => {
+      tab.reload()
+      model = model.my_paper()
+    }
+    :leave_and_return => {
+      player.choose_exam(tab, 2)
+      tab.back()
+      model = model.my_paper()
+    }
+    :start_best => {
+      moves = copy model.best else return
+      for label in ["Exams", "Watch my best", "Stop the clock"] { tab.click(label) }
+      model.watch(moves, false)
+    }
+    :clean_sheet => if model.set_aside is none {
+      for label in ["Clean sheet", "Empty it"] { tab.click(label) }
+      model = Model { best: model.best }
     }
     _ if model.is_over() => {}
     :start_key => {
@@ -348,7 +375,7 @@ fn expect_page_matches(tab: BrowserTab, model: Model) {
   expect tab.count(css(".lump")) == model.timeline.count(entry => entry.move != :wait)
   expect tab.is_visible("Next exam") == (model.has_passed() and not model.has_key_sugar())
   expect tab.stored(:local, "crawling-exam-report")
-    == model.best.map(ticks => `{"best":{"Spelling":` + "{ticks}" + "}}")
+    == model.best.map(moves => `{"best":{"Spelling":` + "{moves.size}" + "}}")
 
   is_set_aside = model.set_aside is not none
   expect tab.is_visible("Back to my paper") == is_set_aside
@@ -378,6 +405,38 @@ test "whatever was watched, a pass counts exactly when the player dropped every 
   for step in drawn_steps(u64(seed)) {
     take_step(tab, edit model, step)
     expect_page_matches(tab, model)
+  }
+}
+
+// What the browser has is read without a reload, which would take the key or the best off the desk.
+fn expect_saved_matches(tab: BrowserTab, model: Model) {
+  (paper, mine) = (saved(tab, "paper") else Sitting(spelling), model.my_paper())
+  expect paper.moves == mine.timeline.map(entry => entry.move) and paper.tick == mine.tick
+  expect mine.timeline.all(entry => entry.move == :wait or not entry.is_keys)
+  expect saved(tab, "best")?.moves == model.best
+}
+
+fn saved(tab: BrowserTab, kind: Str) -> Sitting? {
+  transcript.restore(spelling, try tab.stored(:local, "crawling-exam-{kind}/Spelling"))
+}
+
+// Each round puts some page on the desk, goes to some tick, does a few things there, and may leave.
+test "whatever is watched or reloaded, the browser has just my own paper and my best pass" {
+  var dice = random.new(each(0..8)), model = Model {}
+  tab = player.open_slowly("/?exam=1")
+  var steps: List<Step> = [:drag(3), :sugar(0), :drag(7), :sugar(2), :drag(11), :sugar(1)]
+  pages: List<Step> = [:start_key, :start_best, :start_best, :start_over, :clean_sheet]
+  ways_out: List<Step> = [:reload, :leave_and_return, :back_to_my_paper, :start_over, :run_a_tick]
+  for _ in 0..4 {
+    moves: List<Step> = [:wait, :sugar(dice.below(3)), :run_a_tick, :finish(dice.chance(0.5))]
+    steps += dice.sample(pages, 1) + [:drag(dice.below(11))] + dice.sample(moves, dice.below(3))
+    steps += dice.sample(ways_out, 1)
+  }
+
+  for step in steps {
+    take_step(tab, edit model, step)
+    expect_page_matches(tab, model)
+    expect_saved_matches(tab, model)
   }
 }
 
