@@ -31,3 +31,11 @@ test "the sound stays off after a reload" {
   tab.reload()
   expect tab.is_visible("Turn the sound on")
 }
+
+test "How to play explains the buttons that keep and empty a paper" {
+  tab = open_tab("/")
+  tab.click("How to play")
+  for button in ["Clean sheet", "Watch my best", "Back to my paper"] {
+    expect tab.has_text(css("dialog"), button)
+  }
+}

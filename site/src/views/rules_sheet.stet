@@ -29,6 +29,14 @@ pub view RulesSheet(on.close) {
         <b>"It's only a dream. "</b>
         "Rewind as often as you like. Point at an ant, or rest a finger on it, to see where it will go in the next twelve ticks."
       </li>
+      <li>
+        <b>"Your papers are kept. "</b>
+        "This browser saves each one as you go, and Clean sheet empties it. Exams shows which are in progress, lists your dreams, and has Watch my best for the moves that earned a grade."
+      </li>
+      <li>
+        <b>"Watching sets your paper aside. "</b>
+        "Back to my paper returns to it from the key or your best. A move of your own there makes that page your paper instead, unless it's on top of the key's sugar."
+      </li>
     </ol>
     <div class="keys">
       <h3>"Keys"</h3>
