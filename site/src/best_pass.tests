@@ -133,3 +133,16 @@ test "if the browser can't save, my best can still be watched" {
   watch_best(tab)
   expect position(tab) == "10 BAR"
 }
+
+test "a row with a grade, a paper in progress and a best pass fits a phone" {
+  tab = open_slowly("/?exam=2")
+  play(tab, bar)
+  tab.click("Sit it again")
+  play(tab, "0")
+  expect subject(tab, 2) == "2. Biology Passed in 10 ticks In progress A+ Watch my best"
+  tab.resize(each(320, 390), 664)
+  tab.click("Exams")
+  expect not tab.overflows_horizontally(css("html, dialog, dialog li, dialog button"))
+  tab.click("Watch my best")
+  expect warns_of_replacing(tab) and not tab.overflows_horizontally(css("html"))
+}

@@ -288,6 +288,7 @@ pub proof fn restoring_loses_nothing(paper: Sitting) {
   require not paper.is_copied
   claim Sitting.restored(paper.exam, paper.moves, paper.tick) == paper
 
+  // Each tick of the paper is what its moves make of the start.
   prove every at in 0..=paper.moves.size {
     paper.colonies[at] == paper.exam.paper.start.after_all(paper.moves[..at])
   } by {
@@ -295,6 +296,7 @@ pub proof fn restoring_loses_nothing(paper: Sitting) {
   }
 
   if Sitting.restored(paper.exam, paper.moves, paper.tick) is some(back) {
+    // So is each tick of what comes back, which has the same moves.
     prove every at in 0..=back.moves.size { back.colonies[at] == paper.colonies[at] } by {
       page_follows_from_moves(back, at)
     }

@@ -9,7 +9,7 @@ import ./desk
 import ./locker
 import ./progress { Standing }
 
-// A dream's title follows this.
+// A dream's title follows this. If dreams or grading ever change, so must this key.
 const note_key = "crawling-exam-standing/"
 
 // A note only counts while what's saved for its dream still has this checksum.
