@@ -110,6 +110,12 @@ When there's trouble:
 - "No word fits now" is only about words. It ignores the time that's left, the order of the ants and
   the other lines, so most lost pages don't get it.
 - The word list was written for this game, and lacks some real words, such as SOT and TAM.
+- A dream's grade from before papers were kept needs the dream to be made again. The report card
+  lists it at once with its ticks, and fills in the letter. That took six seconds for 200 dreams, and
+  is only done once.
+- On a phone that's scrolled down, the strip with Back to my paper can lie over the top of the canvas.
+- The browser gives a site about 5 MB, which is room for a few thousand dreams. If it's killed, it
+  may lose the last minute of saves.
 
 ## What's proved
 
@@ -133,6 +139,23 @@ say nothing about a call that panics or runs out of memory.
 - Replaying removes and changes no lump on the timeline, and running the clock never makes a move of
   yours. That it replays, a tick at a time, is only tested.
 
+**Your paper**
+
+- What's written for a paper reads back as just that paper: every position, direction and lump at
+  every tick, and the tick that it was left at. That it's saved at each change, and that the browser
+  keeps it, is only tested.
+- Saved moves are taken back exactly when the rules allow them all, and the saved tick is on their
+  timeline.
+- A timeline that's still the key's is never your paper, and can't be written down as a paper or a
+  best pass.
+- Watching the key or your best sets your paper aside unchanged. Rewinding, replaying and moves on
+  top of the key's sugar leave it so, and any other move makes what's on the desk your paper. Which
+  control does which is only tested.
+- Going back to the start keeps your paper's moves. It hands you that paper from the key, and only
+  rewinds your best.
+- A paper counts as in progress exactly when its timeline has a lump and doesn't end in a pass.
+  Before a move replaces one that's set aside, the rules call for a warning. Showing it is only tested.
+
 **Passing**
 
 - A line's boxes run to the right from its start, and a square counts as a box exactly when it's
@@ -155,13 +178,17 @@ say nothing about a call that panics or runs out of memory.
   sooner never earns a lower one.
 - The report card takes a sitting only if it has earned a grade, and keeps the fewer of its ticks
   and the best so far. No other exam's result changes.
+- A best pass is only given out if it's your own solution, and takes just the ticks on the report
+  card. The rule for keeping moves takes them exactly when they match the card, and beat any pass
+  that's kept. That they're then saved, and which rows offer Watch my best, is only tested.
 - Every move that's made by hand goes through one function, which makes just that move whenever it's
   allowed, and enters any pass that it earns on a report card. That this is the saved card, with the
-  earlier results on it, is only tested. Only that function and the mute button save anything. This
-  rests on Stet's experimental model of a page.
-- Rewinding and replaying never turn up a graded pass that the report card has missed. That's proved
-  of a short model of the desk, which calls the real rules. That the desk does as the model does,
-  and that the browser keeps what's saved, is only tested.
+  earlier results on it, is only tested. Only that function, the mute button and three others save
+  anything: one each for a paper, a missed pass and a dream's row on the card. This rests on Stet's
+  experimental model of a page.
+- Rewinding, replaying, opening a paper and watching your best never turn up a graded pass that the
+  report card has missed. That's proved of a short model of the desk, which calls the real rules.
+  That the desk does as the model does, and that the browser keeps what's saved, is only tested.
 - Each frame writes a grade exactly when the page has passed: the one that was earned, or "?!" if the
   key's sugar is on it. It draws the stamp exactly when the page has been collected. That they come out
   on the canvas is only tested.
@@ -198,7 +225,12 @@ It's proved that nothing gets past these checks, but not that anything passes th
   Both are tested for the first 60. The four that fall back on History are tested too, and so is that
   a dream says its questions have changed only when they have.
 - That each set exam keeps the title that its grade is saved under.
-- That tabs which are open at once keep each other's results.
+- That tabs which are open at once keep each other's results, papers and best passes.
+- What's saved, and when. Random moves, reloads, clean sheets and watching are compared with the same
+  model. Damaged saves, full storage, that Clean sheet asks first and
+  which exam an address opens have tests of their own.
+- The dreams on the report card. Each row comes from a saved note, which is made again if the dream's
+  grade, paper or best pass has changed since.
 - Everything on the screen: the controls, the pointer and touch, the text, the saved grades and the
   phone layout. The tests read the canvas's pixels for the ants, the trails, the forecast, the hint,
   and the teacher's shadow, ticks, grade and stamp.
@@ -207,21 +239,26 @@ It's proved that nothing gets past these checks, but not that anything passes th
 - Which notes each move plays. The tests listen at a fake speaker, so none checks what the browser
   makes of them.
 
+Two things were only tried by hand, in the built site: coming Back from another site to a page that
+the browser had kept, and a browser that allows no storage at all.
+
 ## The code
 
 | In site/src | |
 |-|-|
-| rules/ | Trails, ants, lines, exams, rewinding, grades and hints. It has no vars or views. |
+| rules/ | Trails, ants, lines, exams, rewinding, papers, grades and hints. It has no vars or views. |
 | rules/proofs/ | The lemmas behind an ant's reach and the warning that no word fits. |
 | exams/ | The set exams, and the maker of dreams. |
 | picture/ | What's drawn on the canvas. |
-| state/ | The exam on the desk, the address, the saved grades, the keys and the sounds. |
+| state/ | The exam on the desk, the address, what's saved, the keys and the sounds. |
 | views/ | The markup, with its styles and its page tests. |
 
-It uses Stet's look, icons, dialog, tooltips and shortcuts. It leaves out three parts that might
+It uses Stet's look, icons, dialog, tooltips and shortcuts. It leaves out four parts that might
 have fitted:
 
 - extra/undo, since the timeline jumps to any tick, and rewinding is proved on the game's own history.
 - extra/data_table, since the report card is a set of buttons, with nothing to sort or filter.
 - toasts, since a hint has to stay up and follow the clock, so notices share its line. The
-  warning about the key's sugar has to stay up too.
+  warnings have to stay up too.
+- storage.records, since it loads after the page does, and a paper has to be there as it opens. Each
+  paper and best pass has its own key in the browser's storage instead.
