@@ -20,6 +20,8 @@ It's written in Stet, whose pages are experimental. It has only been tried in Ch
 - **Drag the timeline** to do the same at your own pace. While it has the focus, the arrow keys count
   as dragging it. Rewound moves last until you take a different way, by Wait a tick or by sugar.
 - **Click an ant** to drop sugar on it. Typing its letter works too, while it stands in a box.
+- **Take it back** is offered when you choose an ant that has its sugar already. It takes that one
+  lump off the timeline, and keeps the rest.
 - **Point at an ant,** or rest a finger on it, to see where it will go in the next twelve ticks.
   Giving its button in the marching order the focus does the same.
 - **Hint** carries on from where you are if it finds a way, and otherwise says how far to rewind.
@@ -49,6 +51,22 @@ Where SPEC.md is silent, these were decided here.
   shrinks to fit it. Once it has landed it covers no box, but it may cover trails and the ants on them.
 - A paper has at least one line, and no two lines share a box. Every ant starts free, on a trail
   that goes through a box.
+
+Taking a lump back:
+
+- Choosing a pinned ant, on the page or in the marching order, stops the clock and makes the offer.
+  A page that's passed or collected makes none. Typing a letter only ever drops sugar.
+- The offer goes with your next move, rewind or hint, when the clock runs, or when another message
+  takes its line. If that line is off the screen, the page scrolls to it after half a second.
+- By keyboard, choosing the ant takes the focus to that line, and Tab goes on to the button.
+- The lump's tick becomes a wait. The other lumps, rewound ones too, keep their ants and their ticks,
+  and the ants march again. You stay at your tick, with the clock stopped and no hint.
+- The page says which ant was freed, and names each ant whose lump now lands elsewhere. Ants that
+  share a letter are named with their numbers.
+- It's a move of yours, so it's saved like one, and on your best it makes that page your paper.
+- The lumps that are left may spell a pass. Nothing happens after a pass, so the timeline then ends
+  there, and you go back to it if you were later. The page says when it passes, and names any lump
+  that has left the timeline. The grade is recorded at once, even if the pass is still rewound.
 
 Your paper:
 
@@ -85,6 +103,11 @@ Once the key has been started:
 - If you wait a tick or drop sugar while none of the key's sugar is on the page, the sitting becomes
   your own. All that was rewound leaves the timeline, the notice about the key goes, and a pass is
   graded and recorded as usual. A refused move changes nothing.
+- The key's lumps can be taken back too. While any is on the page, that's a move on top of the key's
+  sugar, so your paper stays set aside. The key's other lumps are still the key's, and those that you
+  dropped by hand are still yours. If it leaves a pass that has only yours, that pass is graded.
+- Taking back a lump of yours while none of the key's is on the page makes the sitting your own. The
+  key's rewound lumps leave the timeline, and yours stay.
 - A page that passes with any of the key's sugar on it earns no grade, and leaves the report card
   alone. The teacher calls it her key if its moves are exactly the key's, and otherwise says that it
   was partly copied. One that runs out of time is collected like any other.
