@@ -40,7 +40,7 @@ pub fn Papers.watch_best(edit self, take best: Sitting) {
   self = Papers { on_desk: best, set_aside: @mine() }
 }
 
-pub fn Papers.take_back(edit self) {
+pub fn Papers.back_to_mine(edit self) {
   claim @on_desk == (old self).mine() and @set_aside is none
 
   self = Papers(@mine())
@@ -96,6 +96,6 @@ pub fn Papers.start_over(edit self) {
     @set_aside == old @set_aside and @on_desk.moves == (old self).on_desk.moves
   }
 
-  if @on_desk.is_copied { @take_back() }
+  if @on_desk.is_copied { @back_to_mine() }
   @go_to(0)
 }

@@ -32,7 +32,7 @@ test "the key, and moves on top of its sugar, leave the paper as it was" {
   expect not papers.is_at_stake()
   play_all(edit papers, ". 1")
   expect papers.mine() == before.on_desk
-  papers.take_back()
+  papers.back_to_mine()
   expect papers == before
 }
 

@@ -120,7 +120,7 @@ fn after_events(first: Exam, take report: Report, events: [Event]) -> (Sitting, 
         best = Sitting.restored(papers.on_desk.exam, moves, moves.size) else continue
         if report.is_best(best) { papers.watch_best(best) }
       }
-      :back_to_my_paper => papers.take_back()
+      :back_to_my_paper => papers.back_to_mine()
     }
   }
 

@@ -126,7 +126,7 @@ pub fn start_over() {
 
 pub fn back_to_my_paper() {
   clear_desk()
-  @papers.take_back()
+  @papers.back_to_mine()
 }
 
 // This saves even if the desk was empty already, since another tab may have written on the paper.
