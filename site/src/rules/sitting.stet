@@ -15,6 +15,8 @@ pub type Sitting {
   pub readonly tick: Int,
   // The timeline began as the answer key's, and the player hasn't yet made the sitting their own.
   pub readonly is_copied: Bool = false,
+  // The ticks of the lumps on the timeline that the key dropped. The player dropped the others.
+  pub readonly key_lumps: List<Int> = [],
 }
   claim 0 <= @tick <= @moves.size and @colonies.size == @moves.size + 1
   // The history is just what the moves make of the starting position.
@@ -23,9 +25,14 @@ pub type Sitting {
   // Nothing happens once the page has passed, or the teacher has collected it.
   claim every at, move in @moves { @exam.paper.accepts(@colonies[at], move) }
   claim every at in 0..@moves.size { at < @exam.paper.deadline }
-  // The first lump on a copied timeline is the key's, so a page with any sugar on it has that one.
-  claim every at, move in @moves {
-    if @is_copied and move != :wait and not has_sugar(@moves[..at]) { @exam.key.get(at) == move }
+  // Only a copied timeline has lumps of the key's, and each is just where the key has it.
+  claim @is_copied or @key_lumps.is_empty()
+  claim every at in @key_lumps {
+    0 <= at < @moves.size and @moves[at] != :wait and @exam.key.get(at) == @moves[at]
+  }
+  // A pass that has none of them is the player's own.
+  claim if @is_copied and all_hold_words(@exam.paper.lines, @colonies[@moves.size]) {
+    not @key_lumps.is_empty()
   }
 
 fn has_sugar(moves: [Move]) -> Bool { moves.any(move => move != :wait) }
@@ -42,6 +49,7 @@ pub fn Sitting.new(take exam: Exam) -> Sitting {
 pub fn Sitting.of_key(exam: Exam) -> Sitting {
   claim result.tick == 0 and result.moves == exam.key and result.exam == exam
   claim result.is_copied and result.ends_in_pass()
+  claim every at, move in exam.key { result.key_lumps.has(at) == (move is :sugar(_)) }
   claim never panics
 
   var sitting = Sitting(exam)
@@ -53,8 +61,8 @@ pub fn Sitting.of_key(exam: Exam) -> Sitting {
   }
 
   sitting.rewind_to(0)
-  sitting.is_copied = true
-  sitting
+  key_lumps = List.filled_by(exam.key.size, at => at).filter(at => exam.key[at] != :wait)
+  Sitting { ..sitting, is_copied: true, key_lumps }
 }
 
 // Puts back a timeline of the player's own. Returns none if the rules don't allow it.
@@ -113,9 +121,10 @@ pub fn Sitting.is_in_progress(self) -> Bool {
 
 // Sugar that has been rewound is on the timeline, but not on the page.
 pub fn Sitting.has_key_sugar(self) -> Bool {
-  claim result == (@is_copied and any at in 0..@tick { @moves[at] is :sugar(_) })
+  claim result == any at in 0..@tick { @key_lumps.has(at) }
+  claim if result { @is_copied }
 
-  @is_copied and has_sugar(@moves[..@tick])
+  @key_lumps.any(at => at < @tick)
 }
 
 // Whether the moves so far are the key's, whoever made them.
@@ -138,7 +147,6 @@ pub fn Sitting.earned(self) -> Grade? {
     page_follows_from_moves(self, at)
   }
 
-  proof a_pass_needs_sugar(self, @tick)
   if @outcome() == :passed and not @has_key_sugar() { grade(@exam, @tick) } else { none }
 }
 
@@ -163,12 +171,16 @@ pub fn Sitting.play(edit self, move: Move) -> ignorable Bool {
 
   // The player's own move is never held against them, and never clears the key's sugar either.
   claim @has_key_sugar() == (old self).has_key_sugar()
-  claim if result { @is_copied == (old self).has_key_sugar() }
+  claim if result {
+    @is_copied == (old self).has_key_sugar() and not @key_lumps.has(old @tick)
+  }
+
+  claim every at in 0..@moves.size {
+    if at != old @tick { @key_lumps.has(at) == (old @key_lumps).has(at) }
+  }
 
   // Once a sitting is the player's own, no lump of the key's is left for them to replay.
-  claim if old @is_copied and not @is_copied {
-    every at, kept in @moves { kept == :wait or (at == old @tick and kept == move) }
-  }
+  claim if old @is_copied and not @is_copied { @moves.size == @tick }
 
   // A pass gets onto the timeline only by being played, and the key's never becomes the player's.
   claim if @ends_in_pass() and @outcome() != :passed {
@@ -181,6 +193,8 @@ pub fn Sitting.play(edit self, move: Move) -> ignorable Bool {
     @is_copied = false
   }
 
+  // A rewound lump of the key's becomes the player's if they drop it again by hand.
+  @key_lumps = @key_lumps.filter(at => at != @tick)
   @advance(move)
   true
 }
@@ -203,7 +217,7 @@ pub fn Sitting.replay(edit self) -> Move? {
     }
 
   claim @ends_in_pass() == (old self).ends_in_pass()
-  claim @is_copied == old @is_copied and @exam == old @exam
+  claim @is_copied == old @is_copied and @key_lumps == old @key_lumps and @exam == old @exam
 
   proof waiting_writes_nothing(@exam.paper.lines, @colony())
   move = @moves.get(@tick) else :wait
@@ -229,6 +243,7 @@ fn Sitting.advance(edit self, move: Move) {
 fn Sitting.forget_rewound(edit self) {
   @moves.truncate(@tick)
   @colonies.truncate(@tick + 1)
+  @key_lumps = @key_lumps.filter(at => at < @tick)
 }
 
 pub fn Sitting.rewind_to(edit self, tick: Int) {
@@ -237,7 +252,7 @@ pub fn Sitting.rewind_to(edit self, tick: Int) {
   // Every ant has the position, the direction and the sugar that it had at that tick.
   claim @tick == tick and @colony() == (old @colonies)[tick]
   claim @moves == old @moves and @colonies == old @colonies and @exam == old @exam
-  claim @is_copied == old @is_copied
+  claim @is_copied == old @is_copied and @key_lumps == old @key_lumps
 
   @tick = tick
 }
@@ -257,7 +272,7 @@ pub fn Sitting.go_to(edit self, tick: Int) {
   claim @tick == min(max(tick, 0), last_tick)
 
   // Replaying doesn't change whose sitting it is, or the moves that were there to replay.
-  claim @is_copied == old @is_copied and @exam == old @exam
+  claim @is_copied == old @is_copied and @key_lumps == old @key_lumps and @exam == old @exam
   claim @moves.size == max((old @moves).size, @tick)
   claim @ends_in_pass() == (old self).ends_in_pass()
   claim every at, move in old @moves { @moves.get(at) == move }

@@ -83,3 +83,14 @@ test "however it's rewound, the page is as if only the kept moves had been playe
     expect sitting.tick == kept.size and sitting.colony() == samples.colony_after(kept.join(" "))
   }
 }
+
+test "a lump is the key's until the player drops it by hand, or goes another way" {
+  var sitting = Sitting.of_key(samples.exam())
+  sitting.go_to(5)
+  expect sitting.key_lumps == [1, 5, 9]
+  expect sitting.play(:sugar(2)) and sitting.key_lumps == [1, 9]
+  expect sitting.play(:sugar(3)) and sitting.key_lumps == [1] and sitting.has_key_sugar()
+  sitting.go_to(1)
+  expect not sitting.has_key_sugar()
+  expect sitting.play(:sugar(0)) and sitting.key_lumps == []
+}
