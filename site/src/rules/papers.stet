@@ -75,6 +75,28 @@ pub fn Papers.play(edit self, move: Move) -> Bool {
   true
 }
 
+// Returns false if the ant's lump can't be taken back.
+pub fn Papers.take_back(edit self, ant: Int) -> Bool {
+  spec before = (old self).on_desk
+  claim result == before.can_take_back(ant)
+  claim if not result { self == old self }
+
+  // Like any move, it makes what's on the desk the player's paper, unless it's on top of the key's
+  // sugar. And it never replaces work in progress without a warning.
+  claim if result {
+    @set_aside == if before.has_key_sugar() { old @set_aside } else { none }
+  }
+
+  claim if old @set_aside is some(paper) and paper.is_in_progress() and @mine() != paper {
+    (old self).is_at_stake()
+  }
+
+  is_on_key = @on_desk.has_key_sugar()
+  if not @on_desk.take_back(ant) { return false }
+  if not is_on_key { @set_aside = none }
+  true
+}
+
 pub fn Papers.replay(edit self) -> Move? {
   claim @set_aside == old @set_aside
 

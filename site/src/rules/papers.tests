@@ -45,3 +45,24 @@ test "a move before the key's first lump replaces the paper, which is at stake i
   play_all(edit papers, ".")
   expect papers == papers_after(". .")
 }
+
+test "taking a lump back from my best makes that page my paper" {
+  var papers = papers_after(". . 3")
+  papers.watch_best(papers_after(samples.top.key).on_desk)
+  papers.go_to(9)
+  expect papers.is_at_stake() and papers.take_back(0) and papers.set_aside is none
+  expect papers.mine().moves == samples.moves(". . . . . 2 . . . 1")
+}
+
+test "taking back the key's only lump leaves my paper aside, even if my own lumps then pass" {
+  var papers = Papers(Sitting(samples.crowded()))
+  play_all(edit papers, ". . 3")
+  mine = copy papers.on_desk
+  papers.watch_key()
+  papers.go_to(1)
+  play_all(edit papers, "0 . . . 2 . . . 1")
+  expect papers.on_desk.outcome() == :passed and papers.on_desk.earned() is none
+  papers.go_to(9)
+  expect not papers.is_at_stake() and papers.take_back(4) and papers.mine() == mine
+  expect papers.on_desk.at_end().earned() == :top
+}

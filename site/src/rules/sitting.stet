@@ -288,6 +288,70 @@ pub fn Sitting.go_to(edit self, tick: Int) {
   }
 }
 
+pub fn Sitting.can_take_back(self, ant: Int) -> Bool {
+  claim result == (@outcome() == :writing and any at in 0..@tick { @moves[at] == :sugar(ant) })
+
+  @outcome() == :writing and @moves[..@tick].has(:sugar(ant))
+}
+
+// Turns the tick of an ant's lump into a wait, and marches the ants again. Returns false if the
+// exam is over, or that lump isn't on the page.
+pub fn Sitting.take_back(edit self, ant: Int) -> ignorable Bool {
+  spec before = old self
+  claim result == before.can_take_back(ant)
+  claim if not result { self == before }
+  claim @exam == before.exam
+
+  // Nothing changes before the lump's tick.
+  claim every lump, move in before.moves {
+    if move == :sugar(ant) {
+      lump < @moves.size
+        and (every at in 0..lump { @moves[at] == before.moves[at] })
+        and (every at in 0..=lump { @colonies[at] == before.colonies[at] })
+    }
+  }
+
+  // At every tick, the ants are just where the remaining moves put them.
+  claim every at in 0..=@moves.size { @colonies[at] == @exam.paper.start.after_all(@moves[..at]) }
+
+  // Every other lump keeps its ant and its tick. But like any move that's made with none of the
+  // key's sugar on the page, this leaves no lump of the key's to replay.
+  claim every at, move in @moves {
+    is_gone =
+      before.moves[at] == :sugar(ant) or (before.key_lumps.has(at) and not before.has_key_sugar())
+    move == if result and is_gone { :wait } else { before.moves[at] }
+  }
+
+  // It costs no tick. Only a pass cuts the timeline short, since nothing happens after one.
+  claim @moves.size == before.moves.size or (@moves.size < before.moves.size and @ends_in_pass())
+  claim @tick == min(before.tick, @moves.size)
+
+  // No lump of the key's becomes the player's, and none of the player's becomes the key's.
+  claim every at, move in @moves {
+    @key_lumps.has(at) == (move != :wait and before.key_lumps.has(at))
+  }
+
+  claim if result {
+    @is_copied == (before.has_key_sugar() and not (@ends_in_pass() and @key_lumps.is_empty()))
+  }
+
+  if not @can_take_back(ant) { return false }
+  is_on_key = @has_key_sugar()
+  var redone = Sitting(@exam), key_lumps = List<Int>()
+  for at, move in @moves {
+    if redone.outcome() == :passed { break }
+    is_keys = @key_lumps.has(at)
+    is_kept = move != :sugar(ant) and (is_on_key or not is_keys)
+    redone.advance(if is_kept { move } else { :wait })
+    if is_kept and is_keys { key_lumps.push(at) }
+  }
+
+  is_own_pass = redone.outcome() == :passed and key_lumps.is_empty()
+  tick = min(@tick, redone.tick)
+  self = Sitting { ..redone, tick, is_copied: is_on_key and not is_own_pass, key_lumps }
+  true
+}
+
 // The same sitting, with all that's been rewound replayed.
 pub fn Sitting.at_end(self) -> Sitting { Sitting { ..self, tick: @moves.size } }
 
