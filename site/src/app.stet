@@ -20,11 +20,14 @@ const config = site.Config { base: "./" }
 
 with Speaker = BrowserSpeaker {}
 
-// Every control makes its move by way of `play_and_record`, and only these functions save anything.
+// Every control makes its move by way of a function that records a pass, and only the functions
+// that are listed after these save anything.
 claim never uses Sitting.play except [progress.play_and_record, Sitting.of_key]
+claim never uses Sitting.take_back except [progress.take_back_and_record]
 
 claim never uses Storage.set except [
   progress.play_and_record,
+  progress.take_back_and_record,
   progress.record_if_missed,
   progress.keep_paper,
   diary.note,

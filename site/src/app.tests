@@ -33,7 +33,7 @@ test "a second click on an ant, or one on bare paper, costs no time" {
   click_square(tab, 1, 3)
   expect notice(tab) == "T is pinned outside the boxes."
   click_square(tab, 1, 3)
-  expect notice(tab) == "T has its sugar already. Rewind to take it back."
+  expect notice(tab) == "T has its sugar already. Take it back"
   expect time_left(tab) == "23 ticks left"
 }
 

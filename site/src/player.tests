@@ -100,3 +100,8 @@ pub fn play_key(tab: BrowserTab, exam: Exam) {
     expect not tab.texts(css(".mark")).has("No word fits now.")
   }
 }
+
+pub fn take_back(tab: BrowserTab, ant: Int) {
+  play(tab, "{ant}")
+  tab.click("Take it back")
+}

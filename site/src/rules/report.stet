@@ -79,6 +79,7 @@ pub fn Report.takes_moves(self, sitting: Sitting, kept: Sitting?) -> Bool {
 // All that can happen to the papers on the desk. What's opened may be anything that was saved.
 type Event =
   | play(Move)
+  | take_back(Int)
   | replay
   | go_to(Int)
   | start_over
@@ -106,6 +107,7 @@ fn after_events(first: Exam, take report: Report, events: [Event]) -> (Sitting, 
 
     match event {
       :play(move) => if papers.play(move) { report.record(papers.on_desk) }
+      :take_back(ant) => if papers.take_back(ant) { report.record(papers.on_desk.at_end()) }
       :replay => _ = papers.replay()
       :go_to(tick) => papers.go_to(tick)
       :start_over => papers.start_over()

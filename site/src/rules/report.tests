@@ -33,3 +33,8 @@ test "carrying on from the best pass can better it" {
   watching: List<Event> = [:best(samples.moves(slow_pass)), :go_to(9)]
   expect best_after(plays(slow_pass) + [:start_over] + plays("3") + watching + plays("1")) == 10
 }
+
+test "a pass that's left by taking a lump back is recorded, even while it's rewound" {
+  events = plays(". 0 . 4 . 2 . . . 1") + [:go_to(each(4, 10, 12)), :take_back(4)]
+  expect after_events(samples.crowded(), Report(), events).1.best.get("Sample") == 10
+}

@@ -16,12 +16,15 @@ var handed_out: Choice? = none
 pub var is_running = false
 var pointed_at: Int? = none
 
-// A hint follows the clock, and stays up until the player next drops sugar.
+// A hint follows the clock, and stays up until the player next drops sugar or takes it back.
 var plan = List<Move>()
 var is_hint_up = false
 
 // What came of the last thing that the player tried, if that needs saying.
 pub var notice = ""
+
+// The pinned ant that the notice is about, while it offers to take that lump back.
+pub var offered: Int? = none
 
 pub live sitting = @papers.on_desk
 pub live paper = @sitting.exam.paper
@@ -88,6 +91,7 @@ pub fn point_at(ant: Int?) { @pointed_at = ant }
 fn interrupt() {
   @is_running = false
   @notice = ""
+  @offered = none
 }
 
 // Returns false if the move is refused.
@@ -149,6 +153,7 @@ task run_clock {
 
   // Only a move of the player's can take a lump off the timeline, or change whose sitting it is.
   claim never uses Sitting.play
+  claim never uses Sitting.take_back
 
   while run_a_tick() and @is_writing {
     await sleep(running_tick)
@@ -172,6 +177,7 @@ pub fn drop_sugar(ant: Int) {
   interrupt()
   if not make(:sugar(ant)) {
     @notice = why_refused(ant)
+    if @sitting.can_take_back(ant) { @offered = ant }
     return
   }
 
@@ -181,7 +187,17 @@ pub fn drop_sugar(ant: Int) {
 
 fn why_refused(ant: Int) -> Text {
   if not @is_writing { return "Pencils are down. Rewind to change anything." }
-  "{Char(@colony.ants[ant].letter)} has its sugar already. Rewind to take it back."
+  "{Char(@colony.ants[ant].letter)} has its sugar already."
+}
+
+pub fn take_back() {
+  ant = @offered else return
+  interrupt()
+  left = progress.take_back_and_record(@papers, ant) else return
+  change_papers(it => it = left)
+  if @outcome == :passed { sound.play(:passed) }
+  @is_hint_up = false
+  @notice = "{Char(@colony.ants[ant].letter)} is free again."
 }
 
 // Typing a letter pins only an ant that's in a box, so that a stray key does no harm.

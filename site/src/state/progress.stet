@@ -126,3 +126,17 @@ pub fn play_and_record(take papers: Papers, move: Move) -> Papers? {
   if papers.on_desk.earned() is not none { record(papers.on_desk) }
   papers
 }
+
+// Takes an ant's lump back, and saves the pass if the timeline then ends in one. That may be still
+// rewound, and replaying it would save nothing. Returns none if it's refused.
+pub fn take_back_and_record(take papers: Papers, ant: Int) -> Papers? {
+  claim (result is not none) == (old papers).on_desk.can_take_back(ant)
+  claim if result?.on_desk is some(left) and left.at_end().earned() is not none {
+    Report.record(_, left.at_end()) called
+  }
+
+  if not papers.take_back(ant) { return none }
+  finished = papers.on_desk.at_end()
+  if finished.earned() is not none { record(finished) }
+  papers
+}

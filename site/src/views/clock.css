@@ -25,6 +25,10 @@ button.primary { flex: 1 }
   text-align: center;
 }
 
+/* The offer is no taller than the line, so that nothing moves between the clicks of a double click. */
+[role=status].offering { display: flex; align-items: center; justify-content: center; gap: 0.7rem; padding-top: 0 }
+.offering button { height: 2.2rem; font-family: var(--font-sans); font-style: normal }
+
 .timeline { --thumb: 18px; grid-area: timeline; position: relative; height: 3.5rem }
 
 /* The thumb's center stops half its width short of each end, so the marks do too. */
@@ -69,6 +73,7 @@ input::-moz-range-thumb { width: var(--thumb); height: var(--thumb); border: 0; 
   .buttons { padding: 0 0 0.4rem }
   [role=timer] { font-size: 1rem }
   [role=status] { padding: 0; font-size: 0.95rem }
+  .offering button { height: 2.5rem }
 }
 
 @media (max-width: 22rem) {

@@ -52,7 +52,10 @@ pub view Clock() {
     </p>
   </section>
   if desk.papers.set_aside is not none { <SetAside/> }
-  <p role="status">{@status}</p>
+  <p role="status" class.offering={desk.offered is not none}>
+    {@status}
+    if desk.offered is not none { <button on.click={desk.take_back()}>"Take it back"</button> }
+  </p>
 }
 
 view RunButton() {
