@@ -15,6 +15,7 @@ test "the later lumps stay, and the exam can still earn an A+" {
   expect position(tab) == "7 _EN M__"
   take_back(tab, 3)
   expect position(tab) == "7 _EN ___" and lumps(tab) == ["E", "N"] and not tab.is_visible(offer)
+  expect notice(tab) == "M is free again. No other lump has moved."
   play(tab, ". . . . 5 3 1 0")
   expect subject(tab, 4) == "4. Arithmetic Passed in 15 ticks A+ Watch my best"
 }
@@ -26,6 +27,7 @@ test "a later lump may land on another square" {
   click_square(tab, 2, 3)
   tab.click(offer)
   expect position(tab) == "6 _N_"
+  expect notice(tab) == "T is free again. The lump of N now lands elsewhere."
 }
 
 test "rewound lumps stay too, and are saved" {
@@ -35,6 +37,7 @@ test "rewound lumps stay too, and are saved" {
   take_back(tab, 4)
   expect position(tab) == "8 _E_ ___"
   expect lumps(tab) == ["E", "T", "M", "S"] and rewound(tab) == ["T", "M", "S"]
+  expect notice(tab) == "N is free again. The lump of M now lands elsewhere."
   tab.reload()
   tab.type("Tick", "14")
   expect position(tab) == "14 TE_ S__"
@@ -116,5 +119,6 @@ test "if the lumps that are left spell a pass, it's graded and kept, wherever I 
   tab.type("Tick", "{tick}")
   take_back(tab, 2)
   expect position(tab) == shown and tab.is_visible("Next exam") == (tick >= 17)
+  expect notice(tab).ends_with("The page passes at tick 17.")
   expect subject(tab, 2) == "2. Biology Passed in 17 ticks B Watch my best"
 }

@@ -363,6 +363,29 @@ pub proof fn page_follows_from_moves(sitting: Sitting, tick: Int) {
   if tick > 0 { page_follows_from_moves(sitting, tick - 1) }
 }
 
+proof fn pinned_by_its_lump(sitting: Sitting, ant: Int, tick: Int) {
+  require 0 <= tick <= sitting.moves.size and 0 <= ant < sitting.exam.paper.start.ants.size
+  claim sitting.colonies[tick].ants.size == sitting.exam.paper.start.ants.size
+  claim sitting.colonies[tick].ants[ant].is_pinned
+    == any at in 0..tick { sitting.moves[at] == :sugar(ant) }
+
+  if tick > 0 { pinned_by_its_lump(sitting, ant, tick - 1) }
+}
+
+// A pinned ant takes no more sugar.
+pub proof fn one_lump_each(sitting: Sitting, ant: Int) {
+  claim every later, move in sitting.moves {
+    every earlier in 0..later { move != :sugar(ant) or sitting.moves[earlier] != move }
+  }
+
+  prove every later, move in sitting.moves {
+    every earlier in 0..later { move != :sugar(ant) or sitting.moves[earlier] != move }
+  } by {
+    page_follows_from_moves(sitting, later)
+    if move == :sugar(ant) { pinned_by_its_lump(sitting, ant, later) }
+  }
+}
+
 pub proof fn restoring_loses_nothing(paper: Sitting) {
   require not paper.is_copied
   claim Sitting.restored(paper.exam, paper.moves, paper.tick) == paper

@@ -187,17 +187,17 @@ pub fn drop_sugar(ant: Int) {
 
 fn why_refused(ant: Int) -> Text {
   if not @is_writing { return "Pencils are down. Rewind to change anything." }
-  "{Char(@colony.ants[ant].letter)} has its sugar already."
+  "{wording.name(ant, @paper)} has its sugar already."
 }
 
 pub fn take_back() {
   ant = @offered else return
   interrupt()
   left = progress.take_back_and_record(@papers, ant) else return
+  @notice = wording.about_taking_back(ant, @sitting, left.on_desk)
   change_papers(it => it = left)
   if @outcome == :passed { sound.play(:passed) }
   @is_hint_up = false
-  @notice = "{Char(@colony.ants[ant].letter)} is free again."
 }
 
 // Typing a letter pins only an ant that's in a box, so that a stray key does no harm.

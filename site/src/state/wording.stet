@@ -2,6 +2,7 @@
 import ../rules/ant { Ant }
 import ../rules/exam { Paper }
 import ../rules/hint { Hint }
+import ../rules/landings
 import ../rules/line { Line }
 import ../rules/sitting { Sitting }
 import ../rules/trail { Square }
@@ -33,6 +34,42 @@ pub fn whisper(given: Hint, paper: Paper) -> Text {
   }
 
   "Your neighbor whispers: “{advice}.”"
+}
+
+pub fn about_taking_back(freed: Int, before: Sitting, after: Sitting) -> Text {
+  paper = after.exam.paper
+  var sentences: List<Text> = ["{name(freed, paper)} is free again."]
+  sentences.push(match landings.moved(before, after) {
+    [] => "No other lump has moved."
+    [ant] => "The lump of {name(ant, paper)} now lands elsewhere."
+    ants => "The lumps of {names(ants, paper)} now land elsewhere."
+  })
+
+  if after.at_end().outcome() == :passed {
+    sentences.push("The page passes at tick {after.moves.size}.")
+  }
+
+  match landings.gone(before, after).filter(ant => ant != freed) {
+    [] => {}
+    [ant] => sentences.push("The lump of {name(ant, paper)} has left the timeline.")
+    ants => sentences.push("The lumps of {names(ants, paper)} have left the timeline.")
+  }
+
+  sentences.join(" ")
+}
+
+// An ant goes by its letter, and by its number too if another has the same letter.
+pub fn name(ant: Int, paper: Paper) -> Text {
+  letter = paper.start.ants[ant].letter
+  is_shared = paper.letters().count(other => other == letter) > 1
+  if is_shared { "{Char(letter)} (ant {ant + 1})" } else { "{Char(letter)}" }
+}
+
+fn names(ants: [Int], paper: Paper) -> Text {
+  require ants.size >= 2
+
+  all = ants.map(ant => name(ant, paper))
+  "{all[..all.size - 1].join(", ")} and {all[all.size - 1]}"
 }
 
 pub fn about_the_key(sitting: Sitting) -> Text {
