@@ -189,6 +189,36 @@ test "another word on top of the key's sugar is partly copied, until it's all do
   expect passes_on_report_card(tab) == ["3. Geography Passed in 20 ticks B Watch my best"]
 }
 
+test "taking back the key's lumps saves nothing, and what's left of the key earns no grade" {
+  tab = player.open_slowly("/?exam=1")
+  play(tab, ". 0")
+  player.watch_key(tab)
+  tab.type("Tick", "6")
+  player.take_back(tab, 1)
+  expect says_no_grade(tab) and player.lumps(tab) == ["T", "A"]
+  tab.type("Tick", "13")
+  play(tab, "1")
+  expect verdict(tab) == called_partly_copied and passes_on_report_card(tab) == []
+  tab.reload()
+  expect player.position(tab) == "2 T__"
+}
+
+test "once the key's sugar is all taken back, my next move begins my own sitting" {
+  tab = player.open_slowly("/?exam=1")
+  play(tab, ". 0")
+  player.watch_key(tab)
+  tab.type("Tick", "5")
+  player.take_back(tab, 0)
+  expect not says_no_grade(tab) and player.warns_of_replacing(tab)
+  tab.click("Rewind")
+  expect notice(tab)
+    == "None of the key's sugar is on this page. Make a move to begin your own sitting."
+  expect player.lumps(tab) == ["N", "A"]
+  play(tab, ".")
+  tab.reload()
+  expect player.position(tab) == "5 ___" and player.lumps(tab) == []
+}
+
 const spelling = syllabus.exams[0]
 
 // A plain model of the Spelling exam, which remembers who made each move.
@@ -240,6 +270,21 @@ fn Model.play_by_hand(edit self, move: Move) {
   }
 }
 
+// No page of Spelling passes once an ant is free, since its word needs all three.
+fn Model.take_back(edit self, ant: Int) {
+  if not @has_key_sugar() {
+    @is_key_up = false
+    @set_aside = none
+  }
+
+  is_key_up = @is_key_up
+  for edit entry in @timeline {
+    if entry.move == :sugar(ant) or (entry.is_keys and not is_key_up) {
+      entry = Entry { move: :wait, is_keys: false }
+    }
+  }
+}
+
 fn Model.drag_to(edit self, tick: Int) {
   @tick = min(@tick, tick)
   while @tick < tick and not @is_over() {
@@ -282,6 +327,7 @@ type Step =
   | start_key
   | wait
   | sugar(Int)
+  | take_back(Int)
   | drag(Int)
   | run_a_tick
   | start_over
@@ -354,6 +400,10 @@ fn take_step(tab: BrowserTab, edit model: Model, step: Step) {
     }
     :wait => play_by_hand(tab, edit model, :wait)
     :sugar(ant) => play_by_hand(tab, edit model, :sugar(ant))
+    :take_back(ant) => if model.colony().ants[ant].is_pinned {
+      player.take_back(tab, ant)
+      model.take_back(ant)
+    }
 
     // Random moves seldom pass, so this makes the rest of the key's moves, or of another solution.
     :finish(is_as_key) => {
@@ -389,7 +439,9 @@ fn expect_page_matches(tab: BrowserTab, model: Model) {
 
   expect says_no_grade(tab) == (model.has_key_sugar() and not model.has_passed())
   advice = notice(tab) + tab.texts(warning).join("")
-  expect advice.contains("begin your own") == (model.is_key_up and not model.has_key_sugar())
+  is_about_a_lump = advice.contains("is free again") or advice.contains("has its sugar already")
+  expect advice.contains("begin your own")
+    == (model.is_key_up and not model.has_key_sugar() and not is_about_a_lump)
   if says_no_grade(tab) { expect tab.has_text(warning, "Go back to the start") }
   if advice.contains("Go back to the start") { expect model.has_key_sugar() }
   if advice.contains("This is the answer key") {
@@ -437,6 +489,31 @@ test "whatever is watched or reloaded, the browser has just my own paper and my 
     take_step(tab, edit model, step)
     expect_page_matches(tab, model)
     expect_saved_matches(tab, model)
+  }
+}
+
+// Each round takes lumps back from the key or the best, between moves that may be the key's own.
+test "whichever lumps are taken back, the page and what's saved know whose the others are" {
+  var dice = random.new(each(0..8)), model = Model {}
+  tab = player.open_slowly("/?exam=1")
+  var steps: List<Step> = [:finish(false), :start_over, :sugar(0)]
+  pages: List<Step> = [:start_key, :start_key, :start_best]
+  for _ in 0..2 {
+    steps += dice.sample(pages, 1) + [:drag(4 + dice.below(4))]
+    for ant in dice.sample([0, 1, 2], 3) {
+      moves: List<Step> = [:wait, :sugar(1), :sugar(dice.below(3)), :drag(4 + dice.below(6))]
+      steps += dice.sample(moves, dice.below(3)) + [:take_back(ant)]
+    }
+
+    steps += [:finish(true), :start_over]
+  }
+
+  for step in steps {
+    take_step(tab, edit model, step)
+    expect_page_matches(tab, model)
+    expect_saved_matches(tab, model)
+    expect answers(tab)
+      == spelling.paper.lines.map(line => line.letters(model.colony()).utf8_lossy())
   }
 }
 

@@ -74,6 +74,11 @@ fn names(ants: [Int], paper: Paper) -> Text {
 
 pub fn about_the_key(sitting: Sitting) -> Text {
   if not sitting.has_key_sugar() {
+    // Only taking a lump back leaves the key's path with none of its sugar on the page.
+    if not sitting.follows_key() {
+      return "None of the key's sugar is on this page. Make a move to begin your own sitting."
+    }
+
     return "This is the answer key. Wait a tick or drop sugar to begin your own sitting."
   }
 

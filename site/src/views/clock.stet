@@ -1,16 +1,21 @@
 // The controls that move time.
 import icons { Icon }
 import ../state/desk
+import ../state/progress
 import ../state/wording
 import ./set_aside { SetAside }
+
+// Taking back the key's sugar can also leave a pass of the player's on the desk, which may be slower.
+live is_on_best = desk.papers.set_aside is not none
+  and not desk.sitting.is_copied
+  and progress.best_ticks(desk.paper.title) == desk.sitting.moves.size
 
 live status: Text = match desk.hint {
   _ if not desk.notice.is_empty() => desk.notice
   some(hint) => wording.whisper(hint, desk.paper)
   none if desk.sitting.is_copied and not desk.warns_of_no_grade =>
     wording.about_the_key(desk.sitting)
-  none if desk.papers.set_aside is not none and not desk.sitting.is_copied =>
-    "This is your best pass. You can rewind, and carry on differently."
+  none if @is_on_best => "This is your best pass. You can rewind, and carry on differently."
   none => ""
 }
 
