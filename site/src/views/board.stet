@@ -4,6 +4,7 @@ import ../picture/layout { Layout, Point }
 import ../picture/pose { poses }
 import ../picture/scene { Scene }
 import ../state/desk
+import ./offer
 
 const ticks_a_second = 4.0
 
@@ -35,7 +36,7 @@ pub view Board() {
     @press = none
     is_long = event.touch and event.time_stamp - began.time_stamp >= long_press_ms
     has_slid = point_of(event).distance_to(began.at) > @page_layout.cell / 2.0
-    if not is_long and not has_slid { desk.drop_sugar(began.ant) }
+    if not is_long and not has_slid { offer.choose_ant(began.ant) }
   }
 
   // A finger leaves when it lifts, and the forecast stays so that it can be read.

@@ -25,6 +25,9 @@ button.primary { flex: 1 }
   text-align: center;
 }
 
+/* The line may keep the focus long after the offer has gone, and even when it's empty. */
+[role=status]:not(.offering) { outline: none }
+
 /* The offer is no taller than the line, so that nothing moves between the clicks of a double click. */
 [role=status].offering { display: flex; align-items: center; justify-content: center; gap: 0.7rem; padding-top: 0 }
 .offering button { height: 2.2rem; font-family: var(--font-sans); font-style: normal }
@@ -74,6 +77,9 @@ input::-moz-range-thumb { width: var(--thumb); height: var(--thumb); border: 0; 
   [role=timer] { font-size: 1rem }
   [role=status] { padding: 0; font-size: 0.95rem }
   .offering button { height: 2.5rem }
+
+  /* That leaves room for a long list of the lumps that have moved. */
+  .offering { scroll-margin-bottom: 2.5rem }
 }
 
 @media (max-width: 22rem) {

@@ -57,7 +57,7 @@ pub view Clock() {
     </p>
   </section>
   if desk.papers.set_aside is not none { <SetAside/> }
-  <p role="status" class.offering={desk.offered is not none}>
+  <p id="notice" role="status" tabindex="-1" class.offering={desk.offered is not none}>
     {@status}
     if desk.offered is not none { <button on.click={desk.take_back()}>"Take it back"</button> }
   </p>

@@ -1,9 +1,10 @@
-// The ants in their marching order, each as a button that drops sugar on it.
+// The ants in their marching order, each as a button that drops sugar on it or offers it back.
 import icons { Icon }
 import widgets/dialog
 import ../picture/colors
 import ../state/desk
 import ../state/wording
+import ./offer
 
 action offer_answer_key() {
   skip if running
@@ -42,7 +43,7 @@ pub view Roster() {
             on.pointerleave={desk.point_at(none)}
             on.focus={desk.point_at(i)}
             on.blur={desk.point_at(none)}
-            on.click={desk.drop_sugar(i)}
+            on.click={offer.choose_ant(i, is_by_keyboard: event.click_count == 0)}
           >
             "{Char(ant.letter)}"
           </button>

@@ -1,0 +1,16 @@
+// Choosing an ant, which drops sugar on it or else offers to take its sugar back.
+import ../state/desk
+
+// If the page scrolled any sooner, the second half of a double tap would land on something else.
+const double_tap_time = 500ms
+
+// The focus goes to the offer's line and not to its button, so that a second Enter is harmless too.
+pub action choose_ant(ant: Int, is_by_keyboard: Bool = false) {
+  restart if running
+
+  desk.drop_sugar(ant)
+  if desk.offered is none { return }
+  if is_by_keyboard { Window.focus("notice") }
+  await sleep(double_tap_time)
+  if desk.offered is not none { Window.scroll_into_view("notice") }
+}
