@@ -39,3 +39,9 @@ test "How to play explains the buttons that keep and empty a paper" {
     expect tab.has_text(css("dialog"), button)
   }
 }
+
+test "How to play explains taking a lump back" {
+  tab = open_tab("/")
+  tab.click("How to play")
+  expect tab.has_text(css("dialog"), "Take it back")
+}

@@ -18,7 +18,7 @@ pub view RulesSheet(on.close) {
         "If sugar or another ant is in the way, an ant steps the other way instead. If both ways are blocked, it waits."
       </li>
       <li>
-        <b>"Sugar is for good. "</b>
+        <b>"Sugar stops an ant. "</b>
         "Click an ant to pin it, in a box or anywhere else. Each lump takes a tick, and only pinned letters count."
       </li>
       <li>
@@ -28,6 +28,10 @@ pub view RulesSheet(on.close) {
       <li>
         <b>"It's only a dream. "</b>
         "Rewind as often as you like. Point at an ant, or rest a finger on it, to see where it will go in the next twelve ticks."
+      </li>
+      <li>
+        <b>"One lump can be taken back. "</b>
+        "Choose an ant that has its sugar, and then Take it back. That tick becomes a wait, and it costs no time. Your other lumps keep their ticks, but the ants march again, so the page names any that now land elsewhere."
       </li>
       <li>
         <b>"Your papers are kept. "</b>
@@ -41,6 +45,9 @@ pub view RulesSheet(on.close) {
     <div class="keys">
       <h3>"Keys"</h3>
       <p>"Type a letter to pin the ant that has it in a box."</p>
+      <p>
+        "To take a lump back, press Enter on its ant in the marching order, and then Tab and Enter."
+      </p>
       <shortcuts.Sheet commands={keys.clock_commands}/>
     </div>
   </Handout>
