@@ -30,7 +30,7 @@ pub view RulesSheet(on.close) {
         "Rewind as often as you like. Point at an ant, or rest a finger on it, to see where it will go in the next twelve ticks."
       </li>
       <li>
-        <b>"One lump can be taken back. "</b>
+        <b>"Any lump can be taken back. "</b>
         "Choose an ant that has its sugar, and then Take it back. That tick becomes a wait, and it costs no time. Your other lumps keep their ticks, but the ants march again, so the page names any that now land elsewhere."
       </li>
       <li>
