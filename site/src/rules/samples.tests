@@ -26,8 +26,8 @@ pub const top = Draft {
 
 pub fn exam() -> Exam { top.exam() else panic("the sample's key doesn't solve it") }
 
-// Z is a second spare. It shares P's loop, and gets to the last box at tick 3. The key pins it first,
-// where it does no harm.
+// Z is a second spare. It shares P's loop, and gets to the last box at tick 3. The key pins it
+// first, where it does no harm.
 pub fn crowded() -> Exam {
   draft = Draft { ..top, ants: top.ants + [('Z', 2, (4, 1), :forward)], key: "4 0 . . . 2 . . . 1" }
   draft.exam() else panic("the crowded sample's key doesn't solve it")

@@ -37,6 +37,18 @@ pub type Sitting {
 
 fn has_sugar(moves: [Move]) -> Bool { moves.any(move => move != :wait) }
 
+fn ticks_of_lumps(moves: [Move]) -> List<Int> {
+  claim every at in result { 0 <= at < moves.size and moves[at] != :wait }
+  claim every at, move in moves { move == :wait or result.has(at) }
+
+  var ticks = List<Int>()
+  for at, move in moves {
+    if move != :wait { ticks.push(at) }
+  }
+
+  ticks
+}
+
 pub fn Sitting.new(take exam: Exam) -> Sitting {
   claim result.tick == 0 and result.moves.is_empty() and result.exam == exam
   claim not result.is_copied and not result.ends_in_pass()
@@ -60,8 +72,9 @@ pub fn Sitting.of_key(exam: Exam) -> Sitting {
     if not sitting.play(move) { panic("an exam's key has a move that isn't allowed") }
   }
 
+  proof a_pass_needs_sugar(sitting, sitting.tick)
   sitting.rewind_to(0)
-  key_lumps = List.filled_by(exam.key.size, at => at).filter(at => exam.key[at] != :wait)
+  key_lumps = ticks_of_lumps(exam.key)
   Sitting { ..sitting, is_copied: true, key_lumps }
 }
 
@@ -121,7 +134,7 @@ pub fn Sitting.is_in_progress(self) -> Bool {
 
 // Sugar that has been rewound is on the timeline, but not on the page.
 pub fn Sitting.has_key_sugar(self) -> Bool {
-  claim result == any at in 0..@tick { @key_lumps.has(at) }
+  claim result == any at in @key_lumps { at < @tick and @moves[at] is :sugar(_) }
   claim if result { @is_copied }
 
   @key_lumps.any(at => at < @tick)
@@ -232,6 +245,12 @@ fn Sitting.advance(edit self, move: Move) {
 
   if @moves.get(@tick) != move {
     next = @colony().after(move)
+
+    // So a copied timeline only comes to a pass on top of the key's sugar.
+    prove move != :wait or not all_hold_words(@exam.paper.lines, next) by {
+      waiting_writes_nothing(@exam.paper.lines, @colony())
+    }
+
     @forget_rewound()
     @moves.push(move)
     @colonies.push(next)
@@ -337,19 +356,61 @@ pub fn Sitting.take_back(edit self, ant: Int) -> ignorable Bool {
 
   if not @can_take_back(ant) { return false }
   is_on_key = @has_key_sugar()
-  var redone = Sitting(@exam), key_lumps = List<Int>()
-  for at, move in @moves {
-    if redone.outcome() == :passed { break }
-    is_keys = @key_lumps.has(at)
-    is_kept = move != :sugar(ant) and (is_on_key or not is_keys)
-    redone.advance(if is_kept { move } else { :wait })
-    if is_kept and is_keys { key_lumps.push(at) }
+  left = List.filled_by(@moves.size, at => {
+    is_kept = @moves[at] != :sugar(ant) and (is_on_key or not @key_lumps.has(at))
+    if is_kept { @moves[at] } else { :wait }
+  })
+
+  redone = @marched_again(left)
+  key_lumps = @key_lumps.filter(at => at < redone.tick and left[at] != :wait)
+
+  proof one_lump_each(self, ant)
+  prove every at in 0..=redone.moves.size {
+    redone.colonies[at] == @exam.paper.start.after_all(redone.moves[..at])
+  } by {
+    page_follows_from_moves(redone, at)
   }
 
   is_own_pass = redone.outcome() == :passed and key_lumps.is_empty()
   tick = min(@tick, redone.tick)
   self = Sitting { ..redone, tick, is_copied: is_on_key and not is_own_pass, key_lumps }
   true
+}
+
+// Plays this timeline on a fresh page, with waits in the place of some lumps, and stops at a pass.
+fn Sitting.marched_again(self, left: [Move]) -> Sitting {
+  proved require left.size == @moves.size
+  proved require every at, move in left { move == :wait or move == @moves[at] }
+  claim result.exam == @exam and not result.is_copied
+  claim result.tick <= left.size and result.moves == left[..result.tick]
+  claim result.tick == left.size or result.ends_in_pass()
+
+  // Nothing changes until the first lump that's missing.
+  claim every tick in 0..=left.size {
+    if every at in 0..tick { left[at] == @moves[at] } {
+      tick <= result.tick and result.colonies[tick] == @colonies[tick]
+    }
+  }
+
+  var redone = Sitting(@exam)
+  for done, move in left {
+    invariant redone.exam == @exam and redone.tick == done and not redone.is_copied
+    invariant redone.moves == left[..done]
+    invariant every tick in 0..=done {
+      if every at in 0..tick { left[at] == @moves[at] } { redone.colonies[tick] == @colonies[tick] }
+    }
+
+    // No ant is pinned that wasn't, so each lump that's left still finds its ant free.
+    invariant redone.colony().ants.size == @colonies[done].ants.size
+    invariant every i, ant in redone.colony().ants {
+      if ant.is_pinned { @colonies[done].ants[i].is_pinned }
+    }
+
+    if redone.outcome() == :passed { return redone }
+    redone.advance(move)
+  }
+
+  redone
 }
 
 // The same sitting, with all that's been rewound replayed.

@@ -5,7 +5,8 @@ import ../state/progress
 import ../state/wording
 import ./set_aside { SetAside }
 
-// Taking back the key's sugar can also leave a pass of the player's on the desk, which may be slower.
+// Taking back the key's sugar can also leave a pass of the player's on the desk, which may be
+// slower.
 live is_on_best = desk.papers.set_aside is not none
   and not desk.sitting.is_copied
   and progress.best_ticks(desk.paper.title) == desk.sitting.moves.size
@@ -59,7 +60,9 @@ pub view Clock() {
   if desk.papers.set_aside is not none { <SetAside/> }
   <p id="notice" role="status" tabindex="-1" class.offering={desk.offered is not none}>
     {@status}
-    if desk.offered is not none { <button on.click={desk.take_back()}>"Take it back"</button> }
+    if desk.offered is not none {
+      <button on.click={desk.take_back()}>"Take it back"</button>
+    }
   </p>
 }
 
