@@ -302,6 +302,8 @@ pub fn Sitting.go_to(edit self, tick: Int) {
   if tick < @tick { @rewind_to(max(tick, 0)) }
   while @tick < tick {
     invariant @ends_in_pass() == (old self).ends_in_pass() and @tick <= max(tick, 0)
+    invariant @colonies.size >= (old @colonies).size
+    invariant every at, colony in old @colonies { @colonies[at] == colony }
 
     if @replay() is none { return }
   }
@@ -364,7 +366,10 @@ pub fn Sitting.take_back(edit self, ant: Int) -> ignorable Bool {
   redone = @marched_again(left)
   key_lumps = @key_lumps.filter(at => at < redone.tick and left[at] != :wait)
 
+  // The ant had no earlier lump, so the first move to change is this one.
   proof one_lump_each(self, ant)
+
+  // As on any timeline, each tick of the new one is what its moves make of the start.
   prove every at in 0..=redone.moves.size {
     redone.colonies[at] == @exam.paper.start.after_all(redone.moves[..at])
   } by {
@@ -442,7 +447,6 @@ pub proof fn one_lump_each(sitting: Sitting, ant: Int) {
   prove every later, move in sitting.moves {
     every earlier in 0..later { move != :sugar(ant) or sitting.moves[earlier] != move }
   } by {
-    page_follows_from_moves(sitting, later)
     if move == :sugar(ant) { pinned_by_its_lump(sitting, ant, later) }
   }
 }
