@@ -111,7 +111,7 @@ Once the key has been started:
 - A page that passes with any of the key's sugar on it earns no grade, and leaves the report card
   alone. The teacher calls it her key if its moves are exactly the key's, and otherwise says that it
   was partly copied. One that runs out of time is collected like any other.
-- Until the key's first lump, the notice says how to begin your own sitting.
+- While none of the key's sugar is on the page, the notice says how to begin your own sitting.
 - While any of the key's sugar is on a page that hasn't passed, a warning says that it will earn no
   grade, and to go back to the start. That includes a collected page, which still offers hints.
 - Until the sitting is your own, **Back to the start** and **Sit it yourself** hand you your paper
@@ -152,15 +152,29 @@ say nothing about a call that panics or runs out of memory.
 - In a tick, each free ant steps on, turns back or waits as described above, going by where the
   earlier ants have moved to and where the later ones still are. No ant jumps or changes its letter.
 - Sugar pins just the ant that it's dropped on, where it stands, and no later tick moves that ant.
+  An ant has at most one lump on a timeline.
 
 **The timeline**
 
 - Rewinding gives back every position, direction and lump of sugar that the page had at that tick,
-  and a new move never changes an earlier tick. Making your own rewound move again keeps the rest.
+  and waiting or dropping sugar never changes an earlier tick. Making your own rewound move again
+  keeps the rest.
 - Replaying spends a tick on the move that was rewound, or on a wait if there's none. Going forward
   gets to the tick that was asked for, unless the page passes or is collected first, and stops there.
 - Replaying removes and changes no lump on the timeline, and running the clock never makes a move of
   yours. That it replays, a tick at a time, is only tested.
+
+**Taking a lump back**
+
+- A lump can be taken back exactly when it's on a page that's neither passed nor collected. When the
+  offer comes and goes is only tested.
+- It changes no move, position or direction before its tick. Afterwards, at every tick, the ants are
+  just where the remaining moves would put them.
+- Its tick becomes a wait, every other move keeps its tick, and you stay at yours. There are just two
+  exceptions: the timeline ends at a pass, and the key's lumps leave it if the sitting becomes yours.
+- No lump of the key's becomes yours by it, and none of yours becomes the key's.
+- The ants that are found to land elsewhere are just those that have a lump before and after, on
+  different squares. Naming them on the page is only tested.
 
 **Your paper**
 
@@ -195,8 +209,9 @@ say nothing about a call that panics or runs out of memory.
 **Grades**
 
 - A pass earns a grade exactly when none of the key's sugar is on the page. A move of your own while
-  there's none makes the sitting yours, and leaves no lump of the key's to replay. No other move,
-  rewind or replay changes whose sitting it is.
+  there's none makes the sitting yours, and leaves no lump of the key's to replay. Taking a lump back
+  makes it yours too if that leaves a pass with none of the key's. No other move, rewind or replay
+  changes whose sitting it is.
 - The grade is the one that the rules above give for the ticks that the pass took, and finishing
   sooner never earns a lower one.
 - The report card takes a sitting only if it has earned a grade, and keeps the fewer of its ticks
@@ -204,14 +219,16 @@ say nothing about a call that panics or runs out of memory.
 - A best pass is only given out if it's your own solution, and takes just the ticks on the report
   card. The rule for keeping moves takes them exactly when they match the card, and beat any pass
   that's kept. That they're then saved, and which rows offer Watch my best, is only tested.
-- Every move that's made by hand goes through one function, which makes just that move whenever it's
-  allowed, and enters any pass that it earns on a report card. That this is the saved card, with the
-  earlier results on it, is only tested. Only that function, the mute button and three others save
-  anything: one each for a paper, a missed pass and a dream's row on the card. This rests on Stet's
-  experimental model of a page.
-- Rewinding, replaying, opening a paper and watching your best never turn up a graded pass that the
-  report card has missed. That's proved of a short model of the desk, which calls the real rules.
-  That the desk does as the model does, and that the browser keeps what's saved, is only tested.
+- Every wait or lump that's played by hand goes through one function, which makes just that move
+  whenever it's allowed, and enters any pass that it earns on a report card. Taking a lump back goes
+  through a second, which enters any graded pass that the timeline then ends in. That this is the
+  saved card, with the earlier results on it, is only tested. Only those two, the mute button and
+  three others save anything: one each for a paper, a missed pass and a dream's row on the card. This
+  rests on Stet's experimental model of a page.
+- Rewinding, replaying, taking a lump back, opening a paper and watching your best never turn up a
+  graded pass that the report card has missed. That's proved of a short model of the desk, which
+  calls the real rules. That the desk does as the model does, and that the browser keeps what's
+  saved, is only tested.
 - Each frame writes a grade exactly when the page has passed: the one that was earned, or "?!" if the
   key's sugar is on it. It draws the stamp exactly when the page has been collected. That they come out
   on the canvas is only tested.
@@ -249,9 +266,9 @@ It's proved that nothing gets past these checks, but not that anything passes th
   a dream says its questions have changed only when they have.
 - That each set exam keeps the title that its grade is saved under.
 - That tabs which are open at once keep each other's results, papers and best passes.
-- What's saved, and when. Random moves, reloads, clean sheets and watching are compared with the same
-  model. Damaged saves, full storage, that Clean sheet asks first and
-  which exam an address opens have tests of their own.
+- What's saved, and when. Random moves, lumps taken back, reloads, clean sheets and watching are
+  compared with the same model. Damaged saves, full storage, that Clean sheet asks first and which
+  exam an address opens have tests of their own.
 - The dreams on the report card. Each row comes from a saved note, which is made again if the dream's
   grade, paper or best pass has changed since.
 - Everything on the screen: the controls, the pointer and touch, the text, the saved grades and the
@@ -279,9 +296,10 @@ the browser had kept, and a browser that allows no storage at all.
 It uses Stet's look, icons, dialog, tooltips and shortcuts. It leaves out four parts that might
 have fitted:
 
-- extra/undo, since the timeline jumps to any tick, and rewinding is proved on the game's own history.
+- extra/undo, since the timeline jumps to any tick, a lump can be taken out of its middle, and both
+  are proved on the game's own history.
 - extra/data_table, since the report card is a set of buttons, with nothing to sort or filter.
 - toasts, since a hint has to stay up and follow the clock, so notices share its line. The
-  warnings have to stay up too.
+  warnings have to stay up too, and Take it back has to go with the next move.
 - storage.records, since it loads after the page does, and a paper has to be there as it opens. Each
   paper and best pass has its own key in the browser's storage instead.
