@@ -146,6 +146,10 @@ These hold for every exam, set or dreamed, and every series of moves. The claims
 site/src/rules, apart from those on what the page does, which are beside the code that does it. Most
 say nothing about a call that panics or runs out of memory.
 
+Throughout, three things are only tested: that each control applies the right rule, to the right ant
+and tick; that the result shows on the screen; and that it's saved when it should be, and kept by
+the browser.
+
 **The ants**
 
 - No two ants ever share a square, and each stays on its trail, which is a closed loop.
@@ -157,41 +161,39 @@ say nothing about a call that panics or runs out of memory.
 **The timeline**
 
 - Rewinding gives back every position, direction and lump of sugar that the page had at that tick,
-  and waiting or dropping sugar never changes an earlier tick. Making your own rewound move again
-  keeps the rest.
+  and waiting or dropping sugar never changes an earlier tick.
+- On your own paper or your best, making a rewound move again keeps the later ones. That isn't so on
+  a timeline that's still the key's, even for moves that you made there.
 - Replaying spends a tick on the move that was rewound, or on a wait if there's none. Going forward
   gets to the tick that was asked for, unless the page passes or is collected first, and stops there.
 - Replaying removes and changes no lump on the timeline, and running the clock never makes a move of
-  yours. That it replays, a tick at a time, is only tested.
+  yours.
 
 **Taking a lump back**
 
-- A lump can be taken back exactly when it's on a page that's neither passed nor collected. When the
-  offer comes and goes is only tested.
+- A lump can be taken back exactly when it's on the page, and the page is neither passed nor
+  collected.
 - It changes no move, position or direction before its tick. Afterwards, at every tick, the ants are
   just where the remaining moves would put them.
-- Its tick becomes a wait, every other move keeps its tick, and you stay at yours. There are just two
-  exceptions: the timeline ends at a pass, and the key's lumps leave it if the sitting becomes yours.
+- Its tick becomes a wait, every other move keeps its tick, and you stay at yours, with just two
+  exceptions. If the lumps that are left pass sooner, the timeline ends there, and you can't be later.
+  If none of the key's sugar was on the page, the key's rewound lumps go.
 - No lump of the key's becomes yours by it, and none of yours becomes the key's.
-- The ants that are found to land elsewhere are just those that have a lump before and after, on
-  different squares. Naming them on the page is only tested.
+- A lump counts as landing elsewhere exactly when it's still on the timeline, on a different square.
 
 **Your paper**
 
-- What's written for a paper reads back as just that paper: every position, direction and lump at
-  every tick, and the tick that it was left at. That it's saved at each change, and that the browser
-  keeps it, is only tested.
-- Saved moves are taken back exactly when the rules allow them all, and the saved tick is on their
+- A saved paper reads back as just that paper: every position, direction and lump at every tick, and
+  the tick that it was left at.
+- Saved moves are accepted exactly when the rules allow them all, and the saved tick is on their
   timeline.
-- A timeline that's still the key's is never your paper, and can't be written down as a paper or a
-  best pass.
+- A timeline that's still the key's is never your paper, and can't be saved as a paper or a best pass.
 - Watching the key or your best sets your paper aside unchanged. Rewinding, replaying and moves on
-  top of the key's sugar leave it so, and any other move makes what's on the desk your paper. Which
-  control does which is only tested.
+  top of the key's sugar leave it so, and any other move makes what's on the desk your paper.
 - Going back to the start keeps your paper's moves. It hands you that paper from the key, and only
   rewinds your best.
 - A paper counts as in progress exactly when its timeline has a lump and doesn't end in a pass.
-  Before a move replaces one that's set aside, the rules call for a warning. Showing it is only tested.
+  If such a paper is set aside, the rules call for a warning before a move replaces it.
 
 **Passing**
 
@@ -203,40 +205,37 @@ say nothing about a call that panics or runs out of memory.
   key by hand passes, with an A+, and replaying it ends in a pass.
 - A hint gives the next lump of its plan, with when and where to drop it. If you've left the plan,
   it says to rewind to just where you did.
-- Once the rules say that no word fits a line, no further moves can put a listed word on it. That's
-  the warning "No word fits now". Showing it beside the right line is only tested.
+- Once a line gets "No word fits now", no more waiting or sugar can put a listed word on it.
+  Rewinding or taking a lump back may still save it.
 
 **Grades**
 
-- A pass earns a grade exactly when none of the key's sugar is on the page. A move of your own while
-  there's none makes the sitting yours, and leaves no lump of the key's to replay. Taking a lump back
-  makes it yours too if that leaves a pass with none of the key's. No other move, rewind or replay
-  changes whose sitting it is.
+- A pass earns a grade exactly when none of the key's sugar is on the page.
+- A sitting that began as the key becomes yours in just two ways: you move while none of the key's
+  sugar is on the page, or a take-back leaves a pass with only your lumps. No lump of the key's is
+  then left to replay.
 - The grade is the one that the rules above give for the ticks that the pass took, and finishing
   sooner never earns a lower one.
 - The report card takes a sitting only if it has earned a grade, and keeps the fewer of its ticks
   and the best so far. No other exam's result changes.
-- A best pass is only given out if it's your own solution, and takes just the ticks on the report
-  card. The rule for keeping moves takes them exactly when they match the card, and beat any pass
-  that's kept. That they're then saved, and which rows offer Watch my best, is only tested.
-- Every wait or lump that's played by hand goes through one function, which makes just that move
-  whenever it's allowed, and enters any pass that it earns on a report card. Taking a lump back goes
-  through a second, which enters any graded pass that the timeline then ends in. That this is the
-  saved card, with the earlier results on it, is only tested. Only those two, the mute button and
-  three others save anything: one each for a paper, a missed pass and a dream's row on the card. This
-  rests on Stet's experimental model of a page.
+- A best pass can only be watched if it's your own solution, and takes just the ticks on the report
+  card. A pass's moves are chosen for keeping exactly when they match the card, and are quicker than
+  any that are kept.
+- Every wait or lump that you play is made whenever the rules allow it. If it earns a grade, or a
+  take-back leaves a timeline that ends in one, that pass is entered on a report card. That this is
+  the saved card, with your earlier results on it, is only tested.
+- Only six functions save anything: those for a move, a take-back, a paper, a missed pass, a dream's
+  row on the card and the mute button. This and the rule above rest on Stet's experimental model of
+  a page.
 - Rewinding, replaying, taking a lump back, opening a paper and watching your best never turn up a
   graded pass that the report card has missed. That's proved of a short model of the desk, which
-  calls the real rules. That the desk does as the model does, and that the browser keeps what's
-  saved, is only tested.
-- Each frame writes a grade exactly when the page has passed: the one that was earned, or "?!" if the
-  key's sugar is on it. It draws the stamp exactly when the page has been collected. That they come out
-  on the canvas is only tested.
+  calls the real rules. That the desk does as the model does is only tested.
+- Each frame draws a grade exactly when the page has passed: the one that was earned, or "?!" if the
+  key's sugar is on it. It draws the stamp exactly when the page has been collected.
 
 **Sound**
 
-- Every note for the speaker goes through one function, which sends it exactly when the sound is on.
-  That the button turns it off and on is only tested.
+- Each sound is sent to the speaker exactly when the sound is on, and nothing else uses the speaker.
 
 ## What's checked each time
 
