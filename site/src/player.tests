@@ -105,3 +105,47 @@ pub fn take_back(tab: BrowserTab, ant: Int) {
   play(tab, "{ant}")
   tab.click("Take it back")
 }
+
+// A phone is any window that's under 1,000 pixels wide, and is played with a finger.
+pub data Device { tab: BrowserTab, width: Int, height: Int }
+
+pub fn open_on(size: (Int, Int), address: Str, browser: Str = "tab") -> Device {
+  device = Device { tab: test_tabs.open_blank_tab(browser), width: size.0, height: size.1 }
+  if device.is_phone() { device.tab.add_touch_screen() }
+  device.tab.resize(size.0, size.1)
+  device.tab.visit(address)
+  device.tab.set_frame_rate(2)
+  device
+}
+
+fn Device.is_phone(self) -> Bool { @width < 1000 }
+
+// Presses whatever is at a point of the window.
+pub fn Device.press_at(self, spot: (F64, F64)) {
+  whole = css(if @tab.count(css("dialog")) > 0 { "dialog" } else { "html" })
+  box = @tab.bounding_box(whole)
+  (x, y) = (spot.0 - box.x, spot.1 - box.y)
+  if @is_phone() {
+    @tab.finger_down(whole, x, y)
+    @tab.finger_up()
+  } else {
+    @tab.point_at(whole, x, y)
+    @tab.pointer_down()
+    @tab.pointer_up()
+  }
+}
+
+// This scrolls to the target if it has to.
+pub fn Device.middle_of(self, target: Str) -> (F64, F64) {
+  @tab.hover(target)
+  box = @tab.bounding_box(target)
+  (box.x + box.width / 2.0, box.y + box.height / 2.0)
+}
+
+pub fn Device.double_press(self, target: Str, gap: Duration) {
+  wait(1s)
+  spot = @middle_of(target)
+  @press_at(spot)
+  wait(gap)
+  @press_at(spot)
+}
