@@ -1,6 +1,7 @@
 // Double clicks and taps. In Spelling the ants are T, N and A.
+import random
 import test_tabs { BrowserTab, css, wait }
-import ../player { choose_exam, lumps, notice, open_on, play, position }
+import ../player { Device, choose_exam, lumps, notice, open_on, play, position }
 
 with test_tabs
 
@@ -66,4 +67,81 @@ test "quick presses on one control all count" {
   expect position(device.tab) == "3 ___"
   device.double_press(css(".roster li:first-child button"), each_gap())
   expect position(device.tab) == "4 __T" and device.tab.is_visible("Take it back")
+}
+
+// What the player could notice of a press, now or after a reload.
+fn all_about(tab: BrowserTab) -> (Text, Bool, List<Text?>) {
+  saved = tab.stored_keys(:local).sorted().map(key => tab.stored(:local, key))
+  (tab.screen(), tab.count(css("#timeline:focus")) > 0, saved)
+}
+
+// Two players do the same in their own browsers, except that one of them presses twice.
+data Twins { steady: Device, hasty: Device }
+
+fn Twins.prepare(self, steps: fn(BrowserTab)) {
+  for device in [@steady, @hasty] { steps(device.tab) }
+}
+
+// The second press is a few pixels from the first, as a real one is.
+fn Twins.press(self, target: Str, edit dice: random.Rng) {
+  wait(1s)
+  _ = @steady.middle_of(target)
+  (middle, y) = @hasty.middle_of(target)
+  x = middle + @hasty.tab.bounding_box(target).width * (dice.float() - 0.5) * 0.6
+  for device in [@steady, @hasty] { device.press_at((x, y)) }
+  wait(Duration.from_ms(50 + dice.below(440)))
+  @hasty.press_at((x + F64(dice.below(7) - 3), y + F64(dice.below(7) - 3)))
+  expect all_about(@hasty.tab) == all_about(@steady.tab)
+}
+
+test "on every control that makes way for something else, two presses do just what one does" {
+  set_time_limit(3m)
+  size = each((320, 568), (390, 664), (390, 844), (932, 430), (1280, 800))
+  var dice = random.new(size.0 + size.1)
+  twins = Twins { steady: open_on(size, "/?exam=1"), hasty: open_on(size, "/?exam=1", "other") }
+  twins.prepare(tab => play(tab, ". . . 0 . 1 ."))
+  for target in [css(".roster li:last-child button"), "Sit it again", "Exams", "Watch my best"] {
+    twins.press(target, edit dice)
+  }
+
+  twins.prepare(tab => {
+    tab.type("Tick", "7")
+    play(tab, "0")
+  })
+
+  for target in ["Take it back", "Answer key", "Watch it", "Back to my paper", "Answer key"] {
+    twins.press(target, edit dice)
+  }
+
+  twins.press("Watch it", edit dice)
+  twins.prepare(tab => tab.type("Tick", "8"))
+  for target in ["Sit it yourself", "Clean sheet", "Cancel", "Clean sheet", "Empty it", "Words"] {
+    twins.press(target, edit dice)
+  }
+
+  for target in ["Close", "Exams", "Watch my best"] { twins.press(target, edit dice) }
+  twins.prepare(tab => tab.type("Tick", "8"))
+  for target in ["Next exam", "Exams", css(".subjects li:nth-child(6) > button")] {
+    twins.press(target, edit dice)
+  }
+}
+
+// After a drag the ants hurry to catch up, so the others pass through the square where T was.
+test "a double press on an ant never pins another that has walked under the pointer" {
+  device = open_on(each((1280, 800), (390, 844)), "/?exam=1")
+  tab = device.tab
+  tab.set_frame_rate(20)
+  page = tab.bounding_box(player.canvas)
+  (x, y) = player.spelling_point(tab, 1, 3)
+  for tick in [2, 5] {
+    for gap in [100ms, 200ms, 450ms] {
+      wait(2s)
+      tab.type("Tick", "{tick}")
+      device.press_at((page.x + x, page.y + y))
+      wait(gap)
+      device.press_at((page.x + x, page.y + y))
+      expect lumps(tab) == ["T"] and tab.value("Tick") == "{tick + 1}"
+      tab.type("Tick", "0")
+    }
+  }
 }
