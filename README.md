@@ -52,6 +52,13 @@ Where SPEC.md is silent, these were decided here.
 - A paper has at least one line, and no two lines share a box. Every ant starts free, on a trail
   that goes through a box.
 
+Double clicks and taps:
+
+- If a press puts something else under the pointer, a second one on that spot within half a second
+  does nothing. That goes for dialogs, the timeline, and an ant that has walked into another's place.
+  The same spot is within 10 pixels for a mouse, and 30 for a finger.
+- Quick presses on one control all count, and so do keys.
+
 Taking a lump back:
 
 - Choosing a pinned ant, on the page or in the marching order, stops the clock and makes the offer.
@@ -273,6 +280,8 @@ It's proved that nothing gets past these checks, but not that anything passes th
 - Everything on the screen: the controls, the pointer and touch, the text, the saved grades and the
   phone layout. The tests read the canvas's pixels for the ants, the trails, the forecast, the hint,
   and the teacher's shadow, ticks, grade and stamp.
+- That a double click or tap acts only on what it was aimed at. At five sizes, a player who presses
+  twice on each control that makes way for another is compared with one who presses once.
 - That the stamp covers no box. That's read from the canvas for every set exam and four dreams, and
   the first 60 dreams are checked to have their boxes where a set exam has.
 - Which notes each move plays. The tests listen at a fake speaker, so none checks what the browser
@@ -289,7 +298,7 @@ the browser had kept, and a browser that allows no storage at all.
 | rules/proofs/ | The lemmas behind an ant's reach and the warning that no word fits. |
 | exams/ | The set exams, and the maker of dreams. |
 | picture/ | What's drawn on the canvas. |
-| state/ | The exam on the desk, the address, what's saved, the keys and the sounds. |
+| state/ | The exam on the desk, the address, what's saved, the keys, double presses and the sounds. |
 | views/ | The markup, with its styles and its page tests. |
 
 It uses Stet's look, icons, dialog, tooltips and shortcuts. It leaves out four parts that might

@@ -359,6 +359,9 @@ fn drawn_steps(seed: u64) -> List<Step> {
 fn take_step(tab: BrowserTab, edit model: Model, step: Step) {
   match step {
     :drag(tick) => {
+      // This drag takes no press and no time, so the clicks on each side of it would be a double
+      // one.
+      if model.is_over() { wait(600ms) }
       tab.type("Tick", "{tick}")
       model.drag_to(tick)
     }

@@ -4,6 +4,7 @@ import ../picture/layout { Layout, Point }
 import ../picture/pose { poses }
 import ../picture/scene { Scene }
 import ../state/desk
+import ../state/double_press
 import ./offer
 
 const ticks_a_second = 4.0
@@ -19,15 +20,26 @@ pub view Board() {
   var shown_time = F64(desk.sitting.tick)
   var marking = 0.0
   var press: Press? = none
+  var last_aimed_at: Int? = none
 
   fn begin_press(event: PointerEvent) {
     @press = none
     if event.button != 0 { return }
-    desk.stop()
     at = point_of(event)
     ant = ant_near(at, @shown_time)
+    if ant != @last_aimed_at and has_aim_moved(event) { return double_press.drop_this_press() }
+    @last_aimed_at = ant
+    desk.stop()
     desk.point_at(ant)
     @press = ant.map(it => Press { ant: it, at, time_stamp: event.time_stamp })
+  }
+
+  // Whether this is the second half of a double press, on an ant that has left the spot since.
+  fn has_aim_moved(event: PointerEvent) -> Bool {
+    first = double_press.first_half else return false
+    (x, y) = (event.x + first.x - event.client_x, event.y + first.y - event.client_y)
+    there_now = ant_near(point_of(PointerEvent { ..event, x, y }), @shown_time)
+    @last_aimed_at is not none and there_now != @last_aimed_at
   }
 
   // Sliding off before letting go calls the sugar off.

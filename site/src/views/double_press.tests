@@ -131,17 +131,47 @@ test "a double press on an ant never pins another that has walked under the poin
   device = open_on(each((1280, 800), (390, 844)), "/?exam=1")
   tab = device.tab
   tab.set_frame_rate(20)
-  page = tab.bounding_box(player.canvas)
   (x, y) = player.spelling_point(tab, 1, 3)
   for tick in [2, 5] {
     for gap in [100ms, 200ms, 450ms] {
       wait(2s)
       tab.type("Tick", "{tick}")
+      page = tab.bounding_box(player.canvas)
       device.press_at((page.x + x, page.y + y))
       wait(gap)
       device.press_at((page.x + x, page.y + y))
       expect lumps(tab) == ["T"] and tab.value("Tick") == "{tick + 1}"
-      tab.type("Tick", "0")
+      for label in ["Clean sheet", "Empty it"] { tab.click(label) }
     }
   }
+}
+
+test "a press counts at once on another spot, and after half a second on the same one" {
+  device = open_on(each((1280, 800), (390, 844)), "/?exam=1")
+  tab = device.tab
+  play(tab, ". . .")
+  (rewind, forward) = (tab.bounding_box("Rewind"), tab.bounding_box("Wait a tick"))
+  wait(1s)
+  device.press_at((forward.x + 10.0, forward.y + 20.0))
+  device.press_at((rewind.x + rewind.width - 10.0, rewind.y + 20.0))
+  expect position(tab) == "3 ___"
+
+  // The first of these closes the handout, by a press outside it.
+  timeline = tab.bounding_box("Tick")
+  tab.click("Words")
+  wait(1s)
+  spot = (timeline.x + timeline.width - 9.0, timeline.y + timeline.height - 5.0)
+  for (gap, tick) in [(0ms, "3"), (400ms, "3"), (150ms, "24")] {
+    wait(gap)
+    device.press_at(spot)
+    expect tab.count(css("dialog")) == 0 and tab.value("Tick") == tick
+  }
+}
+
+test "the last lump can be dropped again at once, after rewinding it by a key" {
+  tab = player.open_slowly("/?exam=1")
+  play(tab, ". . . 0 . 1 . 2")
+  tab.press("left")
+  play(tab, "2")
+  expect position(tab) == "8 ANT"
 }
