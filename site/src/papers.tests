@@ -1,6 +1,6 @@
 // What the browser keeps of the player's papers. In Spelling the ants are T, N and A, and in
 // Biology they're B, A, T and R.
-import test_tabs { css, open_blank_tab, wait }
+import test_tabs { BrowserTab, css, open_blank_tab, wait }
 import ./player {
   choose_exam, lumps, notice, open_slowly, play, position, start_key, subject, title, watch_key,
 }
@@ -160,6 +160,37 @@ test "of two tabs with one exam, the last to change it is kept, and neither desk
 
   first.click("Rewind")
   expect position(second) == "2 T__" and position(open_slowly("/?exam=1")) == "3 ___"
+}
+
+// In Arithmetic the ants are U, S, E, M, N and T.
+fn forgotten_tab() -> BrowserTab {
+  first = open_slowly("/?exam=4")
+  play(first, ".")
+  second = open_slowly("/?exam=4")
+  play(second, ". . . 2 . 4 . . . . 5 3 1")
+  second.close()
+  first
+}
+
+test "rewinding and running the clock in a forgotten tab leave my paper alone" {
+  tab = forgotten_tab()
+  expect position(tab) == "1 ___ ___"
+  for label in ["Rewind", "Run the clock"] { tab.click(label) }
+  expect test_tabs.becomes_true(10s, () => tab.value("Tick") == "3")
+  tab.click("Stop the clock")
+  tab.reload()
+  expect position(tab) == "14 TEN S_M" and not player.warns_of_replacing(tab)
+}
+
+test "a forgotten tab warns that a move will replace my paper, and saves as usual after one" {
+  tab = forgotten_tab()
+  expect player.warns_of_replacing(tab)
+  play(tab, ".")
+  expect position(tab) == "2 ___ ___" and not player.warns_of_replacing(tab)
+  tab.click("Rewind")
+  tab.reload()
+  expect position(tab) == "1 ___ ___" and lumps(tab) == []
+  expect subject(tab, 4) == "4. Arithmetic 6 ants"
 }
 
 test "if the browser can't save, papers last as long as the page, and are saved once it can" {
