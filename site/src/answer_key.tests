@@ -231,6 +231,8 @@ data Model {
   best: List<Move>? = none,
   // The player's own timeline and tick, while something else is on the desk.
   set_aside: (List<Entry>, Int)? = none,
+  // The timeline and tick that another tab has saved, until this one replaces them.
+  other_tabs: (List<Entry>, Int)? = none,
 }
 
 fn Model.page(self) -> List<Entry> { @timeline[..@tick].list() }
@@ -256,7 +258,11 @@ fn Model.play_by_hand(edit self, move: Move) {
     @timeline.truncate(@tick)
   }
 
-  if not @has_key_sugar() { @set_aside = none }
+  if not @has_key_sugar() {
+    @set_aside = none
+    @other_tabs = none
+  }
+
   if @timeline.get(@tick)?.move == move {
     @timeline[@tick].is_keys = false
   } else {
@@ -275,6 +281,7 @@ fn Model.take_back(edit self, ant: Int) {
   if not @has_key_sugar() {
     @is_key_up = false
     @set_aside = none
+    @other_tabs = none
   }
 
   is_key_up = @is_key_up
@@ -297,6 +304,11 @@ fn Model.run_a_tick(edit self) { @drag_to(@tick + 1) }
 
 fn Model.my_paper(self) -> Model {
   (timeline, tick) = @set_aside else (@timeline, @tick)
+  Model { timeline, tick, best: @best, other_tabs: @other_tabs }
+}
+
+fn Model.saved_paper(self) -> Model {
+  (timeline, tick) = @other_tabs else (@set_aside else (@timeline, @tick))
   Model { timeline, tick, best: @best }
 }
 
@@ -375,12 +387,12 @@ fn take_step(tab: BrowserTab, edit model: Model, step: Step) {
     }
     :reload => {
       tab.reload()
-      model = model.my_paper()
+      model = model.saved_paper()
     }
     :leave_and_return => {
       player.choose_exam(tab, 2)
       tab.back()
-      model = model.my_paper()
+      model = model.saved_paper()
     }
     :start_best => {
       moves = copy model.best else return
@@ -432,8 +444,9 @@ fn expect_page_matches(tab: BrowserTab, model: Model) {
 
   is_set_aside = model.set_aside is not none
   expect tab.is_visible("Back to my paper") == is_set_aside
-  expect player.warns_of_replacing(tab)
-    == (is_set_aside and model.my_paper().is_in_progress() and not model.has_key_sugar())
+  is_at_stake = (is_set_aside and model.my_paper().is_in_progress())
+    or (model.other_tabs is not none and model.saved_paper().is_in_progress())
+  expect player.warns_of_replacing(tab) == (is_at_stake and not model.has_key_sugar())
 
   is_copied_pass = model.has_passed() and model.has_key_sugar()
   said = verdict(tab)
@@ -465,7 +478,7 @@ test "whatever was watched, a pass counts exactly when the player dropped every 
 
 // What the browser has is read without a reload, which would take the key or the best off the desk.
 fn expect_saved_matches(tab: BrowserTab, model: Model) {
-  (paper, mine) = (saved(tab, "paper") else Sitting(spelling), model.my_paper())
+  (paper, mine) = (saved(tab, "paper") else Sitting(spelling), model.saved_paper())
   expect paper.moves == mine.timeline.map(entry => entry.move) and paper.tick == mine.tick
   expect mine.timeline.all(entry => entry.move == :wait or not entry.is_keys)
   expect saved(tab, "best")?.moves == model.best
@@ -517,6 +530,31 @@ test "whichever lumps are taken back, the page and what's saved know whose the o
     expect_saved_matches(tab, model)
     expect answers(tab)
       == spelling.paper.lines.map(line => line.letters(model.colony()).utf8_lossy())
+  }
+}
+
+// Each round does a few things in one tab, and the next goes to the other.
+test "of two tabs with one exam, only a move or a clean sheet replaces what the other has saved" {
+  set_time_limit(2m)
+  var dice = random.new(each(0..8)), models = [Model {}, Model {}]
+  tabs = [player.open_slowly("/?exam=1"), player.open_slowly("/?exam=1")]
+  pages: List<Step> = [:start_key, :start_best, :back_to_my_paper, :start_over, :reload]
+  for round in 0..5 {
+    (here, there) = (round % 2, 1 - round % 2)
+    replays: List<Step> = [:drag(dice.below(10)), :run_a_tick, :start_over]
+    moves: List<Step> = [:wait, :sugar(dice.below(3)), :take_back(0), :finish(false), :clean_sheet]
+    opening: List<Step> = if round == 0 { [:drag(3), :sugar(0)] } else { dice.sample(pages, 1) }
+    for step in opening + dice.sample(replays, 1) + dice.sample(moves, dice.below(3)) {
+      before = models[here].saved_paper()
+      take_step(tabs[here], edit models[here], step)
+      now = models[here].saved_paper()
+      models[there].best = now.best
+      if now != before { models[there].other_tabs = (now.timeline, now.tick) }
+      for i in 0..2 {
+        expect_page_matches(tabs[i], models[i])
+        expect_saved_matches(tabs[i], models[i])
+      }
+    }
   }
 }
 

@@ -34,6 +34,18 @@ claim never uses Storage.set except [
   sound.toggle,
 ]
 
+// Only a move of the player's, or Clean sheet, takes a lump off the saved paper, whichever tab
+// saved it. Those are the first three of these, and each of the others has a claim that it keeps
+// them all.
+claim never uses progress.keep_paper except [
+  desk.make,
+  desk.take_back,
+  desk.clean_sheet,
+  desk.go_to,
+  desk.start_over,
+  desk.run_a_tick,
+]
+
 // Every note goes by way of `sound.play`, which heeds the mute button.
 claim never uses Speaker except [sound.play]
 

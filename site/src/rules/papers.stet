@@ -22,6 +22,11 @@ pub fn Papers.mine(self) -> read Sitting {
   if @set_aside is some(paper) { paper } else { @on_desk }
 }
 
+// Whether the player's paper could be saved over another, and lose none of its moves.
+pub spec fn Papers.has_moves_of(self, saved: Sitting) -> Bool {
+  @mine().exam == saved.exam and every at, move in saved.moves { @mine().moves.get(at) == move }
+}
+
 pub fn Papers.watch_key(edit self) {
   claim @set_aside == (old self).mine()
   claim @on_desk.is_copied and @on_desk.moves == @on_desk.exam.key and @on_desk.tick == 0

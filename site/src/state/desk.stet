@@ -117,6 +117,10 @@ pub fn wait() {
 }
 
 pub fn go_to(tick: Int) {
+  claim before progress.keep_paper(kept) {
+    last progress.saved_paper(_) returned saved and kept.has_moves_of(saved)
+  }
+
   interrupt()
   change_papers(it => it.go_to(tick))
 }
@@ -124,6 +128,10 @@ pub fn go_to(tick: Int) {
 pub fn rewind() { go_to(@sitting.tick - 1) }
 
 pub fn start_over() {
+  claim before progress.keep_paper(kept) {
+    last progress.saved_paper(_) returned saved and kept.has_moves_of(saved)
+  }
+
   if @sitting.is_copied { clear_desk() } else { interrupt() }
   change_papers(it => it.start_over())
 }
@@ -168,6 +176,10 @@ task run_clock {
 // The clock replays whatever was rewound, and then waits. A pass of the player's that it comes to
 // was recorded when they played it.
 fn run_a_tick() -> Bool {
+  claim before progress.keep_paper(kept) {
+    last progress.saved_paper(_) returned saved and kept.has_moves_of(saved)
+  }
+
   move = change_papers(it => it.replay()) else return false
   sound.play(cue_for(move))
   true
