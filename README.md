@@ -78,7 +78,8 @@ Taking a lump back:
 Your paper:
 
 - Each exam and dream keeps your timeline, rewound moves included, and the tick that you're at. It's
-  saved whenever either changes, and opens silently, with the clock stopped and no hint.
+  saved whenever either changes, unless another tab has changed it, and opens silently, with the
+  clock stopped and no hint.
 - It's *in progress* if its timeline has a lump and doesn't end in a pass, so a collected one can be.
 - An address that names no exam opens the paper that you last changed, if that's in progress, and
   otherwise the first unpassed exam. Rewinding and Clean sheet are changes, and opening or watching
@@ -126,8 +127,12 @@ Once the key has been started:
 
 When there's trouble:
 
-- Tabs keep each other's papers and best passes. If two have the same exam, the last change is kept,
-  and neither desk changes. So Back to my paper gives the paper that this tab set aside.
+- Tabs keep each other's papers and best passes. If two have the same exam, neither desk changes. So
+  Back to my paper gives the paper that this tab set aside, and a reload gives the one that's saved.
+- Once another tab has changed this exam's paper, even by rewinding it, then rewinding, dragging and
+  running the clock here save nothing. Only a move of yours or Clean sheet replaces that paper, and
+  saving then goes on as usual. A move on top of the key's sugar doesn't count.
+- While that paper is in progress, a warning says that a move will replace it.
 - A saved paper or best pass that's unreadable, or that the rules don't allow, is dropped alone. A
   best pass is dropped too if it doesn't take the ticks on the report card. The grade stays.
 - If the report card has missed a pass that's saved, it takes it when that exam is opened.
@@ -144,6 +149,8 @@ When there's trouble:
   lists it at once with its ticks, and fills in the letter. That took six seconds for 200 dreams, and
   is only done once.
 - On a phone that's scrolled down, the strip with Back to my paper can lie over the top of the canvas.
+- The browser has no lock on what's saved, so two tabs that save one paper within a few milliseconds
+  may not notice each other.
 - The browser gives a site about 5 MB, which is room for a few thousand dreams. If it's killed, it
   may lose the last minute of saves.
 
@@ -200,7 +207,11 @@ the browser.
 - Going back to the start keeps your paper's moves. It hands you that paper from the key, and only
   rewinds your best.
 - A paper counts as in progress exactly when its timeline has a lump and doesn't end in a pass.
-  If such a paper is set aside, the rules call for a warning before a move replaces it.
+  If such a paper is set aside, or is known to be another tab's, the rules call for a warning before
+  a move replaces it.
+- Only a move, a take-back or Clean sheet can take a lump off the saved paper. Any other save of a
+  paper first reads the one that's saved, and keeps all of its moves. That rests on Stet's
+  experimental model of a page. That a move on top of the key's sugar saves nothing is only tested.
 
 **Passing**
 
@@ -271,7 +282,8 @@ It's proved that nothing gets past these checks, but not that anything passes th
   Both are tested for the first 60. The four that fall back on History are tested too, and so is that
   a dream says its questions have changed only when they have.
 - That each set exam keeps the title that its grade is saved under.
-- That tabs which are open at once keep each other's results, papers and best passes.
+- That tabs which are open at once keep each other's results, papers and best passes, and that one
+  hears of another's change in time to warn. Random play in two tabs is compared with the same model.
 - What's saved, and when. Random moves, lumps taken back, reloads, clean sheets and watching are
   compared with the same model. Damaged saves, full storage, that Clean sheet asks first and which
   exam an address opens have tests of their own.

@@ -15,6 +15,7 @@ import ./views/my_paper { MyPaper }
 import ./views/questions { Questions }
 import ./views/roster { Roster }
 import ./views/verdict { Verdict }
+import ./views/warnings { Warnings }
 
 const config = site.Config { base: "./" }
 
@@ -51,6 +52,7 @@ claim never uses Speaker except [sound.play]
 
 view Page() {
   <div class="dream dark" on.keydown={keys.press(event)}>
+    <Warnings/>
     <Masthead/>
     <main key={desk.paper.title}>
       <Questions/>

@@ -145,7 +145,7 @@ test "tabs keep each other's papers, and one that's damaged is dropped alone" {
   expect position(later) == "3 __R"
 }
 
-test "of two tabs with one exam, the last to change it is kept, and neither desk changes" {
+test "of two tabs with one exam, the last to make a move is kept, and neither desk changes" {
   (first, second) = (open_slowly("/?exam=1"), open_slowly("/?exam=1"))
   play(first, ". . . 0")
   play(second, ". 0")
@@ -159,7 +159,9 @@ test "of two tabs with one exam, the last to change it is kept, and neither desk
   expect position(first) == "4 __T" and position(open_slowly("/?exam=1")) == "2 T__"
 
   first.click("Rewind")
-  expect position(second) == "2 T__" and position(open_slowly("/?exam=1")) == "3 ___"
+  expect position(first) == "3 ___" and position(open_slowly("/?exam=1")) == "2 T__"
+  play(first, "0")
+  expect position(second) == "2 T__" and position(open_slowly("/?exam=1")) == "4 __T"
 }
 
 // In Arithmetic the ants are U, S, E, M, N and T.
@@ -191,6 +193,30 @@ test "a forgotten tab warns that a move will replace my paper, and saves as usua
   tab.reload()
   expect position(tab) == "1 ___ ___" and lumps(tab) == []
   expect subject(tab, 4) == "4. Arithmetic 6 ants"
+}
+
+test "a tab that heard nothing of the other's change leaves it alone too" {
+  tab = open_slowly("/?exam=1")
+  watch_key(tab)
+  tab.type("Tick", "5")
+  theirs = `{"moves":["wait",{"sugar":0}],"tick":2}`
+  tab.store(:local, spelling_key, theirs, is_heard: false)
+  match each("wait", "take back", "start over") {
+    "wait" => play(tab, ".")
+    "take back" => player.take_back(tab, 0)
+    else => tab.click("Back to the start")
+  }
+
+  tab.type("Tick", "1")
+  expect tab.stored(:local, spelling_key) == theirs and player.warns_of_replacing(tab)
+}
+
+test "a tab that was frozen warns as soon as it's shown" {
+  tab = open_slowly("/?exam=1")
+  tab.hide()
+  tab.store(:local, spelling_key, `{"moves":["wait",{"sugar":0}],"tick":2}`, is_heard: false)
+  tab.show()
+  expect player.warns_of_replacing(tab) and position(tab) == "0 ___"
 }
 
 test "if the browser can't save, papers last as long as the page, and are saved once it can" {

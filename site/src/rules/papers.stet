@@ -3,14 +3,19 @@
 import ./colony { Move }
 import ./sitting { Sitting }
 
-pub type Papers { pub readonly on_desk: Sitting, pub readonly set_aside: Sitting? = none }
+pub type Papers {
+  pub readonly on_desk: Sitting,
+  pub readonly set_aside: Sitting? = none,
+  // The saved paper, from when another tab changes it until a move here replaces it.
+  pub readonly other_tabs: Sitting? = none,
+}
   // Wherever the player's paper is, it isn't the key's, and it's for the exam that's on the desk.
   claim not (@set_aside else @on_desk).is_copied
   claim if @set_aside is some(paper) { paper.exam == @on_desk.exam }
 
 pub fn Papers.new(take paper: Sitting) -> Papers {
   proved require not paper.is_copied
-  claim result.on_desk == old paper and result.set_aside is none
+  claim result.on_desk == old paper and result.set_aside is none and result.other_tabs is none
 
   Papers { on_desk: paper }
 }
@@ -27,33 +32,51 @@ pub spec fn Papers.has_moves_of(self, saved: Sitting) -> Bool {
   @mine().exam == saved.exam and every at, move in saved.moves { @mine().moves.get(at) == move }
 }
 
+// Each change to the player's paper is saved, so a saved one that's different is another tab's.
+pub fn Papers.compare_with(edit self, saved: Sitting) {
+  claim @on_desk == old @on_desk and @set_aside == old @set_aside
+  claim if old @other_tabs is none and saved == @mine() {
+    @other_tabs is none
+  } else {
+    @other_tabs == saved
+  }
+
+  if @other_tabs is not none or saved != @mine() { @other_tabs = saved }
+}
+
 pub fn Papers.watch_key(edit self) {
-  claim @set_aside == (old self).mine()
+  claim @set_aside == (old self).mine() and @other_tabs == old @other_tabs
   claim @on_desk.is_copied and @on_desk.moves == @on_desk.exam.key and @on_desk.tick == 0
 
-  self = Papers { on_desk: Sitting.of_key(@on_desk.exam), set_aside: @mine() }
+  answer_key = Sitting.of_key(@on_desk.exam)
+  @set_aside = @mine()
+  @on_desk = answer_key
 }
 
 pub fn Papers.watch_best(edit self, take best: Sitting) {
   require best.exam == @on_desk.exam
-  claim @set_aside == (old self).mine()
+  claim @set_aside == (old self).mine() and @other_tabs == old @other_tabs
   claim @on_desk.moves == old best.moves
     and @on_desk.tick == 0
     and @on_desk.is_copied == old best.is_copied
 
   best.rewind_to(0)
-  self = Papers { on_desk: best, set_aside: @mine() }
+  @set_aside = @mine()
+  @on_desk = best
 }
 
 pub fn Papers.back_to_mine(edit self) {
-  claim @on_desk == (old self).mine() and @set_aside is none
+  claim @on_desk == (old self).mine() and @set_aside is none and @other_tabs == old @other_tabs
 
-  self = Papers(@mine())
+  @on_desk = @mine()
+  @set_aside = none
 }
 
 // Whether the next move would put what's on the desk in the place of a paper that's in progress.
 pub fn Papers.is_at_stake(self) -> Bool {
-  @set_aside is some(paper) and paper.is_in_progress() and not @on_desk.has_key_sugar()
+  is_any_in_progress = (@set_aside is some(paper) and paper.is_in_progress())
+    or (@other_tabs is some(saved) and saved.is_in_progress())
+  is_any_in_progress and not @on_desk.has_key_sugar()
 }
 
 // Returns false if the move is refused.
@@ -67,7 +90,8 @@ pub fn Papers.play(edit self, move: Move) -> Bool {
 
   // A move makes what's on the desk the player's paper, unless it's on top of the key's sugar.
   claim if result {
-    @set_aside == if before.has_key_sugar() { old @set_aside } else { none }
+    @set_aside == (if before.has_key_sugar() { old @set_aside } else { none })
+      and @other_tabs == (if before.has_key_sugar() { old @other_tabs } else { none })
   }
 
   // Work in progress is never replaced without a warning.
@@ -75,8 +99,12 @@ pub fn Papers.play(edit self, move: Move) -> Bool {
     (old self).is_at_stake()
   }
 
+  claim if old @other_tabs is some(saved) and saved.is_in_progress() and @other_tabs is none {
+    (old self).is_at_stake()
+  }
+
   if not @on_desk.play(move) { return false }
-  if not @on_desk.is_copied { @set_aside = none }
+  if not @on_desk.is_copied { self = Papers(@on_desk) }
   true
 }
 
@@ -89,27 +117,32 @@ pub fn Papers.take_back(edit self, ant: Int) -> Bool {
   // Like any move, it makes what's on the desk the player's paper, unless it's on top of the key's
   // sugar. And it never replaces work in progress without a warning.
   claim if result {
-    @set_aside == if before.has_key_sugar() { old @set_aside } else { none }
+    @set_aside == (if before.has_key_sugar() { old @set_aside } else { none })
+      and @other_tabs == (if before.has_key_sugar() { old @other_tabs } else { none })
   }
 
   claim if old @set_aside is some(paper) and paper.is_in_progress() and @mine() != paper {
     (old self).is_at_stake()
   }
 
+  claim if old @other_tabs is some(saved) and saved.is_in_progress() and @other_tabs is none {
+    (old self).is_at_stake()
+  }
+
   is_on_key = @on_desk.has_key_sugar()
   if not @on_desk.take_back(ant) { return false }
-  if not is_on_key { @set_aside = none }
+  if not is_on_key { self = Papers(@on_desk) }
   true
 }
 
 pub fn Papers.replay(edit self) -> Move? {
-  claim @set_aside == old @set_aside
+  claim @set_aside == old @set_aside and @other_tabs == old @other_tabs
 
   @on_desk.replay()
 }
 
 pub fn Papers.go_to(edit self, tick: Int) {
-  claim @set_aside == old @set_aside
+  claim @set_aside == old @set_aside and @other_tabs == old @other_tabs
 
   @on_desk.go_to(tick)
 }
@@ -117,6 +150,7 @@ pub fn Papers.go_to(edit self, tick: Int) {
 // From the key, this hands the player their own paper. Anything else is only rewound.
 pub fn Papers.start_over(edit self) {
   claim @on_desk.tick == 0 and @mine().moves == (old self).mine().moves
+  claim @other_tabs == old @other_tabs
   claim if (old self).on_desk.is_copied {
     @set_aside is none
   } else {

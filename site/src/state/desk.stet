@@ -1,5 +1,6 @@
 // The exam that's on the desk, and what the player does to it.
 import browser
+import storage
 import ../rules/colony { Move }
 import ../rules/hint as hints { Hint }
 import ../rules/papers { Papers }
@@ -68,11 +69,26 @@ fn open_paper() {
   progress.record_if_missed(@sitting)
 }
 
-// Saves the player's paper only if it's changed, so that nothing else undoes another tab's work.
+live other_tabs = storage.watch("crawling-exam-", on.outside_change: look_at_saved())
+
+// A hidden tab may be frozen, and hear nothing of the others.
+task wake_up {
+  document.on_visibilitychange(_ => look_at_saved())
+}
+
+// Each change begins with this too, so that no save depends on what's been heard.
+fn look_at_saved() -> ignorable Sitting {
+  saved = progress.saved_paper(@papers.on_desk.exam)
+  @papers.compare_with(saved)
+  saved
+}
+
+// Saves the player's paper if it's changed, unless another tab's still stands.
 fn change_papers<R: Owned>(change: fn(edit Papers) -> R) -> R {
+  saved = look_at_saved()
   var changed = copy @papers
   answer = change(edit changed)
-  if changed.mine() != @papers.mine() { progress.keep_paper(changed) }
+  if changed.other_tabs is none and changed.mine() != saved { progress.keep_paper(changed) }
   @papers = changed
   answer
 }
@@ -96,6 +112,7 @@ fn interrupt() {
 
 // Returns false if the move is refused.
 fn make(move: Move) -> ignorable Bool {
+  look_at_saved()
   played = progress.play_and_record(@papers, move) else return false
   change_papers(it => it = played)
   sound.play(cue_for(move))
@@ -205,6 +222,7 @@ fn why_refused(ant: Int) -> Text {
 pub fn take_back() {
   ant = @offered else return
   interrupt()
+  look_at_saved()
   left = progress.take_back_and_record(@papers, ant) else return
   @notice = wording.about_taking_back(ant, @sitting, left.on_desk)
   change_papers(it => it = left)

@@ -7,6 +7,8 @@ import ../rules/line { Line }
 import ../rules/sitting { Sitting }
 import ../rules/trail { Square }
 
+pub const at_stake = "A move here will replace your paper, which is in progress."
+
 pub fn whereabouts(square: Square, lines: [Line]) -> Text {
   for number, line in lines {
     if line.index_of(square) is some(box) { return "in box {box + 1} of line {number + 1}" }

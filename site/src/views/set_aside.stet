@@ -12,7 +12,7 @@ pub view SetAside() {
     if desk.warns_of_no_grade {
       <p role="alert">{wording.about_the_key(desk.sitting)}</p>
     } else if desk.papers.is_at_stake() {
-      <p role="alert">"A move here will replace your paper, which is in progress."</p>
+      <p role="alert">{wording.at_stake}</p>
     } else {
       <p>"Your paper is set aside."</p>
     }
