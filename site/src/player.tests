@@ -1,5 +1,5 @@
 // What a player does, for the page tests.
-import test_tabs { BrowserTab, css, role, wait }
+import test_tabs { BoundingBox, BrowserTab, css, role, wait }
 import ./rules/exam { Exam }
 
 pub const canvas = css("canvas")
@@ -149,3 +149,12 @@ pub fn Device.double_press(self, target: Str, gap: Duration) {
   wait(gap)
   @press_at(spot)
 }
+
+pub fn Device.is_on_screen(self, box: BoundingBox) -> Bool {
+  0.0 <= box.x
+    and box.x + box.width <= F64(@width)
+    and -0.5 <= box.y
+    and box.y + box.height <= F64(@height) + 0.5
+}
+
+pub fn Device.scroll_by(self, pixels: F64) { @tab.scroll_by(css("html"), 0.0, pixels) }
