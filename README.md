@@ -137,6 +137,8 @@ When there's trouble:
   best pass is dropped too if it doesn't take the ticks on the report card. The grade stays.
 - If the report card has missed a pass that's saved, it takes it when that exam is opened.
 - If the browser can't save, the page says so, and keeps your papers until it's closed or reloaded.
+- Those two warnings stay at the top of the screen for as long as they're true, however you scroll.
+  They lie over the game's title, so that they move no control, and they hide no other warning.
 
 ## Limits
 
@@ -148,7 +150,8 @@ When there's trouble:
 - A dream's grade from before papers were kept needs the dream to be made again. The report card
   lists it at once with its ticks, and fills in the letter. That took six seconds for 200 dreams, and
   is only done once.
-- On a phone that's scrolled down, the strip with Back to my paper can lie over the top of the canvas.
+- On a phone that's scrolled down, a warning or the strip with Back to my paper can lie over the top
+  of the canvas. An open dialog lies over them both.
 - The browser has no lock on what's saved, so two tabs that save one paper within a few milliseconds
   may not notice each other.
 - The browser gives a site about 5 MB, which is room for a few thousand dreams. If it's killed, it
@@ -294,6 +297,7 @@ It's proved that nothing gets past these checks, but not that anything passes th
   and the teacher's shadow, ticks, grade and stamp.
 - That a double click or tap acts only on what it was aimed at. At five sizes, a player who presses
   twice on each control that makes way for another is compared with one who presses once.
+- That every warning is on the screen and clear of the others, at five sizes and however it's scrolled.
 - That the stamp covers no box. That's read from the canvas for every set exam and four dreams, and
   the first 60 dreams are checked to have their boxes where a set exam has.
 - Which notes each move plays. The tests listen at a fake speaker, so none checks what the browser
@@ -320,6 +324,7 @@ have fitted:
   are proved on the game's own history.
 - extra/data_table, since the report card is a set of buttons, with nothing to sort or filter.
 - toasts, since a hint has to stay up and follow the clock, so notices share its line. The
-  warnings have to stay up too, and Take it back has to go with the next move.
+  warnings have to stay up too, and Take it back has to go with the next move. Stet's own notice of a
+  failed save is turned off, since it covered that line and the strip above it.
 - storage.records, since it loads after the page does, and a paper has to be there as it opens. Each
   paper and best pass has its own key in the browser's storage instead.

@@ -64,6 +64,9 @@ canvas { display: block; width: 100%; aspect-ratio: 6 / 5; touch-action: manipul
 
 canvas.aiming { cursor: pointer }
 
+/* The strip with Back to my paper stops below a warning that's at the top of the screen. */
+.dream:has(.warnings p) .set-aside { top: 3rem }
+
 dialog.confirm { background: #2c2348 }
 
 @media (max-width: 54rem) {

@@ -72,9 +72,7 @@ fn open_paper() {
 live other_tabs = storage.watch("crawling-exam-", on.outside_change: look_at_saved())
 
 // A hidden tab may be frozen, and hear nothing of the others.
-task wake_up {
-  document.on_visibilitychange(_ => look_at_saved())
-}
+task wake_up { document.on_visibilitychange(_ => look_at_saved()) }
 
 // Each change begins with this too, so that no save depends on what's been heard.
 fn look_at_saved() -> ignorable Sitting {

@@ -18,7 +18,8 @@ const best_key = "crawling-exam-best/"
 
 const last_changed_key = "crawling-exam-last-changed"
 
-live saved = storage.slot("crawling-exam-report", Report())
+live saved = storage.slot("crawling-exam-report", Report(), shows_notice: false)
+pub live has_failed = @saved.has_failed
 
 pub live passed_count = syllabus.exams.count(exam => best_ticks(exam.paper.title) is not none)
 

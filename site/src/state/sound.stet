@@ -4,7 +4,8 @@ import storage
 
 pub type Cue = tick | tock | sugar | passed | collected
 
-live saved_muting = storage.slot("crawling-exam-muted", false)
+live saved_muting = storage.slot("crawling-exam-muted", false, shows_notice: false)
+pub live has_failed = @saved_muting.has_failed
 pub live is_muted = @saved_muting.value
 
 // A browser allows sound only after a click or a key press, so this is made for the first note.

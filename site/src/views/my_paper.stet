@@ -1,8 +1,7 @@
-// What can be done with the player's own paper, and whether it's being saved.
+// What can be done with the player's own paper.
 import icons { Icon }
 import widgets/dialog
 import ../state/desk
-import ../state/locker
 
 action offer_clean_sheet() {
   skip if running
@@ -22,8 +21,5 @@ pub view MyPaper() {
     <button class="ghost small" on.click={offer_clean_sheet()}>
       <Icon name={icons.eraser}/>"Clean sheet"
     </button>
-  }
-  if locker.has_failed {
-    <p role="alert">"This browser can't save your paper, so a reload will lose it."</p>
   }
 }

@@ -13,10 +13,11 @@ p {
   color: var(--ink);
   font: 1rem/1.15 var(--font-heading);
   text-align: center;
+  text-wrap: balance;
 }
 
 /* That leaves room for the masthead's buttons. */
 @media (max-width: 54rem) {
-  .warnings { width: min(var(--left-page), 100vw - 11rem) }
+  .warnings { width: min(var(--left-page), 100vw - 10.5rem) }
   p { font-size: clamp(0.75rem, 3.5vw, 0.85rem) }
 }

@@ -84,3 +84,13 @@ test "a warning that comes or goes with a move leaves the controls where they we
 
   expect player.position(tab) == "3 ___"
 }
+
+test "if only the sound's setting can't be saved, the page says that in the same place" {
+  phone = open_on((390, 664), "/?exam=1")
+  phone.tab.set_storage_full(true)
+  phone.tab.click("Turn the sound off")
+  expect_readable(phone, ["Your changes couldn't be saved on this device."])
+  phone.tab.set_storage_full(false)
+  phone.tab.click("Turn the sound on")
+  expect phone.tab.count(css("[role=alert]")) == 0
+}
