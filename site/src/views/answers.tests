@@ -1,5 +1,5 @@
 // What the page says when it's asked for something.
-import test_tabs { css, role, wait }
+import test_tabs { BoundingBox, css, role, wait }
 import ../player { Device, notice, open_on, play }
 
 with test_tabs
@@ -13,4 +13,61 @@ test "in a short window, a hint to rewind comes into view" {
   wait(1s)
   expect notice(device.tab) == "Your neighbor whispers: “I'd rewind 2 ticks.”"
   expect device.is_on_screen(device.tab.bounding_box(role(:status)))
+}
+
+fn each_size() -> (Int, Int) {
+  each((320, 568), (390, 664), (568, 320), (932, 430), (1280, 595))
+}
+
+// Whichever end of the page the player asks from, they can read the answer within a second.
+fn expect_answer(device: Device, end: F64, words: Str, ask: fn()) {
+  device.scroll_by(end)
+  ask()
+  wait(1s)
+  line = device.tab.bounding_box(role(:status))
+  expect notice(device.tab).contains(words) and device.is_on_screen(line)
+  inside = BoundingBox { ..line, y: line.y + 0.5, height: line.height - 1.0 }
+  covers = device.tab.bounding_boxes(css(".warnings p, .set-aside, .verdict, .roster"))
+  expect not covers.any(cover => cover.overlaps(inside))
+}
+
+// In Biology the ants are B, A, T and R, and T is a wall that keeps R from the last box.
+test "every answer that's only in words comes into view, uncovered" {
+  set_time_limit(2m)
+  (device, end) = (open_on(each_size(), "/?exam=2"), each(-2000.0, 2000.0))
+  tab = device.tab
+  tab.set_storage_full(true)
+  expect_answer(device, end, "then pin", () => tab.click("Hint"))
+  expect_answer(device, end, "No free Q", () => tab.press("q"))
+  play(tab, "2 . . . . . . . 1 0 . . . . . . 3")
+  tab.type("Tick", tab.attribute("Tick", "max") else "")
+  expect_answer(device, end, "I'd rewind", () => tab.click("Hint"))
+  tab.type("Tick", "20")
+  expect_answer(device, end, "has its sugar already", () => play(tab, "2"))
+  expect_answer(device, end, "passes at tick 17", () => tab.click("Take it back"))
+
+  player.watch_best(tab)
+  tab.type("Tick", "12")
+  expect_answer(device, end, "whispers", () => tab.click("Hint"))
+  expect_answer(device, end, "has its sugar already", () => play(tab, "0"))
+  expect_answer(device, end, "B is free again", () => tab.click("Take it back"))
+}
+
+test "waiting, dropping sugar and rewinding scroll nothing, even just after asking for a hint" {
+  device = open_on(each((320, 568), (932, 430)), "/?exam=1")
+  tab = device.tab
+  play(tab, ". . .")
+  for keys in ["right left", "left right", "t"] {
+    tab.click("Hint")
+    if keys != "right left" { wait(1s) }
+    device.scroll_by(-2000.0)
+    for key in keys.words() {
+      tab.press(key)
+      wait(1s)
+      expect tab.bounding_box(css("html")).y == 0.0
+    }
+  }
+
+  expect notice(tab) == "T is pinned in box 3 of line 1."
+  expect not device.is_on_screen(tab.bounding_box(role(:status)))
 }
