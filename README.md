@@ -59,12 +59,19 @@ Double clicks and taps:
   The same spot is within 10 pixels for a mouse, and 30 for a finger.
 - Quick presses on one control all count, and so do keys.
 
+Answers in words:
+
+- A hint, the offer to take a lump back, what a take-back did, and why sugar or a letter was refused
+  share one line. If it's off the screen or covered, the page scrolls to it.
+- That waits until half a second after your last click or tap, and is called off if you play on.
+  Waiting, dropping sugar and rewinding never scroll to that line, even with a hint up.
+
 Taking a lump back:
 
 - Choosing a pinned ant, on the page or in the marching order, stops the clock and makes the offer.
   A page that's passed or collected makes none. Typing a letter only ever drops sugar.
 - The offer goes with your next move, rewind or hint, when the clock runs, or when another message
-  takes its line. If that line is off the screen, the page scrolls to it after half a second.
+  takes its line.
 - By keyboard, choosing the ant takes the focus to that line, and Tab goes on to the button.
 - The lump's tick becomes a wait. The other lumps, rewound ones too, keep their ants and their ticks,
   and the ants march again. You stay at your tick, with the clock stopped and no hint.
@@ -297,7 +304,8 @@ It's proved that nothing gets past these checks, but not that anything passes th
   and the teacher's shadow, ticks, grade and stamp.
 - That a double click or tap acts only on what it was aimed at. At five sizes, a player who presses
   twice on each control that makes way for another is compared with one who presses once.
-- That every warning is on the screen and clear of the others, at five sizes and however it's scrolled.
+- That every warning is on the screen and clear of the others, and that each answer in words comes
+  into view, at five sizes and from either end of the page.
 - That the stamp covers no box. That's read from the canvas for every set exam and four dreams, and
   the first 60 dreams are checked to have their boxes where a set exam has.
 - Which notes each move plays. The tests listen at a fake speaker, so none checks what the browser

@@ -24,6 +24,9 @@ var is_hint_up = false
 // What came of the last thing that the player tried, if that needs saying.
 pub var notice = ""
 
+// Whether the player has asked for something that's answered in words, and hasn't been shown them.
+pub var has_answer_to_show = false
+
 // The pinned ant that the notice is about, while it offers to take that lump back.
 pub var offered: Int? = none
 
@@ -106,7 +109,15 @@ fn interrupt() {
   @is_running = false
   @notice = ""
   @offered = none
+  @has_answer_to_show = false
 }
+
+fn answer(words: Str) {
+  @notice = words
+  @has_answer_to_show = true
+}
+
+pub fn note_answer_shown() { @has_answer_to_show = false }
 
 // Returns false if the move is refused.
 fn make(move: Move) -> ignorable Bool {
@@ -203,7 +214,7 @@ fn run_a_tick() -> Bool {
 pub fn drop_sugar(ant: Int) {
   interrupt()
   if not make(:sugar(ant)) {
-    @notice = why_refused(ant)
+    answer(why_refused(ant))
     if @sitting.can_take_back(ant) { @offered = ant }
     return
   }
@@ -222,7 +233,7 @@ pub fn take_back() {
   interrupt()
   look_at_saved()
   left = progress.take_back_and_record(@papers, ant) else return
-  @notice = wording.about_taking_back(ant, @sitting, left.on_desk)
+  answer(wording.about_taking_back(ant, @sitting, left.on_desk))
   change_papers(it => it = left)
   if @outcome == :passed { sound.play(:passed) }
   @is_hint_up = false
@@ -234,8 +245,8 @@ pub fn write_letter(letter: u8) {
   if not @is_writing { return }
   match @paper.free_in_boxes(@colony).filter(ant => @colony.ants[ant].letter == letter) {
     [ant] => drop_sugar(ant)
-    [] => @notice = "No free {Char(letter)} is standing in a box."
-    else => @notice = "More than one {Char(letter)} is in a box. Click the one that you mean."
+    [] => answer("No free {Char(letter)} is standing in a box.")
+    else => answer("More than one {Char(letter)} is in a box. Click the one that you mean.")
   }
 }
 
@@ -243,6 +254,7 @@ pub fn ask_for_hint() {
   interrupt()
   @plan = hints.plan(@sitting, @plan)
   @is_hint_up = true
+  @has_answer_to_show = true
 }
 
 pub fn play_answer_key() {

@@ -2,7 +2,7 @@
 // pointer. Stet does that for a button's click, but the canvas and the timeline act on the press.
 import browser
 
-pub const longest_gap = 500ms
+const longest_gap = 500ms
 
 // How far apart two presses on one spot may be, in pixels.
 const mouse_wobble = 10.0
@@ -18,11 +18,15 @@ var recent: Press? = none
 var pressed: Element? = none
 pub var first_half: Press? = none
 var is_dropping = false
+var is_down = false
+
+pub live is_settled = not @is_down and not remember.running
 
 // These hear each event before any control does, even in a dialog.
 task listen {
   window.on_pointerdown(event => begin(event), capture: true)
   window.on_pointerup(event => end(event), capture: true)
+  window.on_pointercancel(_ => @is_down = false, capture: true)
 
   // The browser itself moves the focus and the timeline on these.
   window.on_mousedown(event => drop_if_stray(event), capture: true)
@@ -34,10 +38,11 @@ task listen {
   window.on_click(event => if event.detail > 0 { drop_if_stray(event) }, capture: true)
 
   // Two presses with a key between them are no double press.
-  window.on_keydown(event => if not event.repeat { @recent = none }, capture: true)
+  window.on_keydown(event => if not event.repeat { forget() }, capture: true)
 }
 
 fn begin(event: browser.PointerEvent) {
+  @is_down = true
   @pressed = control_of(event.target_element)
   @first_half = if @recent is some(first) and is_on_spot(event, first) { first } else { none }
   @is_dropping = @first_half is some(first)
@@ -47,6 +52,7 @@ fn begin(event: browser.PointerEvent) {
 }
 
 fn end(event: browser.PointerEvent) {
+  @is_down = false
   if @is_dropping { return event.stop_propagation() }
   remember(Press { control: @pressed, x: event.client_x, y: event.client_y })
 }
@@ -60,6 +66,11 @@ action remember(press: Press) {
   await sleep(1ms)
   await sleep(longest_gap)
   @recent = none
+}
+
+fn forget() {
+  @recent = none
+  @is_down = false
 }
 
 fn drop_if_stray(event: Event) {

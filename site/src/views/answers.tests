@@ -71,3 +71,17 @@ test "waiting, dropping sugar and rewinding scroll nothing, even just after aski
   expect notice(tab) == "T is pinned in box 3 of line 1."
   expect not device.is_on_screen(tab.bounding_box(role(:status)))
 }
+
+test "the page doesn't scroll under a finger that's down" {
+  phone = open_on((932, 430), "/?exam=1")
+  tab = phone.tab
+  tab.tap("Hint")
+  before = tab.bounding_box(player.canvas)
+  tab.finger_down(player.canvas, 10.0, 200.0)
+  wait(1s)
+  expect tab.bounding_box(player.canvas) == before
+  tab.finger_up()
+  wait(1s)
+  expect tab.bounding_box(player.canvas) != before
+  expect phone.is_on_screen(tab.bounding_box(role(:status)))
+}

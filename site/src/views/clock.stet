@@ -1,6 +1,7 @@
 // The controls that move time.
 import icons { Icon }
 import ../state/desk
+import ../state/double_press
 import ../state/progress
 import ../state/wording
 import ./set_aside { SetAside }
@@ -21,6 +22,14 @@ live status: Text = match desk.hint {
 }
 
 pub view Clock() {
+  // If the page scrolled any sooner, a press or its second half would land on something else.
+  task show_answer {
+    run while desk.has_answer_to_show and double_press.is_settled
+
+    Window.scroll_into_view("notice")
+    desk.note_answer_shown()
+  }
+
   <section class="clock" aria-label="The clock">
     <div class="buttons">
       <button
