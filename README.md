@@ -221,7 +221,8 @@ the browser.
   a move replaces it.
 - Only a move, a take-back or Clean sheet can take a lump off the saved paper. Any other save of a
   paper first reads the one that's saved, and keeps all of its moves. That rests on Stet's
-  experimental model of a page. That a move on top of the key's sugar saves nothing is only tested.
+  experimental model of a page. It's only tested that a refused move, or one on top of the key's
+  sugar, saves nothing, and that no other kind of save is filed under a paper's name.
 
 **Passing**
 

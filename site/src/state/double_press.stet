@@ -20,6 +20,7 @@ pub var first_half: Press? = none
 var is_dropping = false
 var is_down = false
 
+// No press is going on, and no second half is still to be expected.
 pub live is_settled = not @is_down and not remember.running
 
 // These hear each event before any control does, even in a dialog.
