@@ -157,6 +157,8 @@ When there's trouble:
 - A dream's grade from before papers were kept needs the dream to be made again. The report card
   lists it at once with its ticks, and fills in the letter. That took six seconds for 200 dreams, and
   is only done once.
+- A key that's had a lump taken back is still called the key before that lump's tick.
+- On a small phone that's on its side, such as 844 by 390, the canvas is taller than the screen.
 - On a phone that's scrolled down, a warning or the strip with Back to my paper can lie over the top
   of the canvas. An open dialog lies over them both.
 - The browser has no lock on what's saved, so two tabs that save one paper within a few milliseconds
