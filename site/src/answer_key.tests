@@ -219,6 +219,20 @@ test "once the key's sugar is all taken back, my next move begins my own sitting
   expect player.position(tab) == "5 ___" and player.lumps(tab) == []
 }
 
+test "a key that's had a lump taken back is still called the key before that lump's tick" {
+  tab = player.open_on((1280, 800), "/?exam=1").tab
+  player.watch_key(tab)
+  tab.type("Tick", "7")
+  player.take_back(tab, 0)
+  tab.type("Tick", "2")
+  expect player.lumps(tab) == ["N", "A"] and tab.texts(css(".lump.rewound")) == ["N", "A"]
+  expect notice(tab)
+    == "This is the answer key. Wait a tick or drop sugar to begin your own sitting."
+  tab.type("Tick", "4")
+  expect notice(tab)
+    == "None of the key's sugar is on this page. Make a move to begin your own sitting."
+}
+
 const spelling = syllabus.exams[0]
 
 // A plain model of the Spelling exam, which remembers who made each move.

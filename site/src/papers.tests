@@ -195,6 +195,41 @@ test "a forgotten tab warns that a move will replace my paper, and saves as usua
   expect subject(tab, 4) == "4. Arithmetic 6 ants"
 }
 
+test "another tab's pass brings no warning, and a rewind here still leaves it alone" {
+  first = player.open_on((1280, 800), "/?exam=1").tab
+  play(first, ". 0")
+  second = open_slowly("/?exam=1")
+  second.click("Back to the start")
+  play(second, ". . . 0 . 1 . 2")
+  second.close()
+  expect position(first) == "2 T__" and first.count(css("[role=alert]")) == 0
+  first.click("Rewind")
+  first.reload()
+  expect position(first) == "8 ANT"
+  expect first.is_visible("A+. Flawless. I shall be checking your sleeves.")
+}
+
+test "another tab's paper is warned of just once, on the key or off it, until a clean sheet" {
+  first = player.open_on((1280, 800), "/?exam=1").tab
+  play(first, ".")
+  second = open_slowly("/?exam=1")
+  play(second, ". . 0")
+  second.close()
+  watch_key(first)
+  first.type("Tick", "2")
+  at_stake = "A move here will replace your paper, which is in progress."
+  expect first.count(css("p", text: at_stake)) == 1
+  expect first.texts(css(".set-aside > *")) == [at_stake, "Back to my paper"]
+
+  first.click("Back to my paper")
+  expect position(first) == "1 ___" and first.texts(css(".warnings p")) == [at_stake]
+  expect first.bounding_box(css(".warnings p")).overlaps(first.bounding_box(css("h1")))
+  for label in ["Clean sheet", "Empty it"] { first.click(label) }
+  expect not player.warns_of_replacing(first)
+  first.reload()
+  expect position(first) == "0 ___" and lumps(first) == []
+}
+
 test "a tab that heard nothing of the other's change leaves it alone too" {
   tab = open_slowly("/?exam=1")
   watch_key(tab)
@@ -256,4 +291,36 @@ test "a saved pass that the report card missed is entered when its exam is opene
   tab.reload()
   expect position(tab) == "0 ___"
     and subject(tab, 1) == "1. Spelling Passed in 8 ticks A+ Watch my best"
+}
+
+// Players' browsers have these very keys and texts, so every later version has to read them.
+test "all that an earlier version saved still opens" {
+  tab = open_blank_tab()
+  for (key, text) in [
+    ("crawling-exam-report", `{"best":{"Spelling":14}}`),
+    (
+      "crawling-exam-best/Spelling",
+      `{"moves":["wait","wait","wait",{"sugar":0},"wait","wait","wait",{"sugar":2},"wait","wait","wait","wait","wait",{"sugar":1}],"tick":14}`,
+    ),
+    (
+      "crawling-exam-paper/Spelling",
+      `{"moves":["wait","wait","wait",{"sugar":0},"wait",{"sugar":1}],"tick":5}`,
+    ),
+    ("crawling-exam-paper/Dream 2", `{"moves":[{"sugar":0}],"tick":1}`),
+    ("crawling-exam-last-changed", "Dream 2"),
+    ("crawling-exam-muted", "true"),
+  ] {
+    tab.store(:local, key, text)
+  }
+
+  tab.resize(1280, 800)
+  tab.visit("/")
+  expect title(tab) == "Dream 2" and tab.value("Tick") == "1" and lumps(tab) == ["W"]
+  expect tab.is_visible("Turn the sound on")
+  tab.click("Exams")
+  expect tab.texts(css("dialog li", showing: "In progress"))
+    == ["1. Spelling Passed in 14 ticks In progress B Watch my best", "Dream 2 In progress"]
+  tab.click("Close")
+  choose_exam(tab, 1)
+  expect position(tab) == "5 __T" and tab.texts(css(".lump.rewound")) == ["N"]
 }

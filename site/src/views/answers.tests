@@ -85,3 +85,30 @@ test "the page doesn't scroll under a finger that's down" {
   expect tab.bounding_box(player.canvas) != before
   expect phone.is_on_screen(tab.bounding_box(role(:status)))
 }
+
+test "a hint takes the line from my best, and a refusal takes it from the hint until I play on" {
+  tab = open_on((1280, 800), "/?exam=1").tab
+  play(tab, ". . . 0 . . . 2 . . . . . 1")
+  player.watch_best(tab)
+  tab.type("Tick", "8")
+  expect notice(tab) == "This is your best pass. You can rewind, and carry on differently."
+  tab.click("Hint")
+  expect notice(tab) == "Your neighbor whispers: “Now! Pin N (ant 2) in box 2 of line 1.”"
+  tab.press("q")
+  expect notice(tab) == "No free Q is standing in a box."
+  tab.click("Rewind")
+  expect notice(tab) == "Your neighbor whispers: “Now! Pin A (ant 3) in box 1 of line 1.”"
+}
+
+test "on a collected page, a click is answered and a typed letter only empties the line" {
+  tab = open_on((1280, 800), "/?exam=1").tab
+  play(tab, ". . . 0")
+  tab.type("Tick", "24")
+  tab.press("n")
+  expect notice(tab) == ""
+  wait(5s)
+  player.click_square(tab, 4, 3)
+  expect notice(tab) == "Pencils are down. Rewind to change anything."
+  tab.press("n")
+  expect notice(tab) == ""
+}

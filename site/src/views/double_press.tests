@@ -69,6 +69,14 @@ test "quick presses on one control all count" {
   expect position(device.tab) == "4 __T" and device.tab.is_visible("Take it back")
 }
 
+test "a double click on Run the clock runs it for a tick, and stops it" {
+  laptop = open_on((1280, 800), "/?exam=1")
+  play(laptop.tab, ". . .")
+  laptop.double_press("Run the clock", 200ms)
+  wait(3s)
+  expect position(laptop.tab) == "4 ___" and laptop.tab.is_visible("Run the clock")
+}
+
 // What the player could notice of a press, now or after a reload.
 fn all_about(tab: BrowserTab) -> (Text, Bool, List<Text?>) {
   saved = tab.stored_keys(:local).sorted().map(key => tab.stored(:local, key))

@@ -53,3 +53,11 @@ test "the teacher's shadow creeps over the page" {
   wait(2s)
   expect tab.color_at(canvas, 380.0, 560.0).r < early.r - 20
 }
+
+test "after the last exam, Next exam opens the first that was skipped" {
+  tab = player.open_on((1280, 800), "/?exam=12").tab
+  play(tab, ". . . 10 . . 5 9 . . 8 7 4 . . . 0 . . . 12 1 2 . 3 6")
+  expect tab.is_visible("A+. Flawless. I shall be checking your sleeves.")
+  tab.click("Next exam")
+  expect player.title(tab) == "Spelling" and tab.address() == "/?exam=1"
+}
