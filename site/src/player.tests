@@ -49,6 +49,16 @@ pub fn lumps(tab: BrowserTab) -> List<Text> { tab.texts(css(".lump")) }
 // The tick, and then what each line reads.
 pub fn position(tab: BrowserTab) -> Text { "{tab.value("Tick")} {answers(tab).join(" ")}" }
 
+// The heading of what the teacher says, or nothing if the exam isn't over.
+pub fn verdict(tab: BrowserTab) -> Text { tab.texts(css(".verdict h3")).join("") }
+
+pub const called_the_key = "That is my own answer key."
+pub const called_partly_copied = "That was partly copied."
+
+pub const no_grade_warning = css("main p", showing: "will earn no grade")
+
+pub fn says_no_grade(tab: BrowserTab) -> Bool { tab.count(no_grade_warning) > 0 }
+
 pub fn start_key(tab: BrowserTab) {
   tab.click("Answer key")
   tab.click("Watch it")
@@ -57,7 +67,7 @@ pub fn start_key(tab: BrowserTab) {
 pub fn watch_key(tab: BrowserTab) {
   tab.set_frame_rate(2)
   start_key(tab)
-  expect test_tabs.becomes_true(30s, () => tab.is_visible("That is my own answer key."))
+  expect test_tabs.becomes_true(30s, () => tab.is_visible(called_the_key))
 }
 
 pub fn warns_of_replacing(tab: BrowserTab) -> Bool {
