@@ -1,8 +1,8 @@
 // What the page makes of a sitting, once the answer key has been started.
-import test_tabs { BrowserTab, css, open_tab, role, wait }
+import test_tabs { BrowserTab, css, role, wait }
 import ./player {
-  answers, called_partly_copied, called_the_key, no_grade_warning, notice, play, says_no_grade,
-  time_left, verdict,
+  answers, called_partly_copied, called_the_key, no_grade_warning, notice, open_slowly, play,
+  rewound, says_no_grade, time_left, verdict,
 }
 
 with test_tabs
@@ -10,7 +10,7 @@ with test_tabs
 const top_grade = "A+. Flawless. I shall be checking your sleeves."
 
 fn open_and_watch_key(exam: Int) -> BrowserTab {
-  tab = open_tab("/?exam={exam}")
+  tab = open_slowly("/?exam={exam}")
   player.watch_key(tab)
   tab
 }
@@ -178,7 +178,7 @@ test "another word on top of the key's sugar is partly copied, until it's all do
 }
 
 test "taking back the key's lumps saves nothing, and what's left of the key earns no grade" {
-  tab = player.open_slowly("/?exam=1")
+  tab = open_slowly("/?exam=1")
   play(tab, ". 0")
   player.watch_key(tab)
   tab.type("Tick", "6")
@@ -192,7 +192,7 @@ test "taking back the key's lumps saves nothing, and what's left of the key earn
 }
 
 test "once the key's sugar is all taken back, my next move begins my own sitting" {
-  tab = player.open_slowly("/?exam=1")
+  tab = open_slowly("/?exam=1")
   play(tab, ". 0")
   player.watch_key(tab)
   tab.type("Tick", "5")
@@ -213,7 +213,7 @@ test "a key that's had a lump taken back is still called the key before that lum
   tab.type("Tick", "7")
   player.take_back(tab, 0)
   tab.type("Tick", "2")
-  expect player.lumps(tab) == ["N", "A"] and tab.texts(css(".lump.rewound")) == ["N", "A"]
+  expect player.lumps(tab) == ["N", "A"] and rewound(tab) == ["N", "A"]
   expect notice(tab)
     == "This is the answer key. Wait a tick or drop sugar to begin your own sitting."
   tab.type("Tick", "4")

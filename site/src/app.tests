@@ -1,6 +1,8 @@
 import test_tabs { css, open_tab, wait }
 import ./exams/syllabus
-import ./player { answers, canvas, click_square, notice, play, point_at_square, time_left }
+import ./player {
+  answers, canvas, click_square, notice, open_slowly, play, point_at_square, time_left,
+}
 
 with test_tabs
 
@@ -97,8 +99,7 @@ test "the clock's buttons fit a phone that's 320 pixels wide" {
 }
 
 test "nothing has to be scrolled to sideways, at any width, on the desk or in a handout" {
-  tab = open_tab("/?exam=12")
-  tab.set_frame_rate(2)
+  tab = open_slowly("/?exam=12")
   best = syllabus.exams.map(exam => "\"{exam.paper.title}\":{exam.key.size}").join(",")
   tab.store(:local, "crawling-exam-report", `{"best":{` + best + "}}")
   tab.resize(each(320, 340, 360, 390, 600, 864, 865, 1024), 700)
@@ -126,8 +127,7 @@ test "with reduced motion, an ant is on its new square by the next frame" {
 
 test "random use doesn't break the page" {
   set_time_limit(3m)
-  tab = open_tab("/?exam=4")
-  tab.set_frame_rate(5)
+  tab = open_slowly("/?exam=4", frames_a_second: 5)
   tab.run_random_steps(80)
 }
 

@@ -2,13 +2,12 @@
 // A, T and R.
 import test_tabs { css, open_blank_tab }
 import ./player {
-  choose_exam, lumps, notice, open_slowly, play, position, subject, title, warns_of_replacing,
-  watch_best,
+  choose_exam, lumps, notice, open_slowly, play, position, slow_pass, subject, title,
+  warns_of_replacing, watch_best,
 }
 
 with test_tabs
 
-const slow_pass = ". . . 0 . . . 2 . . . . . 1"
 const bar = ". . 3 . . . . . 1 0"
 const bat = ". . . . 2 . . . 1 0"
 const best_key = "crawling-exam-best/Spelling"
@@ -84,8 +83,7 @@ test "of two tabs that pass as quickly, the first keeps its moves, and the other
 test "a grade from before moves were kept gets them when it's matched" {
   tab = open_blank_tab()
   tab.store(:local, "crawling-exam-report", `{"best":{"Spelling":9,"Dream 3":34}}`)
-  tab.visit("/?exam=1")
-  tab.set_frame_rate(2)
+  player.visit_slowly(tab, "/?exam=1")
   tab.click("Exams")
   expect tab.texts(css("dialog li", showing: "Passed"))
     == ["1. Spelling Passed in 9 ticks A", "Dream 3 Passed in 34 ticks B"]

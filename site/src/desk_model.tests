@@ -2,11 +2,11 @@
 // the key, best passes, reloads, two tabs and the keyboard. The model is written apart from Sitting
 // and Papers, and has to stay so, or one slip would change both.
 import random
-import test_tabs { BrowserTab, css, open_tab, wait }
+import test_tabs { BrowserTab, css, wait }
 import ./exams/syllabus
 import ./player {
-  answers, called_partly_copied, called_the_key, no_grade_warning, notice, play, says_no_grade,
-  verdict,
+  answers, called_partly_copied, called_the_key, no_grade_warning, notice, open_slowly, play,
+  says_no_grade, verdict,
 }
 import ./rules/colony { Colony, Move }
 import ./rules/line { all_hold_words }
@@ -267,8 +267,7 @@ fn expect_page_matches(tab: BrowserTab, model: Model) {
 
 test "whatever was watched, a pass counts exactly when the player dropped every lump" {
   seed = each(0..24)
-  tab = open_tab("/?exam=1")
-  tab.set_frame_rate(2)
+  tab = open_slowly("/?exam=1")
   var model = Model {}
   for step in drawn_steps(u64(seed)) {
     take_step(tab, edit model, step)
@@ -291,7 +290,7 @@ fn saved(tab: BrowserTab, kind: Str) -> Sitting? {
 // Each round puts some page on the desk, goes to some tick, does a few things there, and may leave.
 test "whatever is watched or reloaded, the browser has just my own paper and my best pass" {
   var dice = random.new(each(0..8)), model = Model {}
-  tab = player.open_slowly("/?exam=1")
+  tab = open_slowly("/?exam=1")
   var steps: List<Step> = [:drag(3), :sugar(0), :drag(7), :sugar(2), :drag(11), :sugar(1)]
   pages: List<Step> = [:start_key, :start_best, :start_best, :start_over, :clean_sheet]
   ways_out: List<Step> = [:reload, :leave_and_return, :back_to_my_paper, :start_over, :run_a_tick]
@@ -311,7 +310,7 @@ test "whatever is watched or reloaded, the browser has just my own paper and my 
 // Each round takes lumps back from the key or the best, between moves that may be the key's own.
 test "whichever lumps are taken back, the page and what's saved know whose the others are" {
   var dice = random.new(each(0..8)), model = Model {}
-  tab = player.open_slowly("/?exam=1")
+  tab = open_slowly("/?exam=1")
   var steps: List<Step> = [:finish(false), :start_over, :sugar(0)]
   pages: List<Step> = [:start_key, :start_key, :start_best]
   for _ in 0..2 {
@@ -337,7 +336,7 @@ test "whichever lumps are taken back, the page and what's saved know whose the o
 test "of two tabs with one exam, only a move or a clean sheet replaces what the other has saved" {
   set_time_limit(2m)
   var dice = random.new(each(0..8)), models = [Model {}, Model {}]
-  tabs = [player.open_slowly("/?exam=1"), player.open_slowly("/?exam=1")]
+  tabs = [open_slowly("/?exam=1"), open_slowly("/?exam=1")]
   pages: List<Step> = [:start_key, :start_best, :back_to_my_paper, :start_over, :reload]
   for round in 0..5 {
     (here, there) = (round % 2, 1 - round % 2)
@@ -362,8 +361,7 @@ test "of two tabs with one exam, only a move or a clean sheet replaces what the 
 test "from any tick, the clock runs through every lump on the timeline, whoever dropped it" {
   (key_ticks, seed) = (each(0, 4, 8), each(0..2))
   var dice = random.new(key_ticks + seed), model = Model {}
-  tab = open_tab("/?exam=1")
-  tab.set_frame_rate(2)
+  tab = open_slowly("/?exam=1")
   if key_ticks > 0 { take_step(tab, edit model, :start_key) }
   take_step(tab, edit model, :drag(key_ticks))
   for ant in dice.sample([0, 1, 2], 3) {
@@ -400,8 +398,7 @@ fn press_key(tab: BrowserTab, edit model: Model, key: Str, is_on_timeline: Bool)
 // Each round puts a pass on the timeline, goes back to some tick, and presses keys from there.
 test "each key does what its button does, but on the timeline the arrows drag it" {
   var dice = random.new(each(0..8)), model = Model {}
-  tab = open_tab("/?exam=1")
-  tab.set_frame_rate(2)
+  tab = open_slowly("/?exam=1")
   keys = "left right right up down home end".words().list()
   for is_on_timeline in [true, false, true] {
     take_step(tab, edit model, :start_over)

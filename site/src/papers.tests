@@ -2,7 +2,8 @@
 // Biology they're B, A, T and R.
 import test_tabs { BrowserTab, css, open_blank_tab, wait }
 import ./player {
-  choose_exam, lumps, notice, open_slowly, play, position, start_key, subject, title, watch_key,
+  choose_exam, lumps, notice, open_slowly, play, position, rewound, start_key, subject, title,
+  watch_key,
 }
 
 with test_tabs
@@ -16,7 +17,7 @@ test "a paper keeps its tick and its rewound moves, through a reload and another
   for _ in 0..2 { tab.click("Rewind") }
   tab.reload()
   expect position(tab) == "5 _E_ ___" and lumps(tab) == ["E", "N"]
-  expect tab.texts(css(".lump.rewound")) == ["N"]
+  expect rewound(tab) == ["N"]
   tab.type("Tick", "7")
   expect position(tab) == "7 _EN ___"
   choose_exam(tab, 1)
@@ -314,7 +315,7 @@ test "all that an earlier version saved still opens" {
   }
 
   tab.resize(1280, 800)
-  tab.visit("/")
+  player.visit_slowly(tab, "/")
   expect title(tab) == "Dream 2" and tab.value("Tick") == "1" and lumps(tab) == ["W"]
   expect tab.is_visible("Turn the sound on")
   tab.click("Exams")
@@ -322,5 +323,5 @@ test "all that an earlier version saved still opens" {
     == ["1. Spelling Passed in 14 ticks In progress B Watch my best", "Dream 2 In progress"]
   tab.click("Close")
   choose_exam(tab, 1)
-  expect position(tab) == "5 __T" and tab.texts(css(".lump.rewound")) == ["N"]
+  expect position(tab) == "5 __T" and rewound(tab) == ["N"]
 }

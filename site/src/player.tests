@@ -4,6 +4,25 @@ import ./rules/exam { Exam }
 
 pub const canvas = css("canvas")
 
+// This passes Spelling in 14 ticks, for a B.
+pub const slow_pass = ". . . 0 . . . 2 . . . . . 1"
+
+// A test's clock skips ahead as it waits, but the canvas is still drawn for every frame that it
+// skips. So it's the frames that are slow here, to make the test quick: a tab has 60 a second
+// otherwise. The running clock waits for a frame after each tick, so a test that times it asks for
+// more than two.
+pub fn open_slowly(address: Str, frames_a_second: Int = 2) -> BrowserTab {
+  tab = test_tabs.open_blank_tab()
+  visit_slowly(tab, address, frames_a_second: frames_a_second)
+  tab
+}
+
+// The same, for a blank tab whose storage or device has been set up.
+pub fn visit_slowly(tab: BrowserTab, address: Str, frames_a_second: Int = 2) {
+  tab.visit(address)
+  tab.set_frame_rate(frames_a_second)
+}
+
 // Where a square's center is on the canvas in Spelling, whose seven columns and four rows of 96
 // units sit in the middle of 720 by 600.
 pub fn spelling_point(tab: BrowserTab, column: Int, row: Int) -> (F64, F64) {
@@ -24,7 +43,8 @@ pub fn click_square(tab: BrowserTab, column: Int, row: Int) {
   tab.pointer_up()
 }
 
-// Plays moves that are written as an exam's key is, with the page's buttons.
+// Plays moves with the page's buttons. They're written as an exam's key is: a dot waits, and a
+// number is sugar on that ant, counting from 0.
 pub fn play(tab: BrowserTab, moves: Str) {
   for move in moves.words() {
     match move.to_int() {
@@ -46,6 +66,8 @@ pub fn title(tab: BrowserTab) -> Text { tab.texts(css(".questions h2")).join("")
 
 pub fn lumps(tab: BrowserTab) -> List<Text> { tab.texts(css(".lump")) }
 
+pub fn rewound(tab: BrowserTab) -> List<Text> { tab.texts(css(".lump.rewound")) }
+
 // The tick, and then what each line reads.
 pub fn position(tab: BrowserTab) -> Text { "{tab.value("Tick")} {answers(tab).join(" ")}" }
 
@@ -65,7 +87,6 @@ pub fn start_key(tab: BrowserTab) {
 }
 
 pub fn watch_key(tab: BrowserTab) {
-  tab.set_frame_rate(2)
   start_key(tab)
   expect test_tabs.becomes_true(30s, () => tab.is_visible(called_the_key))
 }
@@ -85,12 +106,6 @@ pub fn subject(tab: BrowserTab, number: Int) -> Text {
   row = tab.texts(css(".subjects li"))[number - 1]
   tab.click("Close")
   row
-}
-
-pub fn open_slowly(address: Str) -> BrowserTab {
-  tab = test_tabs.open_tab(address)
-  tab.set_frame_rate(2)
-  tab
 }
 
 // There has to be just one best pass on the report card.
@@ -123,8 +138,7 @@ pub fn open_on(size: (Int, Int), address: Str, browser: Str = "tab") -> Device {
   device = Device { tab: test_tabs.open_blank_tab(browser), width: size.0, height: size.1 }
   if device.is_phone() { device.tab.add_touch_screen() }
   device.tab.resize(size.0, size.1)
-  device.tab.visit(address)
-  device.tab.set_frame_rate(2)
+  visit_slowly(device.tab, address)
   device
 }
 

@@ -1,13 +1,13 @@
 // Taking back one lump. In Spelling the ants are T, N and A, in Biology they're B, A, T and R, and
 // in Arithmetic they're U, S, E, M, N and T.
-import test_tabs { BrowserTab, css, wait }
-import ./player { click_square, lumps, notice, open_slowly, play, position, subject, take_back }
+import test_tabs { css, wait }
+import ./player {
+  click_square, lumps, notice, open_slowly, play, position, rewound, slow_pass, subject, take_back,
+}
 
 with test_tabs
 
 const offer = "Take it back"
-
-fn rewound(tab: BrowserTab) -> List<Text> { tab.texts(css(".lump.rewound")) }
 
 test "the later lumps stay, and the exam can still earn an A+" {
   tab = open_slowly("/?exam=4")
@@ -57,7 +57,7 @@ test "a double click only pins and offers, and a paper with no lump left isn't i
 
 test "taking a lump back from my best makes it my paper, and keeps the best pass" {
   tab = open_slowly("/?exam=1")
-  play(tab, ". . . 0 . . . 2 . . . . . 1")
+  play(tab, slow_pass)
   player.watch_best(tab)
   tab.type("Tick", "13")
   take_back(tab, 2)

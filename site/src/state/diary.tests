@@ -68,8 +68,7 @@ test "200 dreams with old grades are listed at once, and are only made the first
   best = numbers.reversed().map(number => "\"Dream {number}\":28").join(",")
   tab = open_blank_tab()
   tab.store(:local, "crawling-exam-report", `{"best":{` + best + "}}")
-  tab.visit("/?exam=1")
-  tab.set_frame_rate(2)
+  player.visit_slowly(tab, "/?exam=1")
   tab.resize(320, 568)
   tab.click("Exams")
   expect rows(tab).size == 200 and rows(tab).last() == "Dream 200 Passed in 28 ticks"

@@ -1,5 +1,5 @@
 import test_tabs { open_tab, wait }
-import ../player
+import ../player { open_slowly }
 
 shared type FakeSpeaker { heard: List<List<F64>> = [] }
 
@@ -22,8 +22,7 @@ test "with the sound off a pass plays no note, and with it on again it does" {
 
 test "ticks, sugar and the teacher are heard unless the sound is off, by hand or by the clock" {
   is_off = each(true, false)
-  tab = open_tab("/")
-  tab.set_frame_rate(2)
+  tab = open_slowly("/")
   if is_off { tab.click("Turn the sound off") }
   player.play(tab, ". . 0")
   tab.click("Rewind")

@@ -1,6 +1,6 @@
 // What the page says when it's asked for something.
 import test_tabs { BoundingBox, css, role, wait }
-import ../player { Device, notice, open_on, play }
+import ../player { Device, notice, open_on, play, slow_pass }
 
 with test_tabs
 
@@ -88,7 +88,7 @@ test "the page doesn't scroll under a finger that's down" {
 
 test "a hint takes the line from my best, and a refusal takes it from the hint until I play on" {
   tab = open_on((1280, 800), "/?exam=1").tab
-  play(tab, ". . . 0 . . . 2 . . . . . 1")
+  play(tab, slow_pass)
   player.watch_best(tab)
   tab.type("Tick", "8")
   expect notice(tab) == "This is your best pass. You can rewind, and carry on differently."

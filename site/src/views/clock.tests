@@ -1,5 +1,5 @@
 import test_tabs { becomes_true, css, open_tab, wait }
-import ../player { answers, notice, play, time_left }
+import ../player { answers, notice, open_slowly, play, rewound, time_left }
 
 with test_tabs
 
@@ -7,7 +7,7 @@ test "the timeline goes back and forth through the sugar, and stops where the ex
   tab = open_tab("/")
   play(tab, ". . . 0 . 1 . 2")
   tab.type("Tick", "5")
-  expect answers(tab) == ["__T"] and tab.texts(css(".lump.rewound")) == ["N", "A"]
+  expect answers(tab) == ["__T"] and rewound(tab) == ["N", "A"]
   tab.type("Tick", "20")
   expect answers(tab) == ["ANT"] and tab.value("Tick") == "8"
   tab.type("Tick", "22")
@@ -26,8 +26,7 @@ test "a lump's mark is above the tick that it took" {
 }
 
 test "the clock runs until it's stopped, sugar is dropped, or time is up" {
-  tab = open_tab("/")
-  tab.set_frame_rate(10)
+  tab = open_slowly("/", frames_a_second: 10)
   tab.click("Run the clock")
   wait(1s)
   tab.click("Stop the clock")
@@ -45,8 +44,7 @@ test "the clock runs until it's stopped, sugar is dropped, or time is up" {
 }
 
 test "the clock replays the sugar that was rewound, and then waits" {
-  tab = open_tab("/")
-  tab.set_frame_rate(4)
+  tab = open_slowly("/", frames_a_second: 4)
   play(tab, ". . . 0 . 1")
   tab.click("Back to the start")
   tab.click("Run the clock")
@@ -58,8 +56,7 @@ test "the clock replays the sugar that was rewound, and then waits" {
 }
 
 test "the clock replays the player's own pass, and stops there with its grade" {
-  tab = open_tab("/")
-  tab.set_frame_rate(4)
+  tab = open_slowly("/", frames_a_second: 4)
   play(tab, ". . . 0 . 1 . 2")
   tab.click("Sit it again")
   tab.click("Run the clock")
@@ -71,8 +68,7 @@ test "the clock replays the player's own pass, and stops there with its grade" {
 }
 
 test "waiting a tick in place of rewound sugar leaves the clock none to replay" {
-  tab = open_tab("/")
-  tab.set_frame_rate(4)
+  tab = open_slowly("/", frames_a_second: 4)
   play(tab, ". . . 0 . 1")
   for _ in 0..3 { tab.click("Rewind") }
   expect tab.texts(css(".lump")) == ["T", "N"]

@@ -1,13 +1,13 @@
 // Double clicks and taps. In Spelling the ants are T, N and A.
 import random
 import test_tabs { BrowserTab, css, wait }
-import ../player { Device, choose_exam, lumps, notice, open_on, play, position }
+import ../player {
+  Device, choose_exam, lumps, notice, open_on, open_slowly, play, position, rewound,
+}
 
 with test_tabs
 
 fn each_gap() -> Duration { each(100ms, 200ms, 400ms) }
-
-fn rewound(tab: BrowserTab) -> List<Text> { tab.texts(css(".lump.rewound")) }
 
 test "a double tap on Watch it plays the key, and keeps my paper" {
   phone = open_on((390, 844), "/?exam=6")
@@ -177,7 +177,7 @@ test "a press counts at once on another spot, and after half a second on the sam
 }
 
 test "the last lump can be dropped again at once, after rewinding it by a key" {
-  tab = player.open_slowly("/?exam=1")
+  tab = open_slowly("/?exam=1")
   play(tab, ". . . 0 . 1 . 2")
   tab.press("left")
   play(tab, "2")

@@ -1,17 +1,16 @@
 // What the teacher's red pen puts on the canvas, once the exam is over.
-import test_tabs { BrowserTab, open_tab, wait }
+import test_tabs { BrowserTab, wait }
 import ../exams/dreams
 import ../exams/syllabus
 import ../picture/layout { Layout }
-import ../player { answers, canvas, play }
+import ../player { answers, canvas, open_slowly, play, slow_pass }
 import ../rules/exam { Paper }
 
 with test_tabs
 
 // Reduced motion brings the marking to its end by the next frame.
 fn open_calmly(address: Str) -> BrowserTab {
-  tab = open_tab(address)
-  tab.set_frame_rate(2)
+  tab = open_slowly(address)
   tab.set_reduced_motion(true)
   expect tab.bounding_box(canvas).width == layout.width
   tab
@@ -112,7 +111,7 @@ fn written_grade(tab: BrowserTab) -> Text {
 test "the grade on the canvas is the one that was earned, and a copied page gets none" {
   set_time_limit(2m)
   tab = open_calmly("/?exam=1")
-  play(tab, ". . . 0 . . . 2 . . . . . 1")
+  play(tab, slow_pass)
   expect written_grade(tab) == "B"
   tab.click("Sit it again")
   expect written_grade(tab) == "nothing"

@@ -1,11 +1,10 @@
 import test_tabs { open_tab, wait }
-import ../player { choose_exam, lumps, notice, play, position, subject }
+import ../player { choose_exam, lumps, notice, open_slowly, play, position, subject }
 
 with test_tabs
 
 test "Clean sheet asks first, and empties only this paper" {
-  tab = open_tab("/?exam=1")
-  tab.set_frame_rate(2)
+  tab = open_slowly("/?exam=1")
   play(tab, ". . . 0")
   choose_exam(tab, 2)
   play(tab, ". . 3")

@@ -1,25 +1,17 @@
-import test_tabs { BrowserTab, css, open_tab, wait }
+import test_tabs { css, open_tab, wait }
 import ../exams/dreams
 import ../exams/syllabus
-import ../player { answers, play, play_key, time_left, title }
+import ../player { answers, open_slowly, play, play_key, slow_pass, subject, time_left, title }
 
 with test_tabs
 
 const quick_pass = ". . . 0 . 1 . 2"
-const slow_pass = ". . . 0 . . . 2 . . . . . 1"
-
-fn first_subject(tab: BrowserTab) -> Text {
-  tab.click("Exams")
-  subject = tab.texts(css(".subjects li"))[0]
-  tab.click("Close")
-  subject
-}
 
 test "the report card keeps the best pass, through a reload" {
   tab = open_tab("/")
-  expect first_subject(tab) == "1. Spelling 3 ants"
+  expect subject(tab, 1) == "1. Spelling 3 ants"
   play(tab, slow_pass)
-  expect first_subject(tab) == "1. Spelling Passed in 14 ticks B Watch my best"
+  expect subject(tab, 1) == "1. Spelling Passed in 14 ticks B Watch my best"
   for moves in [quick_pass, slow_pass] {
     tab.click("Sit it again")
     play(tab, moves)
@@ -27,7 +19,7 @@ test "the report card keeps the best pass, through a reload" {
 
   expect title(tab) == "Spelling"
   tab.reload()
-  expect first_subject(tab) == "1. Spelling Passed in 8 ticks A+ Watch my best"
+  expect subject(tab, 1) == "1. Spelling Passed in 8 ticks A+ Watch my best"
     and title(tab) == "Biology"
 }
 
@@ -71,8 +63,7 @@ test "an address that names no exam opens the first" {
 
 test "every exam can be passed in turn" {
   set_time_limit(5m)
-  tab = open_tab("/")
-  tab.set_frame_rate(2)
+  tab = open_slowly("/")
   for exam in syllabus.exams {
     expect title(tab) == exam.paper.title
     play_key(tab, exam)

@@ -1,5 +1,5 @@
 import test_tabs { css, open_tab, wait }
-import ../player { answers, canvas, notice, play, spelling_point, time_left }
+import ../player { answers, canvas, notice, open_slowly, play, spelling_point, time_left }
 
 with test_tabs
 
@@ -24,8 +24,7 @@ test "the last ant to be pinned isn't still picked out when the exam is sat agai
 }
 
 test "after any verdict, an ant is picked out only by pointing at it again" {
-  tab = open_tab("/")
-  tab.set_frame_rate(2)
+  tab = open_slowly("/")
   play(tab, ". . . 0 . 1 .")
   last_ant = css(".roster li:nth-child(3) button")
   if each(true, false) { tab.hover(last_ant) } else { tab.focus(last_ant) }
@@ -78,8 +77,7 @@ test "declining the answer key leaves the page alone" {
 }
 
 test "the answer key plays itself, and earns no grade even if the player finishes it" {
-  tab = open_tab("/")
-  tab.set_frame_rate(10)
+  tab = open_slowly("/", frames_a_second: 10)
   play(tab, ". 0")
   tab.click("Answer key")
   tab.click("Watch it")

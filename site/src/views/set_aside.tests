@@ -1,5 +1,7 @@
 import test_tabs { css, open_tab, wait }
-import ../player { lumps, notice, play, position, start_key, warns_of_replacing, watch_key }
+import ../player {
+  lumps, notice, open_slowly, play, position, rewound, start_key, warns_of_replacing, watch_key,
+}
 
 with test_tabs
 
@@ -22,12 +24,12 @@ test "Back to my paper is offered all through the key, and returns to the tick t
 
   tab.click("Back to my paper")
   wait(2s)
-  expect position(tab) == "7 __T" and tab.texts(css(".lump.rewound")) == ["A"]
+  expect position(tab) == "7 __T" and rewound(tab) == ["A"]
   expect notice(tab) == "" and not tab.is_visible("Back to my paper")
 }
 
 test "going back to the start from the key gives my paper at tick 0, with its lumps" {
-  tab = open_tab("/?exam=1")
+  tab = open_slowly("/?exam=1")
   play(tab, ". . . 0 . . . 2")
   watch_key(tab)
   tab.click(each("Sit it yourself", "Back to the start"))
@@ -48,10 +50,8 @@ test "the warning that a move will replace my paper stays up beside a hint or a 
 }
 
 test "on a phone that's scrolled to the top, the warnings are in view and clear of the clock" {
-  tab = open_tab(
-    "/?{each("exam=1", "exam=2", "exam=4", "exam=7", "exam=11", "exam=12", "dream=1")}"
-  )
-  tab.set_frame_rate(2)
+  query = each("exam=1", "exam=2", "exam=4", "exam=7", "exam=11", "exam=12", "dream=1")
+  tab = open_slowly("/?{query}")
   tab.resize(390, 664)
   play(tab, "0")
   start_key(tab)
