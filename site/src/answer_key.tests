@@ -1,5 +1,5 @@
 // What the page makes of a sitting, once the answer key has been started.
-import test_tabs { BrowserTab, css, role, wait }
+import test_tabs { BrowserTab, css, wait }
 import ./player {
   answers, called_partly_copied, called_the_key, no_grade_warning, notice, open_slowly, play,
   rewound, says_no_grade, time_left, verdict,
@@ -100,38 +100,6 @@ test "following a hint on top of the key's sugar never hides that there's no gra
   expect notice(tab) == "N is pinned in box 2 of line 1." and says_no_grade(tab)
   tab.type("Tick", "2")
   expect not says_no_grade(tab)
-}
-
-// The foot of the page comes last, since that's where the hint or the message is.
-fn expect_warning_beside(tab: BrowserTab, message: Str, window_height: Int) {
-  expect notice(tab).contains(message)
-  for scroll in [-2000.0, 2000.0] {
-    tab.scroll_by(css("main"), 0.0, scroll)
-    box = tab.bounding_box(no_grade_warning)
-    expect box.y >= 0.0 and box.y + box.height <= F64(window_height) + 0.5
-  }
-
-  expect not tab.bounding_box(no_grade_warning).overlaps(tab.bounding_box(role(:status)))
-  expect not tab.overflows_horizontally(css("html"))
-}
-
-test "the warning is on the screen beside every kind of message, however the page is scrolled" {
-  (width, height) = each((320, 568), (390, 664), (932, 430), (1280, 720))
-  tab = open_and_watch_key(12)
-  tab.resize(width, height)
-  tab.type("Tick", "4")
-  expect_warning_beside(tab, "", height)
-  tab.click("Hint")
-  expect_warning_beside(tab, "Wait 2 ticks, then pin", height)
-  tab.press("q")
-  expect_warning_beside(tab, "No free Q", height)
-  play(tab, "10")
-  expect_warning_beside(tab, "K has its sugar already", height)
-  play(tab, "11")
-  expect_warning_beside(tab, "Z is pinned", height)
-  tab.type("Tick", "48")
-  tab.click("Hint")
-  expect_warning_beside(tab, "I'd rewind", height)
 }
 
 test "a refused move at the start leaves the key on the timeline" {

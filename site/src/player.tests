@@ -134,6 +134,12 @@ pub fn take_back(tab: BrowserTab, ant: Int) {
 // A phone is any window that's under 1,000 pixels wide, and is played with a finger.
 pub data Device { tab: BrowserTab, width: Int, height: Int }
 
+// The windows in which the page has to be scrolled: two phones upright, three on their sides, and a
+// short laptop.
+pub fn each_size() -> (Int, Int) {
+  each((320, 568), (390, 664), (568, 320), (844, 390), (932, 430), (1280, 595))
+}
+
 pub fn open_on(size: (Int, Int), address: Str, browser: Str = "tab") -> Device {
   device = Device { tab: test_tabs.open_blank_tab(browser), width: size.0, height: size.1 }
   if device.is_phone() { device.tab.add_touch_screen() }
@@ -177,7 +183,7 @@ pub fn Device.double_press(self, target: Str, gap: Duration) {
 pub fn Device.is_on_screen(self, box: BoundingBox) -> Bool {
   0.0 <= box.x
     and box.x + box.width <= F64(@width)
-    and -0.5 <= box.y
+    and 0.0 <= box.y
     and box.y + box.height <= F64(@height) + 0.5
 }
 

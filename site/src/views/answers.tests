@@ -1,6 +1,6 @@
 // What the page says when it's asked for something.
 import test_tabs { BoundingBox, css, role, wait }
-import ../player { Device, notice, open_on, play, slow_pass }
+import ../player { Device, each_size, notice, open_on, play, slow_pass }
 
 with test_tabs
 
@@ -13,10 +13,6 @@ test "in a short window, a hint to rewind comes into view" {
   wait(1s)
   expect notice(device.tab) == "Your neighbor whispers: “I'd rewind 2 ticks.”"
   expect device.is_on_screen(device.tab.bounding_box(role(:status)))
-}
-
-fn each_size() -> (Int, Int) {
-  each((320, 568), (390, 664), (568, 320), (932, 430), (1280, 595))
 }
 
 // Whichever end of the page the player asks from, they can read the answer within a second.

@@ -1,5 +1,5 @@
-import test_tabs { BrowserTab, css, role, wait }
-import ../player { canvas, lumps, notice, open_slowly, play, position }
+import test_tabs { css, role, wait }
+import ../player { canvas, lumps, notice, open_on, open_slowly, play, position }
 
 with test_tabs
 
@@ -17,30 +17,26 @@ test "a lump can be taken back with the keyboard alone, and Enter twice is harml
   expect position(tab) == "5 ___"
 }
 
-fn is_on_screen(tab: BrowserTab, window_height: Int) -> Bool {
-  line = tab.bounding_box(role(:status))
-  line.y >= 0.0 and line.y + line.height <= F64(window_height) + 0.5
-}
-
 test "on a small screen, a double tap moves nothing, and then the offer comes into view" {
-  (width, height) = each((320, 568), (390, 664), (932, 430))
-  tab = open_slowly("/?exam=1")
-  tab.resize(width, height)
+  phone = open_on(each((320, 568), (390, 664), (932, 430)), "/?exam=1")
+  tab = phone.tab
   play(tab, ". 0 . . . 1 . . . 2")
   wait(3s)
-  tab.scroll_by(css("main"), 0.0, -2000.0)
+  phone.scroll_by(-2000.0)
   roster = tab.bounding_box(css(".roster"))
   (x, y) = player.spelling_point(tab, 2, 3)
   for _ in 0..2 {
     tab.finger_down(canvas, x, y)
     tab.finger_up()
     wait(200ms)
-    expect tab.bounding_box(css(".roster")) == roster and not is_on_screen(tab, height)
+    expect tab.bounding_box(css(".roster")) == roster
+    expect not phone.is_on_screen(tab.bounding_box(role(:status)))
   }
 
   wait(1s)
-  expect lumps(tab) == ["T", "N", "A"] and is_on_screen(tab, height)
+  expect lumps(tab) == ["T", "N", "A"] and phone.is_on_screen(tab.bounding_box(role(:status)))
   tab.tap("Take it back")
   expect notice(tab) == "T is free again. The lumps of N and A now land elsewhere."
-  expect is_on_screen(tab, height) and not tab.overflows_horizontally(css("html"))
+  expect phone.is_on_screen(tab.bounding_box(role(:status)))
+  expect not tab.overflows_horizontally(css("html"))
 }

@@ -1,17 +1,25 @@
-import test_tabs { css, wait }
-import ../player { Device, open_on, play, start_key }
+import test_tabs { css, role, wait }
+import ../player { Device, each_size, notice, open_on, play, start_key }
 
 with test_tabs
 
-// Each warning is wholly on the screen, and clear of the others, however the page is scrolled.
+// Just these warnings are up, and each is wholly on the screen and clear of the others, however the
+// page is scrolled. Any alert counts, so this takes in Stet's own notices too.
 fn expect_readable(device: Device, warnings: [Str]) {
-  expect device.tab.count(css("p[role=alert]")) == warnings.size
+  tab = device.tab
+  alerts = css("[role=alert]:not(.verdict)")
+  for words in warnings { expect tab.count(css("p[role=alert]", showing: words)) == 1 }
   for pixels in [-2000.0, 100.0, 2000.0] {
     device.scroll_by(pixels)
-    boxes = warnings.map(words => device.tab.bounding_box(css("p[role=alert]", showing: words)))
+    boxes = tab.bounding_boxes(alerts)
+    buttons = tab.bounding_boxes(css(".dream > header button, .set-aside button"))
     for i, box in boxes {
       expect device.is_on_screen(box) and not boxes[..i].any(other => other.overlaps(box))
+      if pixels < 0.0 { expect not buttons.any(button => button.overlaps(box)) }
     }
+
+    expect boxes.size == warnings.size
+    expect not tab.overflows_horizontally(alerts) and not tab.overflows_horizontally(css("html"))
   }
 }
 
@@ -28,44 +36,52 @@ test "on a phone, the warning that nothing is saved is on the screen from the fi
   expect_readable(phone, ["can't save", "no grade"])
 }
 
-// This takes in any warning that's added later, and Stet's own notices too.
-fn expect_all_readable(device: Device, count: Int) {
-  alerts = css("[role=alert]:not(.verdict)")
-  for pixels in [-2000.0, 100.0, 2000.0] {
-    device.scroll_by(pixels)
-    boxes = device.tab.bounding_boxes(alerts)
-    buttons = device.tab.bounding_boxes(css(".dream > header button, .set-aside button"))
-    for i, box in boxes {
-      expect device.is_on_screen(box) and not boxes[..i].any(other => other.overlaps(box))
-      if pixels < 0.0 { expect not buttons.any(button => button.overlaps(box)) }
-    }
-
-    expect boxes.size == count and not device.tab.overflows_horizontally(alerts)
-  }
-}
-
-fn each_size() -> (Int, Int) {
-  each((320, 568), (390, 664), (844, 390), (932, 430), (1280, 595))
-}
-
 test "whichever warnings are up together, each can be read, however the page is scrolled" {
   device = open_on(each_size(), "/?exam=1")
   tab = device.tab
   tab.set_storage_full(true)
   play(tab, ". . . 0 . 1 . 2")
-  expect_all_readable(device, 1)
+  expect_readable(device, ["can't save"])
 
   // Another tab finds room for a paper, which a move here would replace.
   tab.set_storage_full(false)
   tab.store(:local, "crawling-exam-paper/Spelling", `{"moves":[{"sugar":0}],"tick":1}`)
   tab.set_storage_full(true)
   tab.click("Rewind")
-  expect_all_readable(device, 2)
+  expect_readable(device, ["can't save", "replace your paper"])
   start_key(tab)
-  for tick in [1, 5] {
+  for (tick, warning) in [(1, "replace your paper"), (5, "no grade")] {
     tab.type("Tick", "{tick}")
-    expect_all_readable(device, 2)
+    expect_readable(device, ["can't save", warning])
   }
+}
+
+// Reading the warning leaves the page scrolled to its foot, which is where the message is.
+fn expect_message_too(device: Device, words: Str) {
+  tab = device.tab
+  expect_readable(device, ["will earn no grade"])
+  expect notice(tab).contains(words)
+  expect not tab.bounding_box(role(:status)).overlaps(tab.bounding_box(player.no_grade_warning))
+}
+
+test "the key's warning can be read beside every kind of message" {
+  set_time_limit(2m)
+  device = open_on(each((320, 568), (390, 664), (932, 430), (1280, 720)), "/?exam=12")
+  tab = device.tab
+  player.watch_key(tab)
+  tab.type("Tick", "4")
+  expect_message_too(device, "")
+  tab.click("Hint")
+  expect_message_too(device, "Wait 2 ticks, then pin")
+  tab.press("q")
+  expect_message_too(device, "No free Q")
+  play(tab, "10")
+  expect_message_too(device, "K has its sugar already")
+  play(tab, "11")
+  expect_message_too(device, "Z is pinned")
+  tab.type("Tick", "48")
+  tab.click("Hint")
+  expect_message_too(device, "I'd rewind")
 }
 
 test "a warning that comes or goes with a move leaves the controls where they were" {
