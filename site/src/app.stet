@@ -54,7 +54,7 @@ view Page() {
   <div class="dream dark" on.keydown={keys.press(event)}>
     <Warnings/>
     <Masthead/>
-    <main key={desk.paper.title}>
+    <main key={desk.puzzle.title}>
       <Questions/>
       <Board/>
       <Clock/>

@@ -100,7 +100,7 @@ test "the clock's buttons fit a phone that's 320 pixels wide" {
 
 test "nothing has to be scrolled to sideways, at any width, on the desk or in a handout" {
   tab = open_slowly("/?exam=12")
-  best = syllabus.exams.map(exam => "\"{exam.paper.title}\":{exam.key.size}").join(",")
+  best = syllabus.exams.map(exam => "\"{exam.puzzle.title}\":{exam.key.size}").join(",")
   tab.store(:local, "crawling-exam-report", `{"best":{` + best + "}}")
   tab.resize(each(320, 340, 360, 390, 600, 864, 865, 1024), 700)
   expect not tab.overflows_horizontally(css("html"))

@@ -35,13 +35,13 @@ data Model {
 fn Model.page(self) -> List<Entry> { @timeline[..@tick].list() }
 
 fn Model.colony(self) -> Colony {
-  var colony = spelling.paper.start
+  var colony = spelling.puzzle.start
   for entry in @page() { colony = colony.after(entry.move) }
   colony
 }
 
-fn Model.has_passed(self) -> Bool { all_hold_words(spelling.paper.lines, @colony()) }
-fn Model.is_over(self) -> Bool { @has_passed() or @tick == spelling.paper.deadline }
+fn Model.has_passed(self) -> Bool { all_hold_words(spelling.puzzle.lines, @colony()) }
+fn Model.is_over(self) -> Bool { @has_passed() or @tick == spelling.puzzle.deadline }
 fn Model.has_key_sugar(self) -> Bool { @page().any(entry => entry.is_keys and entry.move != :wait) }
 
 fn Model.is_on_keys_path(self) -> Bool {
@@ -328,7 +328,7 @@ test "whichever lumps are taken back, the page and what's saved know whose the o
     expect_page_matches(tab, model)
     expect_saved_matches(tab, model)
     expect answers(tab)
-      == spelling.paper.lines.map(line => line.letters(model.colony()).utf8_lossy())
+      == spelling.puzzle.lines.map(line => line.letters(model.colony()).utf8_lossy())
   }
 }
 
@@ -373,7 +373,7 @@ test "from any tick, the clock runs through every lump on the timeline, whoever 
   take_step(tab, edit model, :drag(dice.below(model.tick)))
   tab.click("Run the clock")
   wait(30s)
-  model.drag_to(spelling.paper.deadline)
+  model.drag_to(spelling.puzzle.deadline)
   expect lumps.size == 3 and tab.texts(css(".lump")) == lumps
   expect_page_matches(tab, model)
 }
@@ -385,7 +385,7 @@ fn press_key(tab: BrowserTab, edit model: Model, key: Str, is_on_timeline: Bool)
     "left" => model.drag_to(max(model.tick - 1, 0))
     "down" if is_on_timeline => model.drag_to(max(model.tick - 1, 0))
     "right" | "up" if is_on_timeline => model.drag_to(model.tick + 1)
-    "end" if is_on_timeline => model.drag_to(spelling.paper.deadline)
+    "end" if is_on_timeline => model.drag_to(spelling.puzzle.deadline)
     "right" if not model.is_over() => model.play_by_hand(:wait)
     "up" if not model.is_over() => {
       model.run_a_tick()

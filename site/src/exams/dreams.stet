@@ -3,7 +3,7 @@
 import random { Rng }
 import ../rules/colony { Colony, Move }
 import ../rules/draft { Draft, Start }
-import ../rules/exam { Exam, Paper }
+import ../rules/exam { Exam, Puzzle }
 import ../rules/outlook
 import ../rules/search
 import ../rules/trail { Heading, Trail }
@@ -61,7 +61,7 @@ pub fn dream(number: Int, tries: Int = most_tries) -> Exam {
 
 // Each trail gets as many ants as it has in the set exam, on squares outside the boxes.
 fn scattered(pattern: Draft, edit rng: Rng) -> List<Start>? {
-  lines = (try pattern.paper()).lines
+  lines = (try pattern.puzzle()).lines
   var ants = List<Start>()
   for (_, trail, _, _) in rng.sample(pattern.ants, pattern.ants.size) {
     squares = (try Trail.through(pattern.trails[trail])).squares
@@ -77,7 +77,7 @@ fn scattered(pattern: Draft, edit rng: Rng) -> List<Start>? {
 }
 
 fn try_lettering(take draft: Draft, edit rng: Rng) -> Exam? {
-  unlettered = try draft.paper()
+  unlettered = try draft.puzzle()
   (moves, end) = try fill_at_random(unlettered, edit rng)
   for index, ant in end.ants {
     for line in unlettered.lines {
@@ -86,21 +86,21 @@ fn try_lettering(take draft: Draft, edit rng: Rng) -> Exam? {
   }
 
   // The random moves dawdle, so a quicker way makes a better key.
-  paper = try draft.paper()
-  answers = paper.lines.map(line => List<Text>.filled(1, line.answer))
-  key = search.finish(paper, paper.start, moves.size, answers) else moves
+  puzzle = try draft.puzzle()
+  answers = puzzle.lines.map(line => List<Text>.filled(1, line.answer))
+  key = search.finish(puzzle, puzzle.start, moves.size, answers) else moves
   draft.deadline = min(2 * key.size + 4, longest_deadline)
-  Exam.of(try draft.paper(), key)
+  Exam.of(try draft.puzzle(), key)
 }
 
 // Returns the moves, and how they leave the ants.
-fn fill_at_random(paper: Paper, edit rng: Rng) -> (List<Move>, Colony)? {
-  var colony = paper.start, moves = List<Move>()
-  var empty_boxes = paper.lines.sum(line => line.size())
+fn fill_at_random(puzzle: Puzzle, edit rng: Rng) -> (List<Move>, Colony)? {
+  var colony = puzzle.start, moves = List<Move>()
+  var empty_boxes = puzzle.lines.sum(line => line.size())
   while empty_boxes > 0 {
     if moves.size == longest_key { return none }
-    move: Move = match rng.choice(paper.free_in_boxes(colony)) {
-      some(ant) if rng.chance(0.6) and can_be_filled(paper, colony.after(:sugar(ant))) =>
+    move: Move = match rng.choice(puzzle.free_in_boxes(colony)) {
+      some(ant) if rng.chance(0.6) and can_be_filled(puzzle, colony.after(:sugar(ant))) =>
         :sugar(ant)
       else => :wait
     }
@@ -114,14 +114,14 @@ fn fill_at_random(paper: Paper, edit rng: Rng) -> (List<Move>, Colony)? {
 }
 
 // Whether every box is filled already, or within some free ant's reach.
-fn can_be_filled(paper: Paper, colony: Colony) -> Bool {
+fn can_be_filled(puzzle: Puzzle, colony: Colony) -> Bool {
   covered = colony.ants.flat_map(ant => if ant.is_pinned {
     [ant.square()]
   } else {
     outlook.reach(ant, colony)
   })
 
-  paper.lines.all(line => every box in 0..line.size() { covered.has(line.box(box)) })
+  puzzle.lines.all(line => every box in 0..line.size() { covered.has(line.box(box)) })
 }
 
 fn new_lines(pattern: Draft, edit rng: Rng) -> List<((Int, Int), Text, Text)> {

@@ -8,61 +8,62 @@ test "every question's answer is a listed word" {
 }
 
 test "a dream is the same each time, and differs from the next" {
-  expect dream(7) == dream(7) and dream(7).paper.lines != dream(8).paper.lines
+  expect dream(7) == dream(7) and dream(7).puzzle.lines != dream(8).puzzle.lines
 }
 
 test "a dream has new questions, and a key that answers them with time to spare" {
   exam = dream(each(1..=60))
-  expect patterns.all(pattern => pattern.exam()?.paper.start != exam.paper.start)
+  expect patterns.all(pattern => pattern.exam()?.puzzle.start != exam.puzzle.start)
   var sitting = Sitting(exam)
   for move in exam.key { expect sitting.play(move) }
   expect sitting.outcome() == :passed and sitting.ticks_left() >= 10
-  for line in exam.paper.lines { expect line.letters(sitting.colony()) == line.answer.bytes }
+  for line in exam.puzzle.lines { expect line.letters(sitting.colony()) == line.answer.bytes }
 }
 
 // Hardly any dream runs out of tries, so this allows it fewer.
 test "a dream says that its questions have changed only if they all have" {
   (number, tries) = (each(1..=30), each(0, 3, most_tries))
   exam = dream(number, tries: tries)
-  asked = syllabus.exams.flat_map(set => set.paper.lines.map(line => line.question))
-  if exam.paper.lines.any(line => asked.has(line.question)) {
-    expect exam.paper.advice == "You have been in this room before, and nothing has changed."
+  asked = syllabus.exams.flat_map(set => set.puzzle.lines.map(line => line.question))
+  if exam.puzzle.lines.any(line => asked.has(line.question)) {
+    expect exam.puzzle.advice == "You have been in this room before, and nothing has changed."
     expect syllabus.exams.any(set => is_same_puzzle(set, exam))
   } else {
-    expect exam.paper.advice == "You have been in this room before, but the questions have changed."
+    expect exam.puzzle.advice
+      == "You have been in this room before, but the questions have changed."
   }
 
-  expect exam.paper.title == "Dream {number}"
+  expect exam.puzzle.title == "Dream {number}"
 }
 
 test "no dream's question is one that a set exam asks" {
   for exam in syllabus.exams {
-    for line in exam.paper.lines { expect questions.all(it => it.1 != line.question) }
+    for line in exam.puzzle.lines { expect questions.all(it => it.1 != line.question) }
   }
 }
 
 fn is_same_puzzle(one: Exam, other: Exam) -> Bool {
-  one.paper.lines == other.paper.lines
-    and one.paper.start == other.paper.start
+  one.puzzle.lines == other.puzzle.lines
+    and one.puzzle.start == other.puzzle.start
     and one.key == other.key
-    and one.paper.deadline == other.paper.deadline
+    and one.puzzle.deadline == other.puzzle.deadline
 }
 
 test "every trail of a dream goes through an answer box, and no box is on two lines" {
-  paper = dream(each(1..=60)).paper
-  boxes = paper.lines.flat_map(line => List.filled_by(line.size(), index => line.box(index)))
-  expect paper.lines.size > 1 and Set.of(boxes).size == boxes.size
-  for ant in paper.start.ants { expect ant.trail.squares.any(square => boxes.has(square)) }
+  puzzle = dream(each(1..=60)).puzzle
+  boxes = puzzle.lines.flat_map(line => List.filled_by(line.size(), index => line.box(index)))
+  expect puzzle.lines.size > 1 and Set.of(boxes).size == boxes.size
+  for ant in puzzle.start.ants { expect ant.trail.squares.any(square => boxes.has(square)) }
 }
 
 fn summary(exam: Exam) -> Text {
-  answers = exam.paper.lines.map(line => line.answer)
-  ants = exam.paper.start.ants.map(ant => {
+  answers = exam.puzzle.lines.map(line => line.answer)
+  ants = exam.puzzle.start.ants.map(ant => {
     "{Char(ant.letter)}{ant.square().column},{ant.square().row}{ant.heading.name[..1]}"
   })
 
   key = exam.key.map(move => if move is :sugar(ant) { "{ant}" } else { "." })
-  "{answers.join(" ")} | {ants.join(" ")} | {key.join(" ")} | {exam.paper.deadline}"
+  "{answers.join(" ")} | {ants.join(" ")} | {key.join(" ")} | {exam.puzzle.deadline}"
 }
 
 // Addresses are shared and grades are saved by a dream's number. So a change to the questions, the

@@ -1,5 +1,5 @@
 // Where the squares of an exam fall on the canvas.
-import ../rules/exam { Paper }
+import ../rules/exam { Puzzle }
 import ../rules/line { Line }
 import ../rules/trail { Square }
 
@@ -22,8 +22,8 @@ pub fn Point.distance_to(self, other: Point) -> F64 { (other.x - @x).hypot(other
 pub data Layout { cell: F64, corner: Point }
 
 // Centers the exam's trails, and makes them as large as will fit.
-pub fn Layout.of(paper: Paper) -> Layout {
-  squares = paper.start.ants.flat_map(ant => ant.trail.squares)
+pub fn Layout.of(puzzle: Puzzle) -> Layout {
+  squares = puzzle.start.ants.flat_map(ant => ant.trail.squares)
   (left, right) = extent(squares.map(square => square.column))
   (top, bottom) = extent(squares.map(square => square.row))
   fitting = min((width - 2.0 * margin) / (right - left), (height - 2.0 * margin) / (bottom - top))

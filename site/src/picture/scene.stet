@@ -39,7 +39,7 @@ pub fn draw(pen: Pen, sitting: Sitting, scene: Scene) {
   pen.line_join = :round
   sheet.draw_paper(pen, scene.layout)
   teacher.draw_shadow(pen, teacher_nearness(sitting, scene), scene.seconds)
-  for index, line in sitting.exam.paper.lines {
+  for index, line in sitting.exam.puzzle.lines {
     sheet.draw_boxes(pen, scene.layout, line, index + 1)
   }
 
@@ -61,17 +61,17 @@ pub fn draw(pen: Pen, sitting: Sitting, scene: Scene) {
 // She comes closer with each tick, and backs off from a page that has passed.
 fn teacher_nearness(sitting: Sitting, scene: Scene) -> F64 {
   retreat = if sitting.outcome() == :passed { ramp(scene.marking, 0.0, 1.0) } else { 0.0 }
-  (1.0 - retreat) * scene.time / F64(sitting.exam.paper.deadline)
+  (1.0 - retreat) * scene.time / F64(sitting.exam.puzzle.deadline)
 }
 
 fn draw_marking(pen: Pen, sitting: Sitting, scene: Scene) {
-  for line in sitting.exam.paper.lines {
+  for line in sitting.exam.puzzle.lines {
     if line.mark(sitting.colony()) == :word { teacher.draw_tick(pen, scene.layout, line) }
   }
 
   match sitting.outcome() {
     :passed => teacher.draw_grade(pen, sitting.earned()?.letter else "?!", scene.marking)
-    :collected => teacher.draw_stamp(pen, scene.layout, sitting.exam.paper.lines, scene.marking)
+    :collected => teacher.draw_stamp(pen, scene.layout, sitting.exam.puzzle.lines, scene.marking)
     :writing => {}
   }
 }

@@ -1,7 +1,7 @@
 // A short way to write an exam down by hand.
 import ./ant { Ant }
 import ./colony { Colony, Move }
-import ./exam { Exam, Paper }
+import ./exam { Exam, Puzzle }
 import ./line { Line }
 import ./trail { Heading, Square, Trail }
 
@@ -22,9 +22,9 @@ pub data Draft {
 }
 
 // Returns none if the draft breaks a rule, or its key doesn't solve it.
-pub fn Draft.exam(self) -> Exam? { Exam.of(try @paper(), try parse_moves(@key)) }
+pub fn Draft.exam(self) -> Exam? { Exam.of(try @puzzle(), try parse_moves(@key)) }
 
-pub fn Draft.paper(self) -> Paper? {
+pub fn Draft.puzzle(self) -> Puzzle? {
   var ants = List<Ant>()
   for (letter, index, at, heading) in @ants {
     trail = try Trail.through(try @trails.get(index))
@@ -32,7 +32,7 @@ pub fn Draft.paper(self) -> Paper? {
   }
 
   lines = @lines.map(((at, answer, question)) => Line { start: square(at), answer, question })
-  Paper.of(@title, @advice, lines, try Colony.of(ants), @deadline)
+  Puzzle.of(@title, @advice, lines, try Colony.of(ants), @deadline)
 }
 
 pub fn parse_moves(text: Str) -> List<Move>? {

@@ -6,8 +6,9 @@ import ./trail { Square }
 // The report card saves a pass's ticks as a u16.
 const latest_deadline = 65_535
 
-// The teacher collects the page once `deadline` ticks have gone by.
-pub type Paper {
+// What's printed, before anyone has written on it. The teacher collects the page once `deadline`
+// ticks have gone by.
+pub type Puzzle {
   pub readonly title: Text,
   pub readonly advice: Text,
   pub readonly lines: List<Line>,
@@ -27,21 +28,21 @@ pub type Paper {
     }
   }
 
-// Returns none if the paper would break one of those rules.
-pub fn Paper.of(
+// Returns none if the puzzle would break one of those rules.
+pub fn Puzzle.of(
   take title: Text,
   take advice: Text,
   take lines: List<Line>,
   take start: Colony,
   deadline: Int,
-) -> Paper? {
+) -> Puzzle? {
   if deadline < 0 or deadline > latest_deadline { return none }
   if lines.is_empty() or lines.any(line => line.size() == 0) or not are_apart(lines) { return none }
   for ant in start.ants {
     if ant.is_pinned or not ant.trail.squares.any(square => is_box(lines, square)) { return none }
   }
 
-  Paper { title, advice, lines, start, deadline }
+  Puzzle { title, advice, lines, start, deadline }
 }
 
 fn are_apart(lines: [Line]) -> Bool {
@@ -55,7 +56,7 @@ fn is_box(lines: [Line], square: Square) -> Bool {
 }
 
 // Whether every move is allowed, and they leave a word on every line in time.
-pub fn Paper.is_solved_by(self, moves: [Move]) -> Bool {
+pub fn Puzzle.is_solved_by(self, moves: [Move]) -> Bool {
   claim result
     == (moves.size <= @deadline
       and all_hold_words(@lines, @start.after_all(moves))
@@ -74,20 +75,20 @@ pub fn Paper.is_solved_by(self, moves: [Move]) -> Bool {
 }
 
 // A move has to be one that the ants allow, on a page that hasn't passed already.
-pub spec fn Paper.accepts(self, colony: Colony, move: Move) -> Bool {
+pub spec fn Puzzle.accepts(self, colony: Colony, move: Move) -> Bool {
   colony.allows(move) and not all_hold_words(@lines, colony)
 }
 
 // Whether the moves could all be made, one after another, on a fresh page.
-pub spec fn Paper.allows_all(self, moves: [Move]) -> Bool {
+pub spec fn Puzzle.allows_all(self, moves: [Move]) -> Bool {
   moves.size <= @deadline
     and every at, move in moves { @accepts(@start.after_all(moves[..at]), move) }
 }
 
-pub fn Paper.letters(self) -> List<u8> { @start.ants.map(ant => ant.letter) }
+pub fn Puzzle.letters(self) -> List<u8> { @start.ants.map(ant => ant.letter) }
 
 // The ants that would fill a box if they were given sugar now.
-pub fn Paper.free_in_boxes(self, colony: Colony) -> List<Int> {
+pub fn Puzzle.free_in_boxes(self, colony: Colony) -> List<Int> {
   claim every index in result { 0 <= index < colony.ants.size }
   claim every index, ant in colony.ants {
     result.has(index)
@@ -102,9 +103,9 @@ pub fn Paper.free_in_boxes(self, colony: Colony) -> List<Int> {
   found
 }
 
-pub type Exam { pub readonly paper: Paper, pub readonly key: List<Move> }
-  claim @paper.is_solved_by(@key)
+pub type Exam { pub readonly puzzle: Puzzle, pub readonly key: List<Move> }
+  claim @puzzle.is_solved_by(@key)
 
-pub fn Exam.of(take paper: Paper, take key: List<Move>) -> Exam? {
-  if paper.is_solved_by(key) { Exam { paper, key } } else { none }
+pub fn Exam.of(take puzzle: Puzzle, take key: List<Move>) -> Exam? {
+  if puzzle.is_solved_by(key) { Exam { puzzle, key } } else { none }
 }

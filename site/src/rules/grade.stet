@@ -14,14 +14,14 @@ pub Grade is Json
 // Matching the key earns an A+. The ticks between that and the deadline are shared out in thirds.
 pub fn grade(exam: Exam, ticks: Int) -> Grade {
   spec par = exam.key.size
-  spec deadline = exam.paper.deadline
+  spec deadline = exam.puzzle.deadline
   claim (result == :top) == (ticks <= par)
   claim (result == :a) == (par < ticks and 3 * ticks <= 2 * par + deadline)
   claim (result == :c) == (3 * ticks > par + 2 * deadline)
 
   if ticks <= exam.key.size { return :top }
   late = ticks - exam.key.size
-  slack = exam.paper.deadline - exam.key.size
+  slack = exam.puzzle.deadline - exam.key.size
   if late <= slack / 3 { return :a }
   if late <= 2 * slack / 3 { :b } else { :c }
 }

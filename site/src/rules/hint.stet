@@ -14,10 +14,10 @@ pub type Hint = rewind(ticks: Int) | sugar(ant: Int, in_ticks: Int, square: Squa
 // Finds a solution that keeps as much of the player's work as it can. `earlier` is the plan behind
 // the last hint, which is kept for as long as the player follows it.
 pub fn plan(sitting: Sitting, earlier: [Move]) -> List<Move> {
-  claim sitting.exam.paper.is_solved_by(result)
+  claim sitting.exam.puzzle.is_solved_by(result)
 
   proposed = propose(sitting, earlier)
-  if sitting.exam.paper.is_solved_by(proposed) { proposed } else { sitting.exam.key }
+  if sitting.exam.puzzle.is_solved_by(proposed) { proposed } else { sitting.exam.key }
 }
 
 fn propose(sitting: Sitting, earlier: [Move]) -> List<Move> {
@@ -38,7 +38,7 @@ fn propose(sitting: Sitting, earlier: [Move]) -> List<Move> {
 
 // The words that each line might still come to hold. Returns none if some line has none.
 fn words_left(sitting: Sitting, tick: Int) -> List<List<Text>>? {
-  possible = sitting.exam.paper.lines.map(
+  possible = sitting.exam.puzzle.lines.map(
     line => outlook.possible_words(line, sitting.colonies[tick], words.listed)
   )
 
@@ -47,16 +47,16 @@ fn words_left(sitting: Sitting, tick: Int) -> List<List<Text>>? {
 
 // Tries for the teacher's answer on each line where it's still possible, and then for any words.
 fn finish_from(sitting: Sitting, tick: Int, possible: [List<Text>]) -> List<Move>? {
-  paper = sitting.exam.paper
-  (colony, ticks) = (sitting.colonies[tick], paper.deadline - tick)
+  puzzle = sitting.exam.puzzle
+  (colony, ticks) = (sitting.colonies[tick], puzzle.deadline - tick)
   var preferred = possible.list()
-  for number, line in paper.lines {
+  for number, line in puzzle.lines {
     if possible[number].has(line.answer) { preferred[number] = [line.answer] }
   }
 
-  found = search.finish(paper, colony, ticks, preferred)
+  found = search.finish(puzzle, colony, ticks, preferred)
   if found is not none or preferred == possible { return found }
-  search.finish(paper, colony, ticks, possible)
+  search.finish(puzzle, colony, ticks, possible)
 }
 
 // How many of the moves that have been played are the plan's too.

@@ -1,7 +1,7 @@
 import random
 import ../exams/syllabus
 import ./colony { Colony }
-import ./exam { Exam, Paper }
+import ./exam { Exam, Puzzle }
 import ./line { all_hold_words }
 import ./samples
 
@@ -34,7 +34,7 @@ test "a hint carries on with another word, if the teacher's answers can't be fin
   // This page is two lumps from a pass.
   moves = ". 8 6 . . 0 3 . . . . . . . . . . . 7 . . . 1 . . . 5 . . . . . . . . . ."
   art = sitting_after(syllabus.exams[9], samples.moves(moves))
-  expect art.exam.paper.is_solved_by(samples.moves("{moves} . 2 . . 9"))
+  expect art.exam.puzzle.is_solved_by(samples.moves("{moves} . 2 . . 9"))
   expect next_step(art, plan(art, [])) is some(:sugar(_, _, _))
 }
 
@@ -68,22 +68,22 @@ test "following the hints passes the exam, from any muddle" (
 }
 
 // The ways to drop sugar in a box that don't bring on the warning that no word fits.
-fn sound_lumps(paper: Paper, colony: Colony, shortlisted: [Text]) -> List<Move> {
-  paper.free_in_boxes(colony).map(ant => Move.sugar(ant)).filter(move => {
-    not paper.lines.any(line => outlook.is_spoiled(line, colony.after(move), shortlisted))
+fn sound_lumps(puzzle: Puzzle, colony: Colony, shortlisted: [Text]) -> List<Move> {
+  puzzle.free_in_boxes(colony).map(ant => Move.sugar(ant)).filter(move => {
+    not puzzle.lines.any(line => outlook.is_spoiled(line, colony.after(move), shortlisted))
   })
 }
 
 // Tries every series of waits and sound lumps that there's time for.
 fn can_pass_in_boxes(sitting: Sitting, shortlisted: [Text]) -> Bool {
-  paper = sitting.exam.paper
+  puzzle = sitting.exam.puzzle
   var colonies = Set.of([sitting.colonies[sitting.tick]])
   for _ in 0..sitting.ticks_left() {
     var later = Set<Colony>()
     for colony in colonies {
       later.add(colony.after(:wait))
-      for move in sound_lumps(paper, colony, shortlisted) {
-        if all_hold_words(paper.lines, colony.after(move)) { return true }
+      for move in sound_lumps(puzzle, colony, shortlisted) {
+        if all_hold_words(puzzle.lines, colony.after(move)) { return true }
         later.add(colony.after(move))
       }
     }
@@ -97,14 +97,14 @@ fn can_pass_in_boxes(sitting: Sitting, shortlisted: [Text]) -> Bool {
 test "in the first term, a hint never says to rewind a page that sugar in the boxes could pass" {
   exam = syllabus.exams[each(0..6)]
   var dice = random.new(each(0..40)), sitting = Sitting(exam)
-  shortlisted = exam.paper.lines.flat_map(line => outlook.shortlist(exam.paper, line))
+  shortlisted = exam.puzzle.lines.flat_map(line => outlook.shortlist(exam.puzzle, line))
   while sitting.outcome() == :writing {
     if next_step(sitting, plan(sitting, [])) is some(:rewind(_)) {
       expect not can_pass_in_boxes(sitting, shortlisted)
       return
     }
 
-    lump = dice.choice(sound_lumps(exam.paper, sitting.colony(), shortlisted))
+    lump = dice.choice(sound_lumps(exam.puzzle, sitting.colony(), shortlisted))
     sitting.play(if dice.chance(0.4) { lump else :wait } else { :wait })
   }
 }

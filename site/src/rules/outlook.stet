@@ -1,7 +1,7 @@
 // Where the ants can still go, and which words that leaves.
 import ./ant { Ant }
 import ./colony { Colony, Move }
-import ./exam { Paper }
+import ./exam { Puzzle }
 import ./line { Line, blank }
 import ./sitting { Sitting, page_follows_from_moves }
 import ./trail { Heading, Square }
@@ -107,8 +107,8 @@ fn can_spell(word: [u8], choices: [List<u8>], letters: [u8]) -> Bool {
 }
 
 // The words that a line has any chance of holding. They don't change during an exam.
-pub fn shortlist(paper: Paper, line: Line) -> List<Text> {
-  words.made_from(paper.letters(), line.size())
+pub fn shortlist(puzzle: Puzzle, line: Line) -> List<Text> {
+  words.made_from(puzzle.letters(), line.size())
 }
 
 // Whether to warn that no word fits. A line can be lost without this being true.
@@ -119,7 +119,7 @@ pub fn is_spoiled(line: Line, colony: Colony, shortlisted: [Text]) -> Bool {
 // Once a line is called spoiled, no moves can ever put a listed word on it.
 pub proof fn a_spoiled_line_is_lost(sitting: Sitting, line: Line, moves: [Move]) {
   require moves.size <= Size.max_items()  // That's true of any list that a program can hold.
-  claim if is_spoiled(line, sitting.colony(), shortlist(sitting.exam.paper, line)) {
+  claim if is_spoiled(line, sitting.colony(), shortlist(sitting.exam.puzzle, line)) {
     line.mark(sitting.colony().after_all(moves)) != :word
   }
 
@@ -132,10 +132,10 @@ pub proof fn a_spoiled_line_is_lost(sitting: Sitting, line: Line, moves: [Move])
     written_word_was_on_the_ants(
       word,
       line,
-      sitting.exam.paper,
+      sitting.exam.puzzle,
       sitting.moves[..sitting.tick],
       moves,
     )
-    prove shortlist(sitting.exam.paper, line).has(word)
+    prove shortlist(sitting.exam.puzzle, line).has(word)
   }
 }

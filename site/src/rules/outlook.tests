@@ -2,7 +2,7 @@ import ../exams/syllabus
 import ./samples
 
 fn words_after(moves: Str) -> List<Text> {
-  possible_words(samples.exam().paper.lines[0], samples.colony_after(moves), words.listed)
+  possible_words(samples.exam().puzzle.lines[0], samples.colony_after(moves), words.listed)
 }
 
 test "sugar rules out the words that disagree with it, or need an ant that it has stopped" {
@@ -13,23 +13,23 @@ test "sugar rules out the words that disagree with it, or need an ant that it ha
 }
 
 test "a line is spoiled once every word is ruled out, and not just the teacher's" {
-  paper = samples.exam().paper
-  line = paper.lines[0]
+  puzzle = samples.exam().puzzle
+  line = puzzle.lines[0]
   spoiled = ["", ". 0", "0", "1", "0 3"].map(moves => {
-    is_spoiled(line, samples.colony_after(moves), shortlist(paper, line))
+    is_spoiled(line, samples.colony_after(moves), shortlist(puzzle, line))
   })
 
   expect spoiled == [false, false, false, true, true]
 }
 
 test "two lumps can fence ants off from their boxes" {
-  paper = syllabus.exams[2].paper
-  var colony = paper.start
+  puzzle = syllabus.exams[2].puzzle
+  var colony = puzzle.start
   for move in samples.moves(". . . . 0") { colony = colony.after(move) }
-  expect possible_words(paper.lines[0], colony, ["LAKE"]) == ["LAKE"]
+  expect possible_words(puzzle.lines[0], colony, ["LAKE"]) == ["LAKE"]
 
   // L is pinned in the first box while K is out on the far side of its trail.
-  line = paper.lines[0]
+  line = puzzle.lines[0]
   while colony.ants[3].square() != line.box(0)
       or line.index_of(colony.ants[1].square()) is not none {
     colony = colony.after(:wait)
@@ -50,7 +50,7 @@ type ExamIndex = Int where 0 <= it < 12
 type AntIndex = Int where 0 <= it < 13
 
 test "no ant ever gets out of its reach" (exam: ExamIndex, lumps: List<AntIndex>) {
-  var colony = syllabus.exams[exam].paper.start
+  var colony = syllabus.exams[exam].puzzle.start
   for ant in lumps[..min(lumps.size, 5)] { colony = colony.after(:wait).after(Move.sugar(ant)) }
   reaches = colony.ants.map(ant => reach(ant, colony))
   for _ in 0..40 {
@@ -61,10 +61,10 @@ test "no ant ever gets out of its reach" (exam: ExamIndex, lumps: List<AntIndex>
 
 test "the teacher's answers stay possible all through each key" {
   for exam in syllabus.exams {
-    var colony = exam.paper.start
+    var colony = exam.puzzle.start
     for move in exam.key {
       colony = colony.after(move)
-      for line in exam.paper.lines {
+      for line in exam.puzzle.lines {
         expect possible_words(line, colony, [line.answer]) == [line.answer]
       }
     }

@@ -17,7 +17,7 @@ pub fn Report.new() -> Report {
 
 // Enters the sitting's pass, if it has earned a grade.
 pub fn Report.record(edit self, sitting: Sitting) {
-  spec title = sitting.exam.paper.title
+  spec title = sitting.exam.puzzle.title
   claim if sitting.earned() is none {
     identical(self, old self)
   } else {
@@ -32,7 +32,7 @@ pub fn Report.record(edit self, sitting: Sitting) {
 
   if sitting.earned() is none { return }
   ticks = u16(sitting.tick)
-  @best[sitting.exam.paper.title] = min(ticks, @best.get(sitting.exam.paper.title) else ticks)
+  @best[sitting.exam.puzzle.title] = min(ticks, @best.get(sitting.exam.puzzle.title) else ticks)
 }
 
 // Whether the timeline ends in a pass that's quicker than any on the report.
@@ -40,23 +40,23 @@ pub fn Report.has_missed(self, sitting: Sitting) -> Bool {
   claim result == (sitting.ends_in_pass() and not @has_matched(sitting))
 
   sitting.at_end().outcome() == :passed
-    and not (@best.get(sitting.exam.paper.title) is some(kept) and kept <= sitting.moves.size)
+    and not (@best.get(sitting.exam.puzzle.title) is some(kept) and kept <= sitting.moves.size)
 }
 
 // Whether a saved sitting is a pass of the player's own, in just the ticks that are on the report.
 pub fn Report.is_best(self, kept: Sitting) -> Bool {
   claim result
     == (kept.earned() is not none
-      and @best.get(kept.exam.paper.title) is some(ticks)
+      and @best.get(kept.exam.puzzle.title) is some(ticks)
       and ticks == kept.moves.size)
 
   // So it can always be watched to that pass.
   claim if result {
-    not kept.is_copied and kept.exam.paper.is_solved_by(kept.moves)
+    not kept.is_copied and kept.exam.puzzle.is_solved_by(kept.moves)
   }
 
   kept.earned() is not none
-    and @best.get(kept.exam.paper.title) is some(ticks)
+    and @best.get(kept.exam.puzzle.title) is some(ticks)
     and ticks == kept.tick
 }
 
@@ -131,5 +131,5 @@ fn after_events(first: Exam, take report: Report, events: [Event]) -> (Sitting, 
 
 // Whether the report has a pass that's as quick as the sitting's whole timeline.
 spec fn Report.has_matched(self, sitting: Sitting) -> Bool {
-  @best.get(sitting.exam.paper.title) is some(kept) and kept <= sitting.moves.size
+  @best.get(sitting.exam.puzzle.title) is some(kept) and kept <= sitting.moves.size
 }

@@ -36,7 +36,7 @@ pub fn crowded() -> Exam {
 pub fn moves(text: Str) -> List<Move> { parse_moves(text) else panic("those aren't moves") }
 
 pub fn colony_after(text: Str) -> Colony {
-  var colony = exam().paper.start
+  var colony = exam().puzzle.start
   for move in moves(text) { colony = colony.after(move) }
   colony
 }

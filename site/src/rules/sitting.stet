@@ -20,18 +20,18 @@ pub type Sitting {
 }
   claim 0 <= @tick <= @moves.size and @colonies.size == @moves.size + 1
   // The history is just what the moves make of the starting position.
-  claim @colonies[0] == @exam.paper.start
+  claim @colonies[0] == @exam.puzzle.start
   claim every at, move in @moves { @colonies[at + 1] == @colonies[at].after(move) }
   // Nothing happens once the page has passed, or the teacher has collected it.
-  claim every at, move in @moves { @exam.paper.accepts(@colonies[at], move) }
-  claim every at in 0..@moves.size { at < @exam.paper.deadline }
+  claim every at, move in @moves { @exam.puzzle.accepts(@colonies[at], move) }
+  claim every at in 0..@moves.size { at < @exam.puzzle.deadline }
   // Only a copied timeline has lumps of the key's, and each is just where the key has it.
   claim @is_copied or @key_lumps.is_empty()
   claim every at in @key_lumps {
     0 <= at < @moves.size and @moves[at] != :wait and @exam.key.get(at) == @moves[at]
   }
   // A pass that has none of them is the player's own.
-  claim if @is_copied and all_hold_words(@exam.paper.lines, @colonies[@moves.size]) {
+  claim if @is_copied and all_hold_words(@exam.puzzle.lines, @colonies[@moves.size]) {
     not @key_lumps.is_empty()
   }
 
@@ -53,7 +53,7 @@ pub fn Sitting.new(take exam: Exam) -> Sitting {
   claim result.tick == 0 and result.moves.is_empty() and result.exam == exam
   claim not result.is_copied and not result.ends_in_pass()
 
-  start = exam.paper.start
+  start = exam.puzzle.start
   Sitting { exam, moves: [], colonies: [start], tick: 0 }
 }
 
@@ -67,7 +67,7 @@ pub fn Sitting.of_key(exam: Exam) -> Sitting {
   var sitting = Sitting(exam)
   for done, move in exam.key {
     invariant sitting.exam == exam and sitting.tick == done and sitting.moves == exam.key[..done]
-    invariant sitting.colony() == exam.paper.start.after_all(exam.key[..done])
+    invariant sitting.colony() == exam.puzzle.start.after_all(exam.key[..done])
 
     if not sitting.play(move) { panic("an exam's key has a move that isn't allowed") }
   }
@@ -80,7 +80,7 @@ pub fn Sitting.of_key(exam: Exam) -> Sitting {
 
 // Puts back a timeline of the player's own. Returns none if the rules don't allow it.
 pub fn Sitting.restored(exam: Exam, moves: [Move], tick: Int) -> Sitting? {
-  claim (result is not none) == (0 <= tick <= moves.size and exam.paper.allows_all(moves))
+  claim (result is not none) == (0 <= tick <= moves.size and exam.puzzle.allows_all(moves))
   claim if result is some(sitting) {
     sitting.exam == exam
       and sitting.moves == moves
@@ -95,9 +95,9 @@ pub fn Sitting.restored(exam: Exam, moves: [Move], tick: Int) -> Sitting? {
   for done, move in moves {
     invariant sitting.exam == exam and sitting.tick == done and not sitting.is_copied
     invariant sitting.moves == moves[..done]
-    invariant sitting.colony() == exam.paper.start.after_all(moves[..done])
+    invariant sitting.colony() == exam.puzzle.start.after_all(moves[..done])
     invariant every at in 0..done {
-      exam.paper.accepts(exam.paper.start.after_all(moves[..at]), moves[at])
+      exam.puzzle.accepts(exam.puzzle.start.after_all(moves[..at]), moves[at])
     }
 
     if not sitting.allows(move) { return none }
@@ -110,26 +110,26 @@ pub fn Sitting.restored(exam: Exam, moves: [Move], tick: Int) -> Sitting? {
 
 pub fn Sitting.colony(self) -> read Colony { @colonies[@tick] }
 
-pub fn Sitting.ticks_left(self) -> Int { @exam.paper.deadline - @tick }
+pub fn Sitting.ticks_left(self) -> Int { @exam.puzzle.deadline - @tick }
 
 pub fn Sitting.outcome(self) -> Outcome {
-  claim (result == :passed) == all_hold_words(@exam.paper.lines, @colony())
-  claim if result == :writing { @tick < @exam.paper.deadline }
-  claim if result == :collected { @tick >= @exam.paper.deadline }
+  claim (result == :passed) == all_hold_words(@exam.puzzle.lines, @colony())
+  claim if result == :writing { @tick < @exam.puzzle.deadline }
+  claim if result == :collected { @tick >= @exam.puzzle.deadline }
 
-  if all_hold_words(@exam.paper.lines, @colony()) { return :passed }
+  if all_hold_words(@exam.puzzle.lines, @colony()) { return :passed }
   if @ticks_left() > 0 { :writing } else { :collected }
 }
 
 // Whether the page would pass if all that's been rewound were replayed.
 pub spec fn Sitting.ends_in_pass(self) -> Bool {
-  all_hold_words(@exam.paper.lines, @colonies[@moves.size])
+  all_hold_words(@exam.puzzle.lines, @colonies[@moves.size])
 }
 
 pub fn Sitting.is_in_progress(self) -> Bool {
   claim result == ((any move in @moves { move is :sugar(_) }) and not @ends_in_pass())
 
-  has_sugar(@moves) and not all_hold_words(@exam.paper.lines, @colonies[@moves.size])
+  has_sugar(@moves) and not all_hold_words(@exam.puzzle.lines, @colonies[@moves.size])
 }
 
 // Sugar that has been rewound is on the timeline, but not on the page.
@@ -151,11 +151,11 @@ pub fn Sitting.earned(self) -> Grade? {
   claim if result is some(earned) { earned == grade(@exam, @tick) }
 
   // Only a solution earns anything, and never on a timeline that's still the key's.
-  claim if result is not none { @exam.paper.is_solved_by(@moves) and @tick == @moves.size }
+  claim if result is not none { @exam.puzzle.is_solved_by(@moves) and @tick == @moves.size }
   claim if result is not none { not @is_copied }
 
   prove every at in 0..=@moves.size {
-    @colonies[at] == @exam.paper.start.after_all(@moves[..at])
+    @colonies[at] == @exam.puzzle.start.after_all(@moves[..at])
   } by {
     page_follows_from_moves(self, at)
   }
@@ -232,7 +232,7 @@ pub fn Sitting.replay(edit self) -> Move? {
   claim @ends_in_pass() == (old self).ends_in_pass()
   claim @is_copied == old @is_copied and @key_lumps == old @key_lumps and @exam == old @exam
 
-  proof waiting_writes_nothing(@exam.paper.lines, @colony())
+  proof waiting_writes_nothing(@exam.puzzle.lines, @colony())
   move = @moves.get(@tick) else :wait
   if not @allows(move) { return none }
   @advance(move)
@@ -247,8 +247,8 @@ fn Sitting.advance(edit self, move: Move) {
     next = @colony().after(move)
 
     // So a copied timeline only comes to a pass on top of the key's sugar.
-    prove move != :wait or not all_hold_words(@exam.paper.lines, next) by {
-      waiting_writes_nothing(@exam.paper.lines, @colony())
+    prove move != :wait or not all_hold_words(@exam.puzzle.lines, next) by {
+      waiting_writes_nothing(@exam.puzzle.lines, @colony())
     }
 
     @forget_rewound()
@@ -285,7 +285,7 @@ pub fn Sitting.go_to(edit self, tick: Int) {
   spec last_tick = if (old self).ends_in_pass() {
     (old @moves).size
   } else {
-    (old @exam).paper.deadline
+    (old @exam).puzzle.deadline
   }
 
   claim @tick == min(max(tick, 0), last_tick)
@@ -333,7 +333,7 @@ pub fn Sitting.take_back(edit self, ant: Int) -> ignorable Bool {
   }
 
   // At every tick, the ants are just where the remaining moves put them.
-  claim every at in 0..=@moves.size { @colonies[at] == @exam.paper.start.after_all(@moves[..at]) }
+  claim every at in 0..=@moves.size { @colonies[at] == @exam.puzzle.start.after_all(@moves[..at]) }
 
   // Every other lump keeps its ant and its tick. But like any move that's made with none of the
   // key's sugar on the page, this leaves no lump of the key's to replay.
@@ -371,7 +371,7 @@ pub fn Sitting.take_back(edit self, ant: Int) -> ignorable Bool {
 
   // As on any timeline, each tick of the new one is what its moves make of the start.
   prove every at in 0..=redone.moves.size {
-    redone.colonies[at] == @exam.paper.start.after_all(redone.moves[..at])
+    redone.colonies[at] == @exam.puzzle.start.after_all(redone.moves[..at])
   } by {
     page_follows_from_moves(redone, at)
   }
@@ -424,14 +424,14 @@ pub fn Sitting.at_end(self) -> Sitting { Sitting { ..self, tick: @moves.size } }
 // However a page was reached, it's as if only the moves before it had ever been made.
 pub proof fn page_follows_from_moves(sitting: Sitting, tick: Int) {
   require 0 <= tick <= sitting.moves.size
-  claim sitting.colonies[tick] == sitting.exam.paper.start.after_all(sitting.moves[..tick])
+  claim sitting.colonies[tick] == sitting.exam.puzzle.start.after_all(sitting.moves[..tick])
 
   if tick > 0 { page_follows_from_moves(sitting, tick - 1) }
 }
 
 proof fn pinned_by_its_lump(sitting: Sitting, ant: Int, tick: Int) {
-  require 0 <= tick <= sitting.moves.size and 0 <= ant < sitting.exam.paper.start.ants.size
-  claim sitting.colonies[tick].ants.size == sitting.exam.paper.start.ants.size
+  require 0 <= tick <= sitting.moves.size and 0 <= ant < sitting.exam.puzzle.start.ants.size
+  claim sitting.colonies[tick].ants.size == sitting.exam.puzzle.start.ants.size
   claim sitting.colonies[tick].ants[ant].is_pinned
     == any at in 0..tick { sitting.moves[at] == :sugar(ant) }
 
@@ -457,7 +457,7 @@ pub proof fn restoring_loses_nothing(paper: Sitting) {
 
   // Each tick of the paper is what its moves make of the start.
   prove every at in 0..=paper.moves.size {
-    paper.colonies[at] == paper.exam.paper.start.after_all(paper.moves[..at])
+    paper.colonies[at] == paper.exam.puzzle.start.after_all(paper.moves[..at])
   } by {
     page_follows_from_moves(paper, at)
   }
@@ -472,13 +472,13 @@ pub proof fn restoring_loses_nothing(paper: Sitting) {
 
 pub proof fn a_pass_needs_sugar(sitting: Sitting, tick: Int) {
   require 0 <= tick <= sitting.moves.size
-  claim if all_hold_words(sitting.exam.paper.lines, sitting.colonies[tick]) {
+  claim if all_hold_words(sitting.exam.puzzle.lines, sitting.colonies[tick]) {
     any at in 0..tick { sitting.moves[at] is :sugar(_) }
   }
 
   if tick > 0 {
     a_pass_needs_sugar(sitting, tick - 1)
-    waiting_writes_nothing(sitting.exam.paper.lines, sitting.colonies[tick - 1])
+    waiting_writes_nothing(sitting.exam.puzzle.lines, sitting.colonies[tick - 1])
   }
 }
 
@@ -486,7 +486,8 @@ pub proof fn a_pass_needs_sugar(sitting: Sitting, tick: Int) {
 // claims, and the page doesn't call it.
 fn sat(exam: Exam, moves: [Move]) -> Sitting? {
   // What's called a solution, such as a key or a hint's plan, is just what passes when it's played.
-  claim (result is some(sitting) and sitting.outcome() == :passed) == exam.paper.is_solved_by(moves)
+  claim (result is some(sitting) and sitting.outcome() == :passed)
+    == exam.puzzle.is_solved_by(moves)
   claim if result is some(sitting) {
     sitting.exam == exam and sitting.tick == moves.size and not sitting.is_copied
   }
@@ -496,9 +497,9 @@ fn sat(exam: Exam, moves: [Move]) -> Sitting? {
   var sitting = Sitting(exam)
   for done, move in moves {
     invariant sitting.exam == exam and sitting.tick == done and not sitting.is_copied
-    invariant sitting.colony() == exam.paper.start.after_all(moves[..done])
+    invariant sitting.colony() == exam.puzzle.start.after_all(moves[..done])
     invariant every at in 0..done {
-      exam.paper.accepts(exam.paper.start.after_all(moves[..at]), moves[at])
+      exam.puzzle.accepts(exam.puzzle.start.after_all(moves[..at]), moves[at])
     }
 
     if not sitting.play(move) { return none }

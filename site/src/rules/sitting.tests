@@ -36,7 +36,7 @@ test "an ant can't be given sugar twice" {
 test "going forward repeats what was rewound, until another move is made" {
   var sitting = sitting_after(samples.top.key)
   sitting.go_to(-5)
-  expect sitting.colony() == samples.exam().paper.start
+  expect sitting.colony() == samples.exam().puzzle.start
   sitting.play(:wait)
   sitting.go_to(16)
   expect sitting.tick == 10 and sitting.outcome() == :passed

@@ -31,7 +31,7 @@ pub var has_answer_to_show = false
 pub var offered: Int? = none
 
 pub live sitting = @papers.on_desk
-pub live paper = @sitting.exam.paper
+pub live puzzle = @sitting.exam.puzzle
 pub live colony = @sitting.colony()
 pub live outcome = @sitting.outcome()
 pub live is_writing = @outcome == :writing
@@ -220,12 +220,12 @@ pub fn drop_sugar(ant: Int) {
   }
 
   @is_hint_up = false
-  @notice = "{wording.describe(@colony.ants[ant], @paper.lines)}."
+  @notice = "{wording.describe(@colony.ants[ant], @puzzle.lines)}."
 }
 
 fn why_refused(ant: Int) -> Text {
   if not @is_writing { return "Pencils are down. Rewind to change anything." }
-  "{wording.name(ant, @paper)} has its sugar already."
+  "{wording.name(ant, @puzzle)} has its sugar already."
 }
 
 pub fn take_back() {
@@ -243,7 +243,7 @@ pub fn take_back() {
 pub fn write_letter(letter: u8) {
   interrupt()
   if not @is_writing { return }
-  match @paper.free_in_boxes(@colony).filter(ant => @colony.ants[ant].letter == letter) {
+  match @puzzle.free_in_boxes(@colony).filter(ant => @colony.ants[ant].letter == letter) {
     [ant] => drop_sugar(ant)
     [] => answer("No free {Char(letter)} is standing in a box.")
     else => answer("More than one {Char(letter)} is in a box. Click the one that you mean.")

@@ -56,7 +56,7 @@ fn noted(title: Str) -> Standing? {
 }
 
 pub fn note(dream: Exam) -> ignorable Standing {
-  title = dream.paper.title
+  title = dream.puzzle.title
   standing = progress.standing(dream)
   locker.set(note_key + title, json.encode(Note { checksum: checksum(title), standing }))
   standing
@@ -65,7 +65,7 @@ pub fn note(dream: Exam) -> ignorable Standing {
 task note_the_dream_on_the_desk {
   restart on desk.papers
 
-  title = desk.paper.title
+  title = desk.puzzle.title
   if dreams.number_of(title) is none or noted(title) is not none { return }
   if progress.titles_on_file().has(title) { note(desk.sitting.exam) }
 }

@@ -21,11 +21,11 @@ const last_changed_key = "crawling-exam-last-changed"
 live saved = storage.slot("crawling-exam-report", Report(), shows_notice: false)
 pub live has_failed = @saved.has_failed
 
-pub live passed_count = syllabus.exams.count(exam => best_ticks(exam.paper.title) is not none)
+pub live passed_count = syllabus.exams.count(exam => best_ticks(exam.puzzle.title) is not none)
 
 // The number of the first set exam that's still to be passed.
 pub live first_unpassed: Int? =
-  syllabus.exams.find_where(exam => best_ticks(exam.paper.title) is none).map(index => index + 1)
+  syllabus.exams.find_where(exam => best_ticks(exam.puzzle.title) is none).map(index => index + 1)
 
 pub live next_dream = first_unpassed_dream()
 
@@ -42,7 +42,7 @@ pub data Standing { ticks: Int?, grade: Grade?, has_best: Bool, is_in_progress: 
 pub Standing is Json
 
 pub fn standing(exam: Exam) -> Standing {
-  ticks = best_ticks(exam.paper.title)
+  ticks = best_ticks(exam.puzzle.title)
   Standing {
     ticks,
     grade: ticks.map(it => grade(exam, it)),
@@ -65,7 +65,7 @@ pub fn on_file(title: Str) -> Text {
 }
 
 fn restore(key: Str, exam: Exam) -> Sitting? {
-  transcript.restore(exam, try locker.get(key + exam.paper.title))
+  transcript.restore(exam, try locker.get(key + exam.puzzle.title))
 }
 
 // The paper as it was left, or else a fresh one.
@@ -85,8 +85,8 @@ pub fn best_pass(exam: Exam) -> Sitting? {
 
 pub fn keep_paper(papers: Papers) {
   paper = papers.mine()
-  locker.set(paper_key + paper.exam.paper.title, transcript.write(paper))
-  locker.set(last_changed_key, paper.exam.paper.title)
+  locker.set(paper_key + paper.exam.puzzle.title, transcript.write(paper))
+  locker.set(last_changed_key, paper.exam.puzzle.title)
 }
 
 pub fn last_changed_title() -> Text? { locker.get(last_changed_key) }
@@ -103,7 +103,7 @@ fn record(sitting: Sitting) {
 
   @saved.change(it => it.record(sitting))
   if @saved.value.takes_moves(sitting, restore(best_key, sitting.exam)) {
-    locker.set(best_key + sitting.exam.paper.title, transcript.write(sitting))
+    locker.set(best_key + sitting.exam.puzzle.title, transcript.write(sitting))
   }
 }
 

@@ -37,7 +37,7 @@ fn exam_for(choice: Choice) -> Exam {
 // The paper that was last changed, if it's in progress.
 fn left_in_progress() -> Choice? {
   title = try progress.last_changed_title()
-  choice: Choice = match syllabus.exams.find_where(exam => exam.paper.title == title) {
+  choice: Choice = match syllabus.exams.find_where(exam => exam.puzzle.title == title) {
     some(index) => :set(index + 1)
     none => :dream(try dreams.number_of(title))
   }

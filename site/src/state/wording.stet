@@ -1,6 +1,6 @@
 // Phrases that several parts of the page use.
 import ../rules/ant { Ant }
-import ../rules/exam { Paper }
+import ../rules/exam { Puzzle }
 import ../rules/hint { Hint }
 import ../rules/landings
 import ../rules/line { Line }
@@ -21,12 +21,12 @@ pub fn describe(ant: Ant, lines: [Line]) -> Text {
   "{Char(ant.letter)} is {if ant.is_pinned { "pinned" } else { "marching" }} {whereabouts(ant.square(), lines)}"
 }
 
-pub fn whisper(given: Hint, paper: Paper) -> Text {
+pub fn whisper(given: Hint, puzzle: Puzzle) -> Text {
   advice = match given {
     :rewind(ticks) => "I'd rewind {ticks.with_noun("tick", "ticks")}"
     :sugar(ant, in_ticks, square) => {
       target =
-        "{Char(paper.start.ants[ant].letter)} (ant {ant + 1}) {whereabouts(square, paper.lines)}"
+        "{Char(puzzle.start.ants[ant].letter)} (ant {ant + 1}) {whereabouts(square, puzzle.lines)}"
       if in_ticks == 0 {
         "Now! Pin {target}"
       } else {
@@ -39,12 +39,12 @@ pub fn whisper(given: Hint, paper: Paper) -> Text {
 }
 
 pub fn about_taking_back(freed: Int, before: Sitting, after: Sitting) -> Text {
-  paper = after.exam.paper
-  var sentences: List<Text> = ["{name(freed, paper)} is free again."]
+  puzzle = after.exam.puzzle
+  var sentences: List<Text> = ["{name(freed, puzzle)} is free again."]
   sentences.push(match landings.moved(before, after) {
     [] => "No other lump has moved."
-    [ant] => "The lump of {name(ant, paper)} now lands elsewhere."
-    ants => "The lumps of {names(ants, paper)} now land elsewhere."
+    [ant] => "The lump of {name(ant, puzzle)} now lands elsewhere."
+    ants => "The lumps of {names(ants, puzzle)} now land elsewhere."
   })
 
   if after.at_end().outcome() == :passed {
@@ -53,24 +53,24 @@ pub fn about_taking_back(freed: Int, before: Sitting, after: Sitting) -> Text {
 
   match landings.gone(before, after).filter(ant => ant != freed) {
     [] => {}
-    [ant] => sentences.push("The lump of {name(ant, paper)} has left the timeline.")
-    ants => sentences.push("The lumps of {names(ants, paper)} have left the timeline.")
+    [ant] => sentences.push("The lump of {name(ant, puzzle)} has left the timeline.")
+    ants => sentences.push("The lumps of {names(ants, puzzle)} have left the timeline.")
   }
 
   sentences.join(" ")
 }
 
 // An ant goes by its letter, and by its number too if another has the same letter.
-pub fn name(ant: Int, paper: Paper) -> Text {
-  letter = paper.start.ants[ant].letter
-  is_shared = paper.letters().count(other => other == letter) > 1
+pub fn name(ant: Int, puzzle: Puzzle) -> Text {
+  letter = puzzle.start.ants[ant].letter
+  is_shared = puzzle.letters().count(other => other == letter) > 1
   if is_shared { "{Char(letter)} (ant {ant + 1})" } else { "{Char(letter)}" }
 }
 
-fn names(ants: [Int], paper: Paper) -> Text {
+fn names(ants: [Int], puzzle: Puzzle) -> Text {
   require ants.size >= 2
 
-  all = ants.map(ant => name(ant, paper))
+  all = ants.map(ant => name(ant, puzzle))
   "{all[..all.size - 1].join(", ")} and {all[all.size - 1]}"
 }
 

@@ -14,7 +14,7 @@ const long_press_ms = 450.0
 
 data Press { ant: Int, at: Point, time_stamp: F64 }
 
-live page_layout = Layout.of(desk.paper)
+live page_layout = Layout.of(desk.puzzle)
 
 pub view Board() {
   var shown_time = F64(desk.sitting.tick)

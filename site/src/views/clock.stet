@@ -10,11 +10,11 @@ import ./set_aside { SetAside }
 // slower.
 live is_on_best = desk.papers.set_aside is not none
   and not desk.sitting.is_copied
-  and progress.best_ticks(desk.paper.title) == desk.sitting.moves.size
+  and progress.best_ticks(desk.puzzle.title) == desk.sitting.moves.size
 
 live status: Text = match desk.hint {
   _ if not desk.notice.is_empty() => desk.notice
-  some(hint) => wording.whisper(hint, desk.paper)
+  some(hint) => wording.whisper(hint, desk.puzzle)
   none if desk.sitting.is_copied and not desk.warns_of_no_grade =>
     wording.about_the_key(desk.sitting)
   none if @is_on_best => "This is your best pass. You can rewind, and carry on differently."
@@ -103,7 +103,7 @@ view Timeline() {
     if event.key.starts_with("Arrow") { event.stop_propagation() }
   }
 
-  <div class="timeline" style.--deadline={desk.paper.deadline}>
+  <div class="timeline" style.--deadline={desk.puzzle.deadline}>
     <div class="marks" aria-hidden="true">
       for tick, move in desk.sitting.moves key tick {
         :sugar(ant) = move else continue
@@ -118,7 +118,7 @@ view Timeline() {
       type="range"
       aria-label="Tick"
       min="0"
-      max={desk.paper.deadline}
+      max={desk.puzzle.deadline}
       value={desk.sitting.tick}
       on.input={drag_to(value)}
       on.keydown={keep_arrows(event)}

@@ -4,7 +4,7 @@ import ../exams/dreams
 import ../exams/syllabus
 import ../picture/layout { Layout }
 import ../player { answers, canvas, open_slowly, play, slow_pass }
-import ../rules/exam { Paper }
+import ../rules/exam { Puzzle }
 
 with test_tabs
 
@@ -34,14 +34,14 @@ fn has_stamp(tab: BrowserTab) -> Bool {
 // The stamp is wider than a box, so it can't cover one without making some of its dark outline pale
 // or red. The points miss the rounded corners, each line's number, and the middle of each side,
 // where a trail crosses.
-fn covered_boxes(tab: BrowserTab, paper: Paper) -> List<Text> {
+fn covered_boxes(tab: BrowserTab, puzzle: Puzzle) -> List<Text> {
   wait(1s)
-  placed = Layout.of(paper)
+  placed = Layout.of(puzzle)
   outline = [
     (0.45, -0.5), (0.45, 0.5), (-0.45, 0.5), (-0.25, -0.5), (0.25, 0.5), (-0.5, -0.25), (0.5, 0.25),
   ]
   var covered = List<Text>()
-  for number, line in paper.lines {
+  for number, line in puzzle.lines {
     for box in 0..line.size() {
       at = placed.center(line.box(box))
       is_covered = outline.any(((across, down)) => {
@@ -60,25 +60,25 @@ test "a collected page is stamped clear of its answer, until it's rewound" {
   play(tab, ". . . . 2 . 4")
   tab.type("Tick", "34")
   expect has_stamp(tab) and answers(tab) == ["_EN", "___"]
-  expect covered_boxes(tab, syllabus.exams[3].paper) == []
+  expect covered_boxes(tab, syllabus.exams[3].puzzle) == []
   tab.click("Rewind")
   expect not has_stamp(tab)
 }
 
 test "every set exam is stamped, and the stamp covers none of its boxes" {
   number = each(1..=syllabus.exams.size)
-  paper = syllabus.exams[number - 1].paper
+  puzzle = syllabus.exams[number - 1].puzzle
   tab = open_calmly("/?exam={number}")
-  tab.type("Tick", "{paper.deadline}")
-  expect has_stamp(tab) and covered_boxes(tab, paper) == []
+  tab.type("Tick", "{puzzle.deadline}")
+  expect has_stamp(tab) and covered_boxes(tab, puzzle) == []
 }
 
 test "a dream is stamped, and the stamp covers none of its boxes" {
   number = each(1, 42, 390_037, dreams.last)
-  paper = dreams.dream(number).paper
+  puzzle = dreams.dream(number).puzzle
   tab = open_calmly("/?dream={number}")
-  tab.type("Tick", "{paper.deadline}")
-  expect has_stamp(tab) and covered_boxes(tab, paper) == []
+  tab.type("Tick", "{puzzle.deadline}")
+  expect has_stamp(tab) and covered_boxes(tab, puzzle) == []
 }
 
 // Tells three grades apart by their shapes. The rows lean as the writing does, and run from near

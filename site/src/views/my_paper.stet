@@ -8,7 +8,7 @@ action offer_clean_sheet() {
 
   desk.stop()
   is_wanted = await dialog.confirm(
-    "Start {desk.paper.title} on a clean sheet?",
+    "Start {desk.puzzle.title} on a clean sheet?",
     detail: "This empties your paper. Its grade and your best pass are kept.",
     accept: "Empty it",
     is_destructive: true,

@@ -7,17 +7,17 @@ import ../state/timetable
 
 pub view Questions() {
   <section class="questions light">
-    <header><h2>{desk.paper.title}</h2><small>{timetable.heading}</small></header>
-    <p class="advice" class.makes-way={desk.papers.set_aside is not none}>{desk.paper.advice}</p>
+    <header><h2>{desk.puzzle.title}</h2><small>{timetable.heading}</small></header>
+    <p class="advice" class.makes-way={desk.papers.set_aside is not none}>{desk.puzzle.advice}</p>
     <ol>
-      for i, line in desk.paper.lines key i { <Question line={line}/> }
+      for i, line in desk.puzzle.lines key i { <Question line={line}/> }
     </ol>
   </section>
 }
 
 view Question(line: Line) {
   live letters = line.letters(desk.colony)
-  live shortlist = outlook.shortlist(desk.paper, line)
+  live shortlist = outlook.shortlist(desk.puzzle, line)
   live is_spoiled = outlook.is_spoiled(line, desk.colony, @shortlist)
 
   <li>

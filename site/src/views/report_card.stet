@@ -44,8 +44,8 @@ pub view ReportCard(on.close) {
       for i, exam in syllabus.exams key i {
         <Subject
           choice={:set(i + 1)}
-          name="{i + 1}. {exam.paper.title}"
-          until_passed="{exam.paper.start.ants.size} ants"
+          name="{i + 1}. {exam.puzzle.title}"
+          until_passed="{exam.puzzle.start.ants.size} ants"
           standing={@standings[i]}
           on.close={on.close()}
         />

@@ -65,9 +65,9 @@ test "every exam can be passed in turn" {
   set_time_limit(5m)
   tab = open_slowly("/")
   for exam in syllabus.exams {
-    expect title(tab) == exam.paper.title
+    expect title(tab) == exam.puzzle.title
     play_key(tab, exam)
-    expect answers(tab) == exam.paper.lines.map(line => line.answer)
+    expect answers(tab) == exam.puzzle.lines.map(line => line.answer)
     if title(tab) != "Philosophy" { tab.click("Next exam") }
   }
 

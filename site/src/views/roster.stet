@@ -38,7 +38,7 @@ pub view Roster() {
             class.pinned={ant.is_pinned}
             class.studied={desk.studied == i}
             style.--pencil={colors.pencil_for(ant, desk.colony).strong}
-            aria-label="Sugar for ant {i + 1}: {wording.describe(ant, desk.paper.lines)}"
+            aria-label="Sugar for ant {i + 1}: {wording.describe(ant, desk.puzzle.lines)}"
             on.pointerenter={desk.point_at(i)}
             on.pointerleave={desk.point_at(none)}
             on.focus={desk.point_at(i)}

@@ -6,7 +6,7 @@ import ./handout { Handout }
 pub view WordList(on.close) {
   var asked = ""
   live word = @asked.trim().upper_ascii()
-  live lengths = Set.of(desk.paper.lines.map(line => line.size()).sorted())
+  live lengths = Set.of(desk.puzzle.lines.map(line => line.size()).sorted())
 
   <Handout title="Word list" on.close={on.close()}>
     <label>
@@ -22,7 +22,7 @@ pub view WordList(on.close) {
     </p>
     for length in @lengths {
       <h3>"Words of {length} letters, from the letters on this page"</h3>
-      <p class="words">{words.made_from(desk.paper.letters(), length).join(" ")}</p>
+      <p class="words">{words.made_from(desk.puzzle.letters(), length).join(" ")}</p>
     }
   </Handout>
 }

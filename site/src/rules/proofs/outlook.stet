@@ -274,17 +274,18 @@ proof fn written_word_fitted(word: [u8], line: Line, colony: Colony, moves: [Mov
 proof fn written_word_was_on_the_ants(
   word: [u8],
   line: Line,
-  paper: Paper,
+  puzzle: Puzzle,
   earlier: [Move],
   moves: [Move],
 ) {
-  require word == line.letters(paper.start.after_all(earlier).after_all(moves)), not word.has(blank)
-  claim words.can_make(word, paper.letters())
+  require word == line.letters(puzzle.start.after_all(earlier).after_all(moves)),
+    not word.has(blank)
+  claim words.can_make(word, puzzle.letters())
 
-  prove marching(paper.start) == paper.letters()
-  prove every letter in word { word.count_of(letter) <= paper.letters().count_of(letter) } by {
-    moves_add_no_letter(letter, line, paper.start, earlier)
-    moves_add_no_letter(letter, line, paper.start.after_all(earlier), moves)
-    prove not line.letters(paper.start).has(letter)
+  prove marching(puzzle.start) == puzzle.letters()
+  prove every letter in word { word.count_of(letter) <= puzzle.letters().count_of(letter) } by {
+    moves_add_no_letter(letter, line, puzzle.start, earlier)
+    moves_add_no_letter(letter, line, puzzle.start.after_all(earlier), moves)
+    prove not line.letters(puzzle.start).has(letter)
   }
 }
