@@ -29,7 +29,7 @@ data Model {
   // The player's own timeline and tick, while something else is on the desk.
   set_aside: (List<Entry>, Int)? = none,
   // The timeline and tick that another tab has saved, until this one replaces them.
-  other_tabs: (List<Entry>, Int)? = none,
+  saved_elsewhere: (List<Entry>, Int)? = none,
 }
 
 fn Model.page(self) -> List<Entry> { @timeline[..@tick].list() }
@@ -57,7 +57,7 @@ fn Model.play_by_hand(edit self, move: Move) {
 
   if not @has_key_sugar() {
     @set_aside = none
-    @other_tabs = none
+    @saved_elsewhere = none
   }
 
   if @timeline.get(@tick)?.move == move {
@@ -78,7 +78,7 @@ fn Model.take_back(edit self, ant: Int) {
   if not @has_key_sugar() {
     @is_key_up = false
     @set_aside = none
-    @other_tabs = none
+    @saved_elsewhere = none
   }
 
   is_key_up = @is_key_up
@@ -101,11 +101,11 @@ fn Model.run_a_tick(edit self) { @drag_to(@tick + 1) }
 
 fn Model.my_paper(self) -> Model {
   (timeline, tick) = @set_aside else (@timeline, @tick)
-  Model { timeline, tick, best: @best, other_tabs: @other_tabs }
+  Model { timeline, tick, best: @best, saved_elsewhere: @saved_elsewhere }
 }
 
 fn Model.saved_paper(self) -> Model {
-  (timeline, tick) = @other_tabs else (@set_aside else (@timeline, @tick))
+  (timeline, tick) = @saved_elsewhere else (@set_aside else (@timeline, @tick))
   Model { timeline, tick, best: @best }
 }
 
@@ -242,7 +242,7 @@ fn expect_page_matches(tab: BrowserTab, model: Model) {
   is_set_aside = model.set_aside is not none
   expect tab.is_visible("Back to my paper") == is_set_aside
   is_at_stake = (is_set_aside and model.my_paper().is_in_progress())
-    or (model.other_tabs is not none and model.saved_paper().is_in_progress())
+    or (model.saved_elsewhere is not none and model.saved_paper().is_in_progress())
   expect player.warns_of_replacing(tab) == (is_at_stake and not model.has_key_sugar())
 
   is_copied_pass = model.has_passed() and model.has_key_sugar()
@@ -348,7 +348,7 @@ test "of two tabs with one exam, only a move or a clean sheet replaces what the 
       take_step(tabs[here], edit models[here], step)
       now = models[here].saved_paper()
       models[there].best = now.best
-      if now != before { models[there].other_tabs = (now.timeline, now.tick) }
+      if now != before { models[there].saved_elsewhere = (now.timeline, now.tick) }
       for i in 0..2 {
         expect_page_matches(tabs[i], models[i])
         expect_saved_matches(tabs[i], models[i])

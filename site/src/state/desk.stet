@@ -89,7 +89,7 @@ fn change_papers<R: Owned>(change: fn(edit Papers) -> R) -> R {
   saved = look_at_saved()
   var changed = copy @papers
   answer = change(edit changed)
-  if changed.other_tabs is none and changed.mine() != saved { progress.keep_paper(changed) }
+  if changed.saved_elsewhere is none and changed.mine() != saved { progress.keep_paper(changed) }
   @papers = changed
   answer
 }
