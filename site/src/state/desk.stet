@@ -72,26 +72,27 @@ fn open_paper() {
   progress.record_if_missed(@sitting)
 }
 
-live other_tabs = storage.watch("crawling-exam-", on.outside_change: look_at_saved())
+live watcher = storage.watch(progress.key_prefix, on.outside_change: look_at_saved())
 
 // A hidden tab may be frozen, and hear nothing of the others.
 task wake_up { document.on_visibilitychange(_ => look_at_saved()) }
 
-// Each change begins with this too, so that no save depends on what's been heard.
+// Reads the saved paper, and notes it if it's another tab's. Each change that may be saved begins
+// with this, so that no save depends on what's been heard.
 fn look_at_saved() -> ignorable Sitting {
   saved = progress.saved_paper(@papers.on_desk.exam)
   @papers.compare_with(saved)
   saved
 }
 
-// Saves the player's paper if it's changed, unless another tab's still stands.
-fn change_papers<R: Owned>(change: fn(edit Papers) -> R) -> R {
-  saved = look_at_saved()
-  var changed = copy @papers
-  answer = change(edit changed)
-  if changed.saved_elsewhere is none and changed.mine() != saved { progress.keep_paper(changed) }
-  @papers = changed
-  answer
+// And it ends with this. Another tab's paper stands until a move here replaces it.
+fn save_if_changed(saved: Sitting) {
+  if @papers.saved_elsewhere is none and @papers.mine() != saved { progress.keep_paper(@papers) }
+}
+
+// Whether the saved paper has been read, and the one that's to be kept has all of its moves.
+spec fn loses_no_saved_move(kept: Papers) -> Bool {
+  last progress.saved_paper(_) returned saved and kept.has_moves_of(saved)
 }
 
 // Nothing carries over from one page to the next.
@@ -121,9 +122,9 @@ pub fn note_answer_shown() { @has_answer_to_show = false }
 
 // Returns false if the move is refused.
 fn make(move: Move) -> ignorable Bool {
-  look_at_saved()
-  played = progress.play_and_record(@papers, move) else return false
-  change_papers(it => it = played)
+  saved = look_at_saved()
+  @papers = progress.play_and_record(@papers, move) else return false
+  save_if_changed(saved)
   sound.play(cue_for(move))
   true
 }
@@ -143,23 +144,23 @@ pub fn wait() {
 }
 
 pub fn go_to(tick: Int) {
-  claim before progress.keep_paper(kept) {
-    last progress.saved_paper(_) returned saved and kept.has_moves_of(saved)
-  }
+  claim before progress.keep_paper(kept) { loses_no_saved_move(kept) }
 
   interrupt()
-  change_papers(it => it.go_to(tick))
+  saved = look_at_saved()
+  @papers.go_to(tick)
+  save_if_changed(saved)
 }
 
 pub fn rewind() { go_to(@sitting.tick - 1) }
 
 pub fn start_over() {
-  claim before progress.keep_paper(kept) {
-    last progress.saved_paper(_) returned saved and kept.has_moves_of(saved)
-  }
+  claim before progress.keep_paper(kept) { loses_no_saved_move(kept) }
 
   if @sitting.is_copied { clear_desk() } else { interrupt() }
-  change_papers(it => it.start_over())
+  saved = look_at_saved()
+  @papers.start_over()
+  save_if_changed(saved)
 }
 
 pub fn back_to_my_paper() {
@@ -202,11 +203,12 @@ task run_clock {
 // The clock replays whatever was rewound, and then waits. A pass of the player's that it comes to
 // was recorded when they played it.
 fn run_a_tick() -> Bool {
-  claim before progress.keep_paper(kept) {
-    last progress.saved_paper(_) returned saved and kept.has_moves_of(saved)
-  }
+  claim before progress.keep_paper(kept) { loses_no_saved_move(kept) }
 
-  move = change_papers(it => it.replay()) else return false
+  saved = look_at_saved()
+  replayed = @papers.replay()
+  save_if_changed(saved)
+  move = replayed else return false
   sound.play(cue_for(move))
   true
 }
@@ -231,10 +233,11 @@ fn why_refused(ant: Int) -> Text {
 pub fn take_back() {
   ant = @offered else return
   interrupt()
-  look_at_saved()
-  left = progress.take_back_and_record(@papers, ant) else return
-  answer(wording.about_taking_back(ant, @sitting, left.on_desk))
-  change_papers(it => it = left)
+  before = copy @sitting
+  saved = look_at_saved()
+  @papers = progress.take_back_and_record(@papers, ant) else return
+  save_if_changed(saved)
+  answer(wording.about_taking_back(ant, before, @sitting))
   if @outcome == :passed { sound.play(:passed) }
   @is_hint_up = false
 }

@@ -10,7 +10,7 @@ import ./locker
 import ./progress { Standing }
 
 // A dream's title follows this. If dreams or grading ever change, so must this key.
-const note_key = "crawling-exam-standing/"
+const note_key = progress.key_prefix + "standing/"
 
 // A note only counts while what's saved for its dream still has this checksum.
 data Note { checksum: u32, standing: Standing }

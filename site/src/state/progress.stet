@@ -12,12 +12,16 @@ import ../rules/sitting { Sitting }
 import ../rules/transcript
 import ./locker
 
+// To hear of another tab's saves, watch the keys that begin with this.
+pub const key_prefix = "crawling-exam-"
+
+const last_changed_key = key_prefix + "last-changed"
+
 // An exam's title follows each of these.
-const paper_key = "crawling-exam-paper/"
-const best_key = "crawling-exam-best/"
+const paper_key = key_prefix + "paper/"
+const best_key = key_prefix + "best/"
 
-const last_changed_key = "crawling-exam-last-changed"
-
+// A slot's key has to be written out in full, so that Stet can check that its data still opens.
 live saved = storage.slot("crawling-exam-report", Report(), shows_notice: false)
 pub live has_failed = @saved.has_failed
 

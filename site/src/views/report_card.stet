@@ -14,7 +14,7 @@ pub view ReportCard(on.close) {
   var standings = syllabus.exams.map(exam => progress.standing(exam))
   var entries = diary.entries()
   live listed = @entries.filter(entry => entry.is_listed())
-  live other_tabs = storage.watch("crawling-exam-", on.outside_change: read_again())
+  live watcher = storage.watch(progress.key_prefix, on.outside_change: read_again())
 
   fn read_again() {
     @standings = syllabus.exams.map(exam => progress.standing(exam))
