@@ -67,9 +67,6 @@ canvas.aiming { cursor: pointer }
 /* The strip with Back to my paper stops below a warning that's at the top of the screen. */
 .dream:has(.warnings p) .set-aside { top: 3rem }
 
-/* An answer is scrolled clear of those two, and of a verdict that's stuck to the foot of a phone. */
-#notice { scroll-margin-top: 6.25rem }
-
 dialog.confirm { background: #2c2348 }
 
 @media (max-width: 54rem) {
@@ -80,5 +77,4 @@ dialog.confirm { background: #2c2348 }
   .board { border-radius: 0 0 0.5rem 0.5rem }
   .roster, .verdict { border-radius: 0.5rem }
   .verdict.passed { position: sticky; bottom: 0.5rem; box-shadow: 0 0 1.5rem var(--night) }
-  main:has(.verdict.passed) #notice { scroll-margin-bottom: 15rem }
 }

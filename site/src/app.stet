@@ -11,9 +11,11 @@ import ./state/sound { BrowserSpeaker, Speaker }
 import ./views/board { Board }
 import ./views/clock { Clock }
 import ./views/masthead { Masthead }
+import ./views/message_line { MessageLine }
 import ./views/my_paper { MyPaper }
 import ./views/questions { Questions }
 import ./views/roster { Roster }
+import ./views/set_aside { SetAside }
 import ./views/verdict { Verdict }
 import ./views/warnings { Warnings }
 
@@ -58,6 +60,8 @@ view Page() {
       <Questions/>
       <Board/>
       <Clock/>
+      if desk.papers.set_aside is not none { <SetAside/> }
+      <MessageLine/>
       if desk.is_writing { <Roster/> } else { <Verdict/> }
       <MyPaper/>
     </main>

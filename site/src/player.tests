@@ -60,6 +60,7 @@ pub fn answers(tab: BrowserTab) -> List<Text> {
 
 pub fn time_left(tab: BrowserTab) -> Text { tab.texts(role(:timer)).join("") }
 
+// What the message line says.
 pub fn notice(tab: BrowserTab) -> Text { tab.texts(css("main > [role=status]")).join("") }
 
 pub fn title(tab: BrowserTab) -> Text { tab.texts(css(".questions h2")).join("") }

@@ -2,9 +2,9 @@
 import browser
 import storage
 import ../rules/colony { Move }
-import ../rules/hint as hints { Hint }
 import ../rules/papers { Papers }
 import ../rules/sitting { Sitting }
+import ./message
 import ./progress
 import ./sound { Cue }
 import ./timetable { Choice }
@@ -17,19 +17,6 @@ var handed_out: Choice? = none
 pub var is_running = false
 var pointed_at: Int? = none
 
-// A hint follows the clock, and stays up until the player next drops sugar or takes it back.
-var plan = List<Move>()
-var is_hint_up = false
-
-// What came of the last thing that the player tried, if that needs saying.
-pub var notice = ""
-
-// Whether the player has asked for something that's answered in words, and hasn't been shown them.
-pub var has_answer_to_show = false
-
-// The pinned ant that the notice is about, while it offers to take that lump back.
-pub var offered: Int? = none
-
 pub live sitting = @papers.on_desk
 pub live puzzle = @sitting.exam.puzzle
 pub live colony = @sitting.colony()
@@ -37,12 +24,6 @@ pub live outcome = @sitting.outcome()
 pub live is_writing = @outcome == :writing
 pub live earned = @sitting.earned()
 pub live warns_of_no_grade = @sitting.has_key_sugar() and @outcome != :passed
-
-pub live hint: Hint? = if @is_hint_up and @outcome != :passed {
-  hints.next_step(@sitting, @plan)
-} else {
-  none
-}
 
 // The ant whose way ahead is shown.
 pub live studied: Int? = match @pointed_at {
@@ -99,26 +80,16 @@ spec fn loses_no_saved_move(kept: Papers) -> Bool {
 fn clear_desk() {
   interrupt()
   @pointed_at = none
-  @plan = []
-  @is_hint_up = false
+  message.forget_hint()
 }
 
 pub fn point_at(ant: Int?) { @pointed_at = ant }
 
-// Whatever the player does stops the clock, and makes the last notice stale.
+// Whatever the player does stops the clock, and makes the last remark stale.
 fn interrupt() {
   @is_running = false
-  @notice = ""
-  @offered = none
-  @has_answer_to_show = false
+  message.clear_remark()
 }
-
-fn answer(words: Str) {
-  @notice = words
-  @has_answer_to_show = true
-}
-
-pub fn note_answer_shown() { @has_answer_to_show = false }
 
 // Returns false if the move is refused.
 fn make(move: Move) -> ignorable Bool {
@@ -213,33 +184,29 @@ fn run_a_tick() -> Bool {
   true
 }
 
-pub fn drop_sugar(ant: Int) {
+// Drops sugar on the ant, or else offers to take back the sugar that it has.
+pub fn choose_ant(ant: Int) {
   interrupt()
-  if not make(:sugar(ant)) {
-    answer(why_refused(ant))
-    if @sitting.can_take_back(ant) { @offered = ant }
-    return
+  if make(:sugar(ant)) {
+    message.hide_hint()
+    message.say("{wording.describe(@colony.ants[ant], @puzzle.lines)}.")
+  } else if @sitting.can_take_back(ant) {
+    message.offer_to_take_back(ant)
+  } else {
+    message.answer("Pencils are down. Rewind to change anything.")
   }
-
-  @is_hint_up = false
-  @notice = "{wording.describe(@colony.ants[ant], @puzzle.lines)}."
-}
-
-fn why_refused(ant: Int) -> Text {
-  if not @is_writing { return "Pencils are down. Rewind to change anything." }
-  "{wording.name(ant, @puzzle)} has its sugar already."
 }
 
 pub fn take_back() {
-  ant = @offered else return
+  ant = message.offered else return
   interrupt()
   before = copy @sitting
   saved = look_at_saved()
   @papers = progress.take_back_and_record(@papers, ant) else return
   save_if_changed(saved)
-  answer(wording.about_taking_back(ant, before, @sitting))
+  message.answer(wording.about_taking_back(ant, before, @sitting))
   if @outcome == :passed { sound.play(:passed) }
-  @is_hint_up = false
+  message.hide_hint()
 }
 
 // Typing a letter pins only an ant that's in a box, so that a stray key does no harm.
@@ -247,17 +214,15 @@ pub fn write_letter(letter: u8) {
   interrupt()
   if not @is_writing { return }
   match @puzzle.free_in_boxes(@colony).filter(ant => @colony.ants[ant].letter == letter) {
-    [ant] => drop_sugar(ant)
-    [] => answer("No free {Char(letter)} is standing in a box.")
-    else => answer("More than one {Char(letter)} is in a box. Click the one that you mean.")
+    [ant] => choose_ant(ant)
+    [] => message.answer("No free {Char(letter)} is standing in a box.")
+    else => message.answer("More than one {Char(letter)} is in a box. Click the one that you mean.")
   }
 }
 
 pub fn ask_for_hint() {
   interrupt()
-  @plan = hints.plan(@sitting, @plan)
-  @is_hint_up = true
-  @has_answer_to_show = true
+  message.give_hint()
 }
 
 pub fn play_answer_key() {

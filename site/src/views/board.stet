@@ -5,7 +5,7 @@ import ../picture/pose { poses }
 import ../picture/scene { Scene }
 import ../state/desk
 import ../state/double_press
-import ./offer
+import ../state/message
 
 const ticks_a_second = 4.0
 
@@ -48,7 +48,7 @@ pub view Board() {
     @press = none
     is_long = event.touch and event.time_stamp - began.time_stamp >= long_press_ms
     has_slid = point_of(event).distance_to(began.at) > @page_layout.cell / 2.0
-    if not is_long and not has_slid { offer.choose_ant(began.ant) }
+    if not is_long and not has_slid { desk.choose_ant(began.ant) }
   }
 
   // A finger leaves when it lifts, and the forecast stays so that it can be read.
@@ -84,7 +84,7 @@ pub view Board() {
         time: @shown_time,
         seconds: if is_calm { 0.0 } else { now / 1000.0 },
         studied: desk.studied,
-        hint: desk.hint,
+        hint: message.hint,
         marking: @marking,
       })
     }

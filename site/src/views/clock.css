@@ -16,22 +16,6 @@ button.primary { flex: 1 }
 [role=timer] { grid-area: timer; color: var(--paper); font: 1.15rem var(--font-heading); text-align: end }
 [role=timer].urgent { color: #ff9b9b; font-weight: bold }
 
-[role=status] {
-  grid-area: status;
-  min-height: 2.8rem;
-  padding: 0.6rem 8rem 0;
-  color: var(--paper);
-  font: italic 1.1rem/1.3 var(--font-heading);
-  text-align: center;
-}
-
-/* The line may keep the focus long after the offer has gone, and even when it's empty. */
-[role=status]:not(.offering) { outline: none }
-
-/* The offer is no taller than the line, so that nothing moves between the clicks of a double click. */
-[role=status].offering { display: flex; align-items: center; justify-content: center; gap: 0.7rem; padding-top: 0 }
-.offering button { height: 2.2rem; font-family: var(--font-sans); font-style: normal }
-
 .timeline { --thumb: 18px; grid-area: timeline; position: relative; height: 3.5rem }
 
 /* The thumb's center stops half its width short of each end, so the marks do too. */
@@ -75,11 +59,6 @@ input::-moz-range-thumb { width: var(--thumb); height: var(--thumb); border: 0; 
   .clock { grid-template: "buttons buttons" auto "timeline timer" auto / 1fr 5.8rem; padding-top: 0.5rem }
   .buttons { padding: 0 0 0.4rem }
   [role=timer] { font-size: 1rem }
-  [role=status] { padding: 0; font-size: 0.95rem }
-  .offering button { height: 2.5rem }
-
-  /* That leaves room for a long list of the lumps that have moved. */
-  .offering { scroll-margin-bottom: 2.5rem }
 }
 
 @media (max-width: 22rem) {

@@ -1,35 +1,8 @@
 // The controls that move time.
 import icons { Icon }
 import ../state/desk
-import ../state/double_press
-import ../state/progress
-import ../state/wording
-import ./set_aside { SetAside }
-
-// Taking back the key's sugar can also leave a pass of the player's on the desk, which may be
-// slower.
-live is_on_best = desk.papers.set_aside is not none
-  and not desk.sitting.is_copied
-  and progress.best_ticks(desk.puzzle.title) == desk.sitting.moves.size
-
-live status: Text = match desk.hint {
-  _ if not desk.notice.is_empty() => desk.notice
-  some(hint) => wording.whisper(hint, desk.puzzle)
-  none if desk.sitting.is_copied and not desk.warns_of_no_grade =>
-    wording.about_the_key(desk.sitting)
-  none if @is_on_best => "This is your best pass. You can rewind, and carry on differently."
-  none => ""
-}
 
 pub view Clock() {
-  // If the page scrolled any sooner, a press or its second half would land on something else.
-  task show_answer {
-    run while desk.has_answer_to_show and double_press.is_settled
-
-    Window.scroll_into_view("notice")
-    desk.note_answer_shown()
-  }
-
   <section class="clock" aria-label="The clock">
     <div class="buttons">
       <button
@@ -66,13 +39,6 @@ pub view Clock() {
       "{desk.sitting.ticks_left().with_noun("tick", "ticks")} left"
     </p>
   </section>
-  if desk.papers.set_aside is not none { <SetAside/> }
-  <p id="notice" role="status" tabindex="-1" class.offering={desk.offered is not none}>
-    {@status}
-    if desk.offered is not none {
-      <button on.click={desk.take_back()}>"Take it back"</button>
-    }
-  </p>
 }
 
 view RunButton() {

@@ -4,7 +4,7 @@ import widgets/dialog
 import ../picture/colors
 import ../state/desk
 import ../state/wording
-import ./offer
+import ./message_line
 
 action offer_answer_key() {
   skip if running
@@ -16,6 +16,11 @@ action offer_answer_key() {
     accept: "Watch it",
   )
   if is_wanted { desk.play_answer_key() }
+}
+
+fn choose(ant: Int, is_by_keyboard: Bool) {
+  desk.choose_ant(ant)
+  if is_by_keyboard { message_line.focus_any_offer() }
 }
 
 pub view Roster() {
@@ -43,7 +48,7 @@ pub view Roster() {
             on.pointerleave={desk.point_at(none)}
             on.focus={desk.point_at(i)}
             on.blur={desk.point_at(none)}
-            on.click={offer.choose_ant(i, is_by_keyboard: event.click_count == 0)}
+            on.click={choose(i, is_by_keyboard: event.click_count == 0)}
           >
             "{Char(ant.letter)}"
           </button>
