@@ -3,6 +3,8 @@ import site
 import widgets/dialog
 import widgets/tooltips
 import ./rules/sitting { Sitting }
+import ./state/clock as running_clock
+import ./state/controls
 import ./state/desk
 import ./state/diary
 import ./state/keys
@@ -41,12 +43,12 @@ claim never uses Storage.set except [
 // saved it. Those are the first three of these, and each of the others has a claim that it keeps
 // them all.
 claim never uses progress.keep_paper except [
-  desk.make,
-  desk.take_back,
-  desk.clean_sheet,
-  desk.go_to,
-  desk.start_over,
-  desk.run_a_tick,
+  controls.make,
+  controls.take_back,
+  controls.clean_sheet,
+  controls.go_to,
+  controls.start_over,
+  running_clock.run_a_tick,
 ]
 
 // Every note goes by way of `sound.play`, which heeds the mute button.

@@ -7,6 +7,7 @@ import ../exams/dreams
 import ../rules/exam { Exam }
 import ./desk
 import ./locker
+import ./opening
 import ./progress { Standing }
 
 // A dream's title follows this. If dreams or grading ever change, so must this key.
@@ -62,8 +63,9 @@ pub fn note(dream: Exam) -> ignorable Standing {
   standing
 }
 
+// Opening a dream may enter a pass that was missed, which changes its standing too.
 task note_the_dream_on_the_desk {
-  restart on desk.papers
+  restart on opening.opened, desk.papers
 
   title = desk.puzzle.title
   if dreams.number_of(title) is none or noted(title) is not none { return }

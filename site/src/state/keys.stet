@@ -1,6 +1,6 @@
 // The keyboard's commands.
 import widgets/shortcuts { Command }
-import ./desk
+import ./controls
 
 pub type Action = wait | rewind | start_over | run | sugar(letter: u8)
 
@@ -27,10 +27,10 @@ var listener = shortcuts.Listener()
 pub fn press(event: KeyEvent) {
   chosen = @listener.press(event, clock_commands + letter_commands) else return
   match chosen {
-    :wait => desk.wait()
-    :rewind => desk.rewind()
-    :start_over => desk.start_over()
-    :run => if not event.repeat { desk.run_or_stop() }
-    :sugar(letter) => if not event.repeat { desk.write_letter(letter) }
+    :wait => controls.wait()
+    :rewind => controls.rewind()
+    :start_over => controls.start_over()
+    :run => if not event.repeat { controls.run_or_stop() }
+    :sugar(letter) => if not event.repeat { controls.write_letter(letter) }
   }
 }

@@ -3,6 +3,8 @@ import browser
 import ../picture/layout { Layout, Point }
 import ../picture/pose { poses }
 import ../picture/scene { Scene }
+import ../state/clock
+import ../state/controls
 import ../state/desk
 import ../state/double_press
 import ../state/message
@@ -29,8 +31,8 @@ pub view Board() {
     ant = ant_near(at, @shown_time)
     if ant != @last_aimed_at and has_aim_moved(event) { return double_press.drop_this_press() }
     @last_aimed_at = ant
-    desk.stop()
-    desk.point_at(ant)
+    clock.stop()
+    controls.point_at(ant)
     @press = ant.map(it => Press { ant: it, at, time_stamp: event.time_stamp })
   }
 
@@ -48,13 +50,13 @@ pub view Board() {
     @press = none
     is_long = event.touch and event.time_stamp - began.time_stamp >= long_press_ms
     has_slid = point_of(event).distance_to(began.at) > @page_layout.cell / 2.0
-    if not is_long and not has_slid { desk.choose_ant(began.ant) }
+    if not is_long and not has_slid { controls.choose_ant(began.ant) }
   }
 
   // A finger leaves when it lifts, and the forecast stays so that it can be read.
   fn leave(event: PointerEvent) {
     @press = none
-    if not event.touch { desk.point_at(none) }
+    if not event.touch { controls.point_at(none) }
   }
 
   fn move_on(seconds: F64) {
@@ -83,7 +85,7 @@ pub view Board() {
         layout: @page_layout,
         time: @shown_time,
         seconds: if is_calm { 0.0 } else { now / 1000.0 },
-        studied: desk.studied,
+        studied: controls.studied,
         hint: message.hint,
         marking: @marking,
       })
@@ -94,12 +96,12 @@ pub view Board() {
     <canvas
       width="720"
       height="600"
-      class.aiming={desk.studied is not none}
+      class.aiming={controls.studied is not none}
       role="img"
       aria-label="The answer page"
       on.mount={await animate(element)}
       on.pointerdown={begin_press(event)}
-      on.pointermove={desk.point_at(ant_near(point_of(event), @shown_time))}
+      on.pointermove={controls.point_at(ant_near(point_of(event), @shown_time))}
       on.pointerup={end_press(event)}
       on.pointercancel={@press = none}
       on.pointerleave={leave(event)}

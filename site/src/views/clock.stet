@@ -1,5 +1,7 @@
 // The controls that move time.
 import icons { Icon }
+import ../state/clock
+import ../state/controls
 import ../state/desk
 
 pub view Clock() {
@@ -11,7 +13,7 @@ pub view Clock() {
         data-tip="Back to the start"
         data-tip-keys="Home"
         disabled={desk.sitting.tick == 0 and not desk.sitting.is_copied}
-        on.click={desk.start_over()}
+        on.click={controls.start_over()}
       >
         <Icon name={icons.rotate_ccw}/>
       </button>
@@ -19,7 +21,7 @@ pub view Clock() {
         data-tip="Take back a tick"
         data-tip-keys="←"
         disabled={desk.sitting.tick == 0}
-        on.click={desk.rewind()}
+        on.click={controls.rewind()}
       >
         <Icon name={icons.step_back}/>"Rewind"
       </button>
@@ -28,7 +30,7 @@ pub view Clock() {
         data-tip="Let every free ant take a step"
         data-tip-keys="→"
         disabled={not desk.is_writing}
-        on.click={desk.wait()}
+        on.click={controls.wait()}
       >
         "Wait a tick"<Icon name={icons.step_forward}/>
       </button>
@@ -42,7 +44,7 @@ pub view Clock() {
 }
 
 view RunButton() {
-  live label = if desk.is_running { "Stop the clock" } else { "Run the clock" }
+  live label = if clock.is_running { "Stop the clock" } else { "Run the clock" }
 
   <button
     class="icon"
@@ -50,9 +52,9 @@ view RunButton() {
     data-tip={@label}
     data-tip-keys="↑"
     disabled={not desk.is_writing}
-    on.click={desk.run_or_stop()}
+    on.click={controls.run_or_stop()}
   >
-    <Icon name={if desk.is_running { icons.pause } else { icons.play }}/>
+    <Icon name={if clock.is_running { icons.pause } else { icons.play }}/>
   </button>
 }
 
@@ -60,7 +62,7 @@ view RunButton() {
 view Timeline() {
   // Coming to a pass would otherwise send the focus to the verdict, and the arrow keys with it.
   fn drag_to(tick: Int) {
-    desk.go_to(tick)
+    controls.go_to(tick)
     Window.focus("timeline")
   }
 

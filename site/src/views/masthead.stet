@@ -1,6 +1,6 @@
 // The title, and the buttons that open the handouts.
 import icons { Icon }
-import ../state/desk
+import ../state/clock
 import ../state/sound
 import ./report_card { ReportCard }
 import ./rules_sheet { RulesSheet }
@@ -13,7 +13,7 @@ pub view Masthead() {
   live sound_label = if sound.is_muted { "Turn the sound on" } else { "Turn the sound off" }
 
   fn open(handout: Opened) {
-    desk.stop()
+    clock.stop()
     @opened = handout
   }
 

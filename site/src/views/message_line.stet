@@ -1,5 +1,5 @@
 // The line below the clock, which has the hint, the answers in words and Take it back.
-import ../state/desk
+import ../state/controls
 import ../state/double_press
 import ../state/message
 
@@ -15,7 +15,7 @@ pub view MessageLine() {
   <p id="message" role="status" tabindex="-1" class.offering={message.offered is not none}>
     {message.text}
     if message.offered is not none {
-      <button on.click={desk.take_back()}>"Take it back"</button>
+      <button on.click={controls.take_back()}>"Take it back"</button>
     }
   </p>
 }

@@ -4,8 +4,9 @@ import page
 import storage
 import ../exams/dreams
 import ../exams/syllabus
-import ../state/desk
+import ../state/controls
 import ../state/diary
+import ../state/opening
 import ../state/progress { Standing }
 import ../state/timetable { Choice }
 import ./handout { Handout }
@@ -98,7 +99,8 @@ view Subject(choice: Choice, name: Str, standing: Standing, until_passed: Str = 
         class="plain watch"
         aria-describedby="subject-{@id}"
         on.click={
-          desk.play_best(choice)
+          opening.open_now(choice)
+          controls.watch_best()
           on.close()
         }
       >

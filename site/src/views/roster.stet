@@ -2,6 +2,8 @@
 import icons { Icon }
 import widgets/dialog
 import ../picture/colors
+import ../state/clock
+import ../state/controls
 import ../state/desk
 import ../state/wording
 import ./message_line
@@ -9,26 +11,26 @@ import ./message_line
 action offer_answer_key() {
   skip if running
 
-  desk.stop()
+  clock.stop()
   is_wanted = await dialog.confirm(
     "Watch the answer key?",
     detail: "It earns no grade. Your paper is set aside, and you can go back to it.",
     accept: "Watch it",
   )
-  if is_wanted { desk.play_answer_key() }
+  if is_wanted { controls.watch_key() }
 }
 
 fn choose(ant: Int, is_by_keyboard: Bool) {
-  desk.choose_ant(ant)
+  controls.choose_ant(ant)
   if is_by_keyboard { message_line.focus_any_offer() }
 }
 
 pub view Roster() {
   // A button that the verdict replaced never heard the pointer or the focus leave it.
-  <section class="roster light" on.mount={desk.point_at(none)}>
+  <section class="roster light" on.mount={controls.point_at(none)}>
     <header>
       <h3>"Marching order"</h3>
-      <button class="ghost small" on.click={desk.ask_for_hint()}>
+      <button class="ghost small" on.click={controls.ask_for_hint()}>
         <Icon name={icons.lightbulb}/>"Hint"
       </button>
       <button class="ghost small" aria-label="Answer key" on.click={offer_answer_key()}>
@@ -41,13 +43,13 @@ pub view Roster() {
           <button
             class="plain"
             class.pinned={ant.is_pinned}
-            class.studied={desk.studied == i}
+            class.studied={controls.studied == i}
             style.--pencil={colors.pencil_for(ant, desk.colony).strong}
             aria-label="Sugar for ant {i + 1}: {wording.describe(ant, desk.puzzle.lines)}"
-            on.pointerenter={desk.point_at(i)}
-            on.pointerleave={desk.point_at(none)}
-            on.focus={desk.point_at(i)}
-            on.blur={desk.point_at(none)}
+            on.pointerenter={controls.point_at(i)}
+            on.pointerleave={controls.point_at(none)}
+            on.focus={controls.point_at(i)}
+            on.blur={controls.point_at(none)}
             on.click={choose(i, is_by_keyboard: event.click_count == 0)}
           >
             "{Char(ant.letter)}"

@@ -1,5 +1,6 @@
 // The strip that's up while the player's paper is set aside. The warnings are here so that no hint
 // or message can take their place.
+import ../state/controls
 import ../state/desk
 import ../state/wording
 
@@ -16,6 +17,6 @@ pub view SetAside() {
     } else {
       <p>"Your paper is set aside."</p>
     }
-    <button on.click={desk.back_to_my_paper()}>"Back to my paper"</button>
+    <button on.click={controls.back_to_my_paper()}>"Back to my paper"</button>
   </div>
 }

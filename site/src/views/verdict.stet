@@ -1,5 +1,6 @@
 // What the teacher has to say once the exam is over.
 import ../rules/grade { Grade }
+import ../state/controls
 import ../state/desk
 import ../state/progress
 import ../state/timetable
@@ -27,7 +28,7 @@ pub view Verdict() {
         <button class="primary" autofocus on.click={timetable.open(timetable.next)}>
           if timetable.next is :dream(_) { "Dream on" } else { "Next exam" }
         </button>
-        <button on.click={desk.start_over()}>"Sit it again"</button>
+        <button on.click={controls.start_over()}>"Sit it again"</button>
       </div>
     } else if desk.outcome == :passed {
       <h3>
@@ -38,13 +39,13 @@ pub view Verdict() {
         }
       </h3>
       <p>"There's no grade for copying, but now you know that it can be done."</p>
-      <button class="primary" on.click={desk.start_over()}>"Sit it yourself"</button>
+      <button class="primary" on.click={controls.start_over()}>"Sit it yourself"</button>
     } else {
       <h3>"Pencils down. Hand it over."</h3>
       <p>"Luckily this is a dream, and you can rewind as far as you like."</p>
       <div class="row">
-        <button class="primary" on.click={desk.start_over()}>"Sit it again"</button>
-        <button on.click={desk.ask_for_hint()}>"Hint"</button>
+        <button class="primary" on.click={controls.start_over()}>"Sit it again"</button>
+        <button on.click={controls.ask_for_hint()}>"Hint"</button>
       </div>
     }
   </section>
