@@ -8,15 +8,18 @@ const longest_gap = 500ms
 const mouse_wobble = 10.0
 const finger_wobble = 30.0
 
-// What was pressed, and where in the window it was let go.
-pub data Press { control: Element?, x: F64, y: F64 }
+// A place in the window, in pixels from its top left corner.
+pub data Spot { x: F64, y: F64 }
+
+// What was pressed, and where it was let go.
+data Press { control: Element?, spot: Spot }
 
 // The last press that counted, for as long as another could be its second half.
 var recent: Press? = none
 
 // These are about the press that's going on.
 var pressed: Element? = none
-pub var first_half: Press? = none
+var first_half: Press? = none
 var is_dropping = false
 var is_down = false
 
@@ -45,17 +48,31 @@ task listen {
 fn begin(event: browser.PointerEvent) {
   @is_down = true
   @pressed = control_of(event.target_element)
-  @first_half = if @recent is some(first) and is_on_spot(event, first) { first } else { none }
-  @is_dropping = @first_half is some(first)
-    and @pressed != first.control
-    and control_of(document.element_from_point(first.x, first.y)) != first.control
+  @first_half = if @recent is some(first) and is_on_spot(event, first.spot) { first } else { none }
+  @is_dropping = has_made_way(@first_half?.control, @pressed, control_at)
   if @is_dropping { event.stop_propagation() }
+}
+
+// Whether this press is a second half that has landed on something else, because the first half's
+// target has left the spot. If that's still there, the player has simply aimed at its neighbor.
+fn has_made_way<T: Equal>(first_target: T, target: T, target_at: fn(Spot) -> T) -> Bool {
+  first = @first_half else return false
+  target != first_target and target_at(first.spot) != first_target
+}
+
+// To the listeners above, the canvas is a single control. So it has each press judged again, by the
+// ant that was last pressed, the one that's pressed now, and a way to find the one at any spot.
+// Returns true if the press is dropped.
+pub fn drop_if_ant_has_left(last_ant: Int?, ant: Int?, ant_at: fn(Spot) -> Int?) -> Bool {
+  if last_ant is none or not has_made_way(last_ant, ant, ant_at) { return false }
+  @is_dropping = true
+  true
 }
 
 fn end(event: browser.PointerEvent) {
   @is_down = false
   if @is_dropping { return event.stop_propagation() }
-  remember(Press { control: @pressed, x: event.client_x, y: event.client_y })
+  remember(Press { control: @pressed, spot: Spot { x: event.client_x, y: event.client_y } })
 }
 
 action remember(press: Press) {
@@ -80,12 +97,11 @@ fn drop_if_stray(event: Event) {
   event.prevent_default()
 }
 
-// Which ant is under the pointer is for the canvas to judge.
-pub fn drop_this_press() { @is_dropping = true }
-
 fn control_of(element: Element?) -> Element? { (try element).closest("button") else element }
 
-fn is_on_spot(event: browser.PointerEvent, first: Press) -> Bool {
+fn control_at(spot: Spot) -> Element? { control_of(document.element_from_point(spot.x, spot.y)) }
+
+fn is_on_spot(event: browser.PointerEvent, spot: Spot) -> Bool {
   wobble = if event.pointer_type == "mouse" { mouse_wobble } else { finger_wobble }
-  (event.client_x - first.x).hypot(event.client_y - first.y) <= wobble
+  (event.client_x - spot.x).hypot(event.client_y - spot.y) <= wobble
 }

@@ -6,7 +6,7 @@ import ../picture/scene { Scene }
 import ../state/clock
 import ../state/controls
 import ../state/desk
-import ../state/double_press
+import ../state/double_press { Spot }
 import ../state/message
 
 const ticks_a_second = 4.0
@@ -14,40 +14,37 @@ const ticks_a_second = 4.0
 // A finger that rests this long on an ant is only looking at where it's going.
 const long_press_ms = 450.0
 
-data Press { ant: Int, at: Point, time_stamp: F64 }
+// An ant that the pointer is down on, and that gets its sugar when the pointer lets go.
+data Hold { ant: Int, at: Point, time_stamp: F64 }
 
 live page_layout = Layout.of(desk.puzzle)
 
 pub view Board() {
   var shown_time = F64(desk.sitting.tick)
   var marking = 0.0
-  var press: Press? = none
+  var hold: Hold? = none
   var last_aimed_at: Int? = none
 
   fn begin_press(event: PointerEvent) {
-    @press = none
+    @hold = none
     if event.button != 0 { return }
     at = point_of(event)
     ant = ant_near(at, @shown_time)
-    if ant != @last_aimed_at and has_aim_moved(event) { return double_press.drop_this_press() }
+    is_dropped = double_press.drop_if_ant_has_left(@last_aimed_at, ant, spot => {
+      ant_near(point_at_spot(spot, event), @shown_time)
+    })
+
+    if is_dropped { return }
     @last_aimed_at = ant
     clock.stop()
     controls.point_at(ant)
-    @press = ant.map(it => Press { ant: it, at, time_stamp: event.time_stamp })
-  }
-
-  // Whether this is the second half of a double press, on an ant that has left the spot since.
-  fn has_aim_moved(event: PointerEvent) -> Bool {
-    first = double_press.first_half else return false
-    (x, y) = (event.x + first.x - event.client_x, event.y + first.y - event.client_y)
-    there_now = ant_near(point_of(PointerEvent { ..event, x, y }), @shown_time)
-    @last_aimed_at is not none and there_now != @last_aimed_at
+    @hold = ant.map(it => Hold { ant: it, at, time_stamp: event.time_stamp })
   }
 
   // Sliding off before letting go calls the sugar off.
   fn end_press(event: PointerEvent) {
-    began = @press else return
-    @press = none
+    began = @hold else return
+    @hold = none
     is_long = event.touch and event.time_stamp - began.time_stamp >= long_press_ms
     has_slid = point_of(event).distance_to(began.at) > @page_layout.cell / 2.0
     if not is_long and not has_slid { controls.choose_ant(began.ant) }
@@ -55,7 +52,7 @@ pub view Board() {
 
   // A finger leaves when it lifts, and the forecast stays so that it can be read.
   fn leave(event: PointerEvent) {
-    @press = none
+    @hold = none
     if not event.touch { controls.point_at(none) }
   }
 
@@ -103,15 +100,25 @@ pub view Board() {
       on.pointerdown={begin_press(event)}
       on.pointermove={controls.point_at(ant_near(point_of(event), @shown_time))}
       on.pointerup={end_press(event)}
-      on.pointercancel={@press = none}
+      on.pointercancel={@hold = none}
       on.pointerleave={leave(event)}
       on.contextmenu.prevent={}
     ></canvas>
   </div>
 }
 
-fn point_of(event: PointerEvent) -> Point {
-  Point { x: event.x * layout.width / event.width, y: event.y * layout.height / event.height }
+fn point_of(event: PointerEvent) -> Point { in_picture(event.x, event.y, event) }
+
+// An event has the pointer's place both in the window and on the canvas, and the gap between the
+// two is where the canvas begins.
+fn point_at_spot(spot: Spot, event: PointerEvent) -> Point {
+  (left, top) = (event.client_x - event.x, event.client_y - event.y)
+  in_picture(spot.x - left, spot.y - top, event)
+}
+
+// Turns pixels from the canvas's corner into the picture's units. The event has the canvas's size.
+fn in_picture(x: F64, y: F64, event: PointerEvent) -> Point {
+  Point { x: x * layout.width / event.width, y: y * layout.height / event.height }
 }
 
 // This goes by where the ants are drawn, since that's what the player aims at.
