@@ -14,6 +14,7 @@ test "the clock counts down as time goes by, and up again on a rewind" {
   expect time_left(tab) == "23 ticks left"
 }
 
+// This is the example in README.md.
 test "clicking ants as they stand in the boxes spells a word" {
   tab = open_tab("/")
   play(tab, ". . .")
@@ -26,6 +27,9 @@ test "clicking ants as they stand in the boxes spells a word" {
   click_square(tab, 2, 3)
   expect answers(tab) == ["ANT"] and tab.texts(css(".mark")) == ["Correct."]
   expect time_left(tab) == "16 ticks left" and tab.is_disabled("Wait a tick")
+  expect player.verdict(tab).starts_with("A+.")
+  tab.click("Next exam")
+  expect player.title(tab) == "Biology"
 }
 
 test "a second click on an ant, or one on bare paper, costs no time" {
