@@ -62,7 +62,7 @@ view Page() {
       <Questions/>
       <Board/>
       <Clock/>
-      if desk.papers.set_aside is not none { <SetAside/> }
+      <SetAside/>
       <MessageLine/>
       if desk.is_writing { <Roster/> } else { <Verdict/> }
       <MyPaper/>

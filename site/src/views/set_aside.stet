@@ -5,6 +5,7 @@ import ../state/desk
 import ../state/wording
 
 pub view SetAside() {
+  if desk.papers.set_aside is none { return }
   <div
     class="set-aside"
     class.no-grade={desk.warns_of_no_grade}
