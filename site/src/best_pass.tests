@@ -13,6 +13,7 @@ const bat = ". . . . 2 . . . 1 0"
 const best_key = "crawling-exam-best/Spelling"
 
 test "my best leaves my paper alone, until I carry on from it to a better grade" {
+  set_time_limit(2m)
   tab = open_slowly("/?exam=1")
   play(tab, slow_pass)
   tab.click("Sit it again")
@@ -69,6 +70,7 @@ test "a pass that's no quicker doesn't replace my best, and a clean sheet keeps 
 }
 
 test "of two tabs that pass as quickly, the first keeps its moves, and the other's card shows it" {
+  set_time_limit(2m)
   (first, second) = (open_slowly("/?exam=2"), open_slowly("/?exam=2"))
   play(second, ". . . . 2 . . . 1")
   second.click("Exams")

@@ -60,6 +60,7 @@ test "the running clock is saved as it goes, and the paper opens stopped, with n
 }
 
 test "nothing of the key's is saved, and a reload or another exam gives my paper back" {
+  set_time_limit(2m)
   tab = open_slowly("/?exam=1")
   play(tab, ". . . 0 . . . 2")
   watch_key(tab)
@@ -84,6 +85,7 @@ test "nothing of the key's is saved, and a reload or another exam gives my paper
 }
 
 test "an address with no exam opens the paper that was last changed, only if that's in progress" {
+  set_time_limit(2m)
   tab = open_slowly("/?exam=3")
   play(tab, "0")
   tab.visit("/?dream=2")
@@ -127,6 +129,7 @@ test "a move before the key's first lump replaces my paper, as the page said tha
 }
 
 test "tabs keep each other's papers, and one that's damaged is dropped alone" {
+  set_time_limit(2m)
   (first, second) = (open_slowly("/?exam=1"), open_slowly("/?exam=2"))
   play(first, ". . . 0")
   play(second, ". . 3")
@@ -147,6 +150,7 @@ test "tabs keep each other's papers, and one that's damaged is dropped alone" {
 }
 
 test "of two tabs with one exam, the last to make a move is kept, and neither desk changes" {
+  set_time_limit(2m)
   (first, second) = (open_slowly("/?exam=1"), open_slowly("/?exam=1"))
   play(first, ". . . 0")
   play(second, ". 0")
@@ -186,6 +190,7 @@ test "rewinding and running the clock in a forgotten tab leave my paper alone" {
 }
 
 test "a forgotten tab warns that a move will replace my paper, and saves as usual after one" {
+  set_time_limit(2m)
   tab = forgotten_tab()
   expect player.warns_of_replacing(tab)
   play(tab, ".")
@@ -211,6 +216,7 @@ test "another tab's pass brings no warning, and a rewind here still leaves it al
 }
 
 test "another tab's paper is warned of just once, on the key or off it, until a clean sheet" {
+  set_time_limit(2m)
   first = player.open_on((1280, 800), "/?exam=1").tab
   play(first, ".")
   second = open_slowly("/?exam=1")

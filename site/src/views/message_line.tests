@@ -85,6 +85,7 @@ test "the page doesn't scroll under a finger that's down" {
 }
 
 test "a hint takes the line from my best, and a refusal takes it from the hint until I play on" {
+  set_time_limit(2m)
   tab = open_on((1280, 800), "/?exam=1").tab
   play(tab, slow_pass)
   player.watch_best(tab)

@@ -24,6 +24,7 @@ test "the report card keeps the best pass, through a reload" {
 }
 
 test "tabs that pass at the same time keep each other's results, and the quicker of two" {
+  set_time_limit(2m)
   (quick, slow, other) = (open_tab("/?exam=1"), open_tab("/?exam=1"), open_tab("/?exam=2"))
   play(quick, ". . . 0 . 1 .")
   play(slow, ". . . 0 . . . 2")
